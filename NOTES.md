@@ -1,0 +1,14 @@
+# Notes
+
+## Open questions
+- **What if the maximum sleeps can't all be kept?** SPEC.md lets a deadline be missed if that's reported, but never a maximum. So such a set of loops is refused when the link is made, and the set is fixed from then on.
+- **May a booking be moved to make room for a more urgent loop?** We say no, since a sleeping controller can't hear of the change. The urgent loop is reported as at risk, and gets the earliest open slot.
+- **What is "the error"?** We take it to be the state's distance from its set point, with a tolerance for each state, and not the drift since the last measurement.
+
+## Rules that must always hold
+1. No slot is booked for two loops.
+2. Each loop is booked by its predicted deadline, or is reported as at risk.
+3. No loop sleeps past its maximum, however busy the link is.
+4. A surprise larger than the disturbance bound raises that bound at once, before the next sleep is worked out.
+5. If the model is right and the disturbance stays within its bound, the error stays within tolerance up to the deadline.
+6. A call that's refused changes nothing.
