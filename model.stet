@@ -1,0 +1,53 @@
+// What the user says about a feedback loop, and the command that follows from it.
+
+import ./matrix { Matrix }
+
+// A feedback loop with n states and m commands. Time is counted in slots, and each state is
+// measured from its set point, so the state is also the error. In one slot, the state x becomes
+//
+//     a x + b u + w
+//
+// where u is the command that's being held, and w is an unknown disturbance.
+pub data Loop {
+  a: Matrix,               // n rows of n
+  b: Matrix,               // n rows of m
+  gain: Matrix,            // m rows of n. The command is minus the gain times the measured state.
+  tolerance: List<F64>,    // How far each state may be from zero. Infinity leaves a state free.
+  disturbance: List<F64>,  // A first guess at how far w can move each state in one slot.
+  max_sleep: Int,          // The most slots from one of the loop's turns to the next.
+}
+
+// The field of a Loop that's wrong.
+pub table Flaw | needs: Str {
+  a            | "must be a square matrix of finite numbers, with at least one row"
+  b            | "must have a row of finite numbers for each state, with a column for each command"
+  gain         | "must have a row of finite numbers for each command, with a column for each state"
+  tolerance    | "must have a positive number for each state"
+  disturbance  | "must have a finite number, zero or more, for each state"
+  max_sleep    | "must be at least 1"
+}
+
+pub fn Loop.flaw(self) -> Flaw? {
+  states = @a.size
+  if states == 0 or not is_matrix(@a, states, states) { return :a }
+  commands = @b.first()?.size else 0
+  if commands == 0 or not is_matrix(@b, states, commands) { return :b }
+  if not is_matrix(@gain, commands, states) { return :gain }
+  if @tolerance.size != states or not @tolerance.all(x => x > 0.0) { return :tolerance }
+  if not is_bound(@disturbance, states) { return :disturbance }
+  if @max_sleep < 1 { return :max_sleep }
+  none
+}
+
+fn is_matrix(rows: Matrix, height: Size, width: Size) -> Bool {
+  matrix.has_shape(rows, height, width) and matrix.is_finite(rows)
+}
+
+fn is_bound(bound: [F64], states: Size) -> Bool {
+  bound.size == states and bound.all(x => x.is_finite() and x >= 0.0)
+}
+
+pub fn Loop.command(self, state: [F64]) -> List<F64> {
+  // Subtracting from zero keeps a zero command from being sent as -0.
+  @gain.map(row => 0.0 - matrix.dot(row, state))
+}

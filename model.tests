@@ -1,0 +1,30 @@
+import ./samples { cart, tank }
+
+expect tank().flaw() is none
+expect cart().flaw() is none
+expect tank().command([4.0]) == [-0.5]
+expect cart().command([8.0, -4.0]) == [0.5]
+
+test "a field of the wrong shape is named" {
+  expect Loop { ..cart(), a: [] }.flaw() == :a
+  expect Loop { ..cart(), a: [[1.0, 1.0], [1.0]] }.flaw() == :a
+  expect Loop { ..cart(), b: [[1.0]] }.flaw() == :b
+  expect Loop { ..cart(), b: [[], []] }.flaw() == :b
+  expect Loop { ..cart(), gain: [[1.0], [1.0]] }.flaw() == :gain
+  expect Loop { ..cart(), tolerance: [1.0] }.flaw() == :tolerance
+  expect Loop { ..cart(), disturbance: [] }.flaw() == :disturbance
+}
+
+test "a number that isn't finite is refused" {
+  bad = each(F64.nan(), F64.infinity(), -F64.infinity())
+  expect Loop { ..tank(), a: [[bad]] }.flaw() == :a
+  expect Loop { ..tank(), b: [[bad]] }.flaw() == :b
+  expect Loop { ..tank(), gain: [[bad]] }.flaw() == :gain
+  expect Loop { ..tank(), disturbance: [bad] }.flaw() == :disturbance
+}
+
+test "a number that's out of range is refused" {
+  expect Loop { ..tank(), tolerance: [each(0.0, -1.0, F64.nan())] }.flaw() == :tolerance
+  expect Loop { ..tank(), disturbance: [-0.5] }.flaw() == :disturbance
+  expect tank(max_sleep: each(0, -1)).flaw() == :max_sleep
+}
