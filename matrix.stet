@@ -16,3 +16,16 @@ pub fn dot(left: [F64], right: [F64]) -> F64 {
   for i, x in left { sum += x * right[i] }
   sum
 }
+
+pub fn zeros(size: Size) -> Matrix { List.filled(size, List.filled(size, 0.0)) }
+
+pub fn identity(size: Size) -> Matrix {
+  List.filled_by(size, i => List.filled_by(size, j => if i == j { 1.0 } else { 0.0 }))
+}
+
+// Replaces a vector with the matrix times it. The scratch space saves allocating on every call.
+pub fn transform(matrix: Matrix, edit vector: List<F64>, edit scratch: List<F64>) {
+  scratch.clear()
+  for row in matrix { scratch.push(dot(row, vector)) }
+  swap(edit vector, edit scratch)
+}

@@ -1,6 +1,7 @@
-// Loops that several files' tests use. Their numbers are exact in binary, so answers can be worked
-// out by hand.
+// Loops for the tests, and a simulation of the systems that they describe. The numbers in tank and
+// cart are exact in binary, so answers can be worked out by hand.
 
+import random { Rng }
 import ./model { Loop }
 
 // A level that moves by the command in each slot.
@@ -18,4 +19,38 @@ pub fn cart() -> Loop {
     disturbance: [0.0, 1.0],
     max_sleep: 100,
   }
+}
+
+// The real system that a Loop describes, moved on by one slot. It shares no code with the package.
+pub fn step(model: Loop, state: [F64], command: [F64], disturbance: [F64]) -> List<F64> {
+  var next = copy disturbance
+  for i in 0..state.size {
+    for j, x in state { next[i] += model.a[i][j] * x }
+    for j, u in command { next[i] += model.b[i][j] * u }
+  }
+
+  next
+}
+
+pub fn numbers(edit rng: Rng, count: Size, low: F64, high: F64) -> List<F64> {
+  var drawn = List<F64>()
+  for _ in 0..count { drawn.push(low + (high - low) * rng.float()) }
+  drawn
+}
+
+// Any loop with up to the given number of states. It may be unstable, with or without its gain.
+pub fn random_loop(edit rng: Rng, max_states: Int, max_sleep: Int) -> Loop {
+  states = 1 + rng.below(max_states)
+  commands = 1 + rng.below(2)
+  var a = List<List<F64>>(), b = List<List<F64>>(), gain = List<List<F64>>()
+  for i in 0..states {
+    a.push(numbers(edit rng, states, -0.4, 0.4))
+    a[i][i] += if rng.chance(0.8) { 0.8 } else { -0.8 }
+    b.push(numbers(edit rng, commands, -0.5, 0.5))
+  }
+
+  for _ in 0..commands { gain.push(numbers(edit rng, states, -0.5, 0.5)) }
+  tolerance = numbers(edit rng, states, 0.8, 2.0)
+  disturbance = numbers(edit rng, states, 0.0, 0.3)
+  Loop { a, b, gain, tolerance, disturbance, max_sleep }
 }
