@@ -9,9 +9,9 @@ import ./model { Loop }
 
 pub type Forecast {
   // The state, if there has been no disturbance.
-  pub readonly expected: List<F64>,
+  expected: List<F64>,
   // reach[i][j] is how far state i can have been moved by a disturbance of 1 a slot on state j.
-  pub readonly reach: Matrix,
+  reach: Matrix,
   // echoes[j] is what has become of a push of 1 on state j in the first slot. It's a column of a^k.
   echoes: Matrix,
   drive: List<F64>,  // What the command adds to the state in each slot.
@@ -63,4 +63,16 @@ pub fn coast(model: Loop, state: [F64], command: [F64], bound: [F64]) -> Int? {
   }
 
   model.max_sleep
+}
+
+// Returns, for each state, the steady disturbance per slot that would explain how far a measurement
+// is from the forecast. Returns none if the forecast has overflowed, and so says nothing.
+//
+// Each state's miss is put down wholly to the disturbance on that state. Sharing the blame would
+// give smaller bounds, but one state's loose bound could then hide a real push on another.
+pub fn Forecast.surprise(self, measured: [F64]) -> List<F64>? {
+  if not (@expected.all(x => x.is_finite()) and matrix.is_finite(@reach)) { return none }
+
+  // After one slot or more, a state's reach on itself is at least 1.
+  List.filled_by(measured.size, i => { (measured[i] - @expected[i]).abs() / @reach[i][i] })
 }

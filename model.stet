@@ -15,16 +15,24 @@ pub data Loop {
   tolerance: List<F64>,    // How far each state may be from zero. Infinity leaves a state free.
   disturbance: List<F64>,  // A first guess at how far w can move each state in one slot.
   max_sleep: Int,          // The most slots from one of the loop's turns to the next.
+
+  // The bound never fades below this. Set it if you know of a disturbance that's rare but sudden.
+  least_disturbance: List<F64>? = none,
+  headroom: F64 = 2.0,  // After a surprise, the bound is at least this many times the surprise.
+  memory: F64 = 0.95,   // The share of the bound that's kept at each measurement. 1 never forgets.
 }
 
 // The field of a Loop that's wrong.
-pub table Flaw | needs: Str {
-  a            | "must be a square matrix of finite numbers, with at least one row"
-  b            | "must have a row of finite numbers for each state, with a column for each command"
-  gain         | "must have a row of finite numbers for each command, with a column for each state"
-  tolerance    | "must have a positive number for each state"
-  disturbance  | "must have a finite number, zero or more, for each state"
-  max_sleep    | "must be at least 1"
+pub table Flaw      | needs: Str {
+  a                 | "must be a square matrix of finite numbers, with at least one row"
+  b                 | "must have a row of finite numbers for each state, with a column for each command"
+  gain              | "must have a row of finite numbers for each command, with a column for each state"
+  tolerance         | "must have a positive number for each state"
+  disturbance       | "must have a finite number, zero or more, for each state"
+  max_sleep         | "must be at least 1"
+  least_disturbance | "must have a number for each state, from zero up to its disturbance"
+  headroom          | "must be a finite number, 1 or more"
+  memory            | "must be from 0 to 1"
 }
 
 pub fn Loop.flaw(self) -> Flaw? {
@@ -36,6 +44,12 @@ pub fn Loop.flaw(self) -> Flaw? {
   if @tolerance.size != states or not @tolerance.all(x => x > 0.0) { return :tolerance }
   if not is_bound(@disturbance, states) { return :disturbance }
   if @max_sleep < 1 { return :max_sleep }
+  if @least_disturbance is some(least) and not is_floor(least, @disturbance) {
+    return :least_disturbance
+  }
+
+  if not (@headroom.is_finite() and @headroom >= 1.0) { return :headroom }
+  if not 0.0 <= @memory <= 1.0 { return :memory }
   none
 }
 
@@ -45,6 +59,15 @@ fn is_matrix(rows: Matrix, height: Size, width: Size) -> Bool {
 
 fn is_bound(bound: [F64], states: Size) -> Bool {
   bound.size == states and bound.all(x => x.is_finite() and x >= 0.0)
+}
+
+fn is_floor(least: [F64], bound: [F64]) -> Bool {
+  if not is_bound(least, bound.size) { return false }
+  for i, x in least {
+    if x > bound[i] { return false }
+  }
+
+  true
 }
 
 pub fn Loop.command(self, state: [F64]) -> List<F64> {

@@ -13,6 +13,7 @@ test "a field of the wrong shape is named" {
   expect Loop { ..cart(), gain: [[1.0], [1.0]] }.flaw() == :gain
   expect Loop { ..cart(), tolerance: [1.0] }.flaw() == :tolerance
   expect Loop { ..cart(), disturbance: [] }.flaw() == :disturbance
+  expect Loop { ..cart(), least_disturbance: [0.0] }.flaw() == :least_disturbance
 }
 
 test "a number that isn't finite is refused" {
@@ -27,4 +28,11 @@ test "a number that's out of range is refused" {
   expect Loop { ..tank(), tolerance: [each(0.0, -1.0, F64.nan())] }.flaw() == :tolerance
   expect Loop { ..tank(), disturbance: [-0.5] }.flaw() == :disturbance
   expect tank(max_sleep: each(0, -1)).flaw() == :max_sleep
+}
+
+test "a setting for learning that's out of range is refused" {
+  expect Loop { ..tank(), least_disturbance: [0.5], headroom: 1.0, memory: 1.0 }.flaw() is none
+  expect Loop { ..tank(), least_disturbance: [each(-0.1, 0.6)] }.flaw() == :least_disturbance
+  expect Loop { ..tank(), headroom: each(0.9, F64.infinity(), F64.nan()) }.flaw() == :headroom
+  expect Loop { ..tank(), memory: each(-0.1, 1.1, F64.nan()) }.flaw() == :memory
 }

@@ -1,0 +1,88 @@
+// One loop's side of an update: it learns from the measurement, and then plans the next coast.
+
+import ./forecast { Forecast }
+import ./model { Loop }
+
+pub type Controller { pub readonly model: Loop, pub readonly bound: List<F64>, held: Held? = none }
+
+// The last measurement, and the command that has been held since then.
+type Held { slot: Int, state: List<F64>, command: List<F64> }
+
+pub data Plan {
+  command: List<F64>,
+  coast: Int?,           // This is none if the error is outside its tolerance already.
+  surprise: List<F64>?,  // This is none if there was no forecast to compare with.
+}
+
+pub table BadMeasurement | problem: Str {
+  wrong_size             | "the measurement must have one number for each state"
+  not_finite             | "the measurement has a number that isn't finite"
+  too_large              | "the measurement is so large that its command overflows"
+}
+
+BadMeasurement is Shown {
+  fn text(self) -> Text { @problem }
+}
+
+pub fn Controller.new(take model: Loop) -> Controller {
+  require model.flaw() is none
+
+  Controller { bound: model.disturbance, model }
+}
+
+pub fn Controller.measure(edit self, slot: Int, state: [F64]) -> Plan fails BadMeasurement {
+  require if @held is some(held) { held.slot < slot }
+  claim if fails { identical(self, old self) }
+  claim identical(@model, old @model)
+  claim if succeeds and result.surprise is some(surprise) { answers(old @bound, surprise, @bound) }
+
+  // The coast comes from the bound as it is after this surprise.
+  claim if succeeds {
+    result.coast == forecast.coast(@model, state, result.command, @bound)
+  }
+
+  if state.size != @bound.size { fail :wrong_size }
+  if not state.all(x => x.is_finite()) { fail :not_finite }
+  command = @model.command(state)
+  if not command.all(u => u.is_finite()) { fail :too_large }
+
+  surprise = @surprise(slot, state)
+  if surprise is some(sizes) { @bound = learn(@model, @bound, sizes) }
+  @held = Held { slot, state, command }
+  Plan { coast: forecast.coast(@model, state, command, @bound), command, surprise }
+}
+
+fn Controller.surprise(self, slot: Int, state: [F64]) -> List<F64>? {
+  held = try @held
+  var expected = Forecast(@model, held.state, held.command)
+  for _ in held.slot..slot { expected.advance(@model) }
+  expected.surprise(state)
+}
+
+// A bound rises at once, and falls only slowly.
+fn learn(model: Loop, bound: [F64], surprise: [F64]) -> List<F64> {
+  require surprise.size == bound.size
+  claim answers(bound, surprise, result)
+
+  List.filled_by(bound.size, i => {
+    least = if model.least_disturbance is some(floor) { floor[i] } else { 0.0 }
+    next_bound(bound[i] * model.memory, least, surprise[i], model.headroom)
+  })
+}
+
+fn next_bound(faded: F64, least: F64, surprise: F64, headroom: F64) -> F64 {
+  var next = surprise
+  for candidate in [surprise * headroom, faded, least] {
+    if candidate > next { next = candidate }
+  }
+
+  // An infinite bound would never fade.
+  if next > F64.max_value() { F64.max_value() } else { next }
+}
+
+// Wherever the surprise was larger than the bound, the new bound covers it, as far as a float can.
+pub spec fn answers(before: [F64], surprise: [F64], after: [F64]) -> Bool {
+  surprise.size == before.size and after.size == before.size and every i in 0..before.size {
+    if surprise[i] > before[i] { after[i] >= surprise[i] or after[i] == F64.max_value() }
+  }
+}
