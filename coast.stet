@@ -1,9 +1,175 @@
 // Tells each feedback loop how long it may coast before its next measurement and command, and
 // shares a link's slots among the loops.
+//
+// A Link reads no clock and sends nothing. Ask it whose turn is next, get that loop's measurement
+// in that slot, pass it to `update`, and send back the command and the slot in the reply.
 
 pub module
 
+import ./controller { Controller }
 import ./model
+import ./timetable { Timetable }
 
 pub type Loop = model.Loop
 pub type Flaw = model.Flaw
+pub type BadMeasurement = controller.BadMeasurement
+
+// A loop's next turn. Slots are numbered from 1, and a loop's id is its place in the link's list.
+pub data Booking {
+  id: Size,
+  slot: Int,
+  deadline: Int,  // The error is predicted to be within tolerance up to and including this slot.
+  status: Status,
+}
+
+pub type Status = on_time | at_risk(Risk)
+
+// Why a loop isn't booked by its deadline.
+pub type Risk =
+  | unmeasured        // It hasn't had its first turn, so nothing can be predicted.
+  | out_of_tolerance  // Its error was outside the tolerance when it was measured.
+  | cannot_coast      // Its error may be outside the tolerance even in the next slot.
+  | link_busy         // Every slot up to its deadline was taken.
+
+pub data Reply {
+  command: List<F64>,  // Apply this now, and hold it until the next one.
+  next: Booking,
+  // For each state, the disturbance per slot that would explain this measurement. It's none at a
+  // loop's first measurement, or if its forecast has overflowed.
+  surprise: List<F64>?,
+}
+
+pub type BadSetup = no_loops | bad_loop(Size, Flaw) | too_crowded
+
+BadSetup is Shown {
+  fn text(self) -> Text {
+    match self {
+      :no_loops => "a link needs at least one loop"
+      :bad_loop(id, flaw) => "loop {id}: {flaw.name} {flaw.needs}"
+      :too_crowded => "can't promise every loop a slot within its max_sleep, so raise the smallest"
+    }
+  }
+}
+
+// A turn was taken out of order, or twice. This holds the one that's next.
+pub data OutOfTurn { id: Size, slot: Int }
+
+OutOfTurn is Shown {
+  fn text(self) -> Text { "the next turn is loop {@id}'s, in slot {@slot}" }
+}
+
+pub type Link { controllers: List<Controller>, outlooks: List<Outlook>, timetable: Timetable }
+  claim @controllers.size == @outlooks.size == @timetable.slots.size
+  claim every id, each_one in @controllers { @timetable.max_sleeps[id] == each_one.model.max_sleep }
+
+// A loop's deadline, and what to blame if its booking is later than that.
+type Outlook { deadline: Int, blame: Risk }
+
+pub fn Link.new(loops: [Loop]) -> Link fails BadSetup {
+  claim if succeeds {
+    result.size() == loops.size and every id, given in loops {
+      result.max_sleep(id) == given.max_sleep and 0 < result.booking(id).slot <= given.max_sleep
+    }
+  }
+
+  if loops.is_empty() { fail :no_loops }
+  for id, given in loops {
+    if given.flaw() is some(flaw) { fail :bad_loop(id, flaw) }
+  }
+
+  Link {
+    timetable: Timetable.new(loops.map(given => given.max_sleep)) else fail :too_crowded,
+    controllers: loops.map(given => Controller(given)),
+    outlooks: List.filled(loops.size, Outlook { deadline: 0, blame: :unmeasured }),
+  }
+}
+
+// The number of loops.
+pub fn Link.size(self) -> Size { @controllers.size }
+
+pub fn Link.booking(self, id: Size) -> Booking {
+  require id < @size()
+  claim (result.status is :on_time) == (result.slot <= result.deadline)
+
+  slot = @timetable.slots[id]
+  Outlook { deadline, blame } = @outlooks[id]
+  Booking { id, slot, deadline, status: if slot <= deadline { :on_time } else { :at_risk(blame) } }
+}
+
+// The earliest booking. The slots before it are idle.
+pub fn Link.next_turn(self) -> Booking {
+  claim result.id < @size() and result == @booking(result.id)
+  claim every id in 0..@size() { id == result.id or result.slot < @booking(id).slot }
+
+  @booking(@timetable.due())
+}
+
+// The bookings that are later than their deadlines, in order of id.
+pub fn Link.at_risk(self) -> List<Booking> {
+  claim every id in 0..@size() {
+    @booking(id).slot <= @booking(id).deadline or result.has(@booking(id))
+  }
+
+  List.filled_by(@size(), id => @booking(id)).filter(booking => booking.status is not :on_time)
+}
+
+// How far the loop's disturbance is now thought to move each state in one slot, at most.
+pub fn Link.disturbance_bound(self, id: Size) -> [F64] {
+  require id < @size()
+
+  @controllers[id].bound
+}
+
+// Takes the measurement that a loop made in its turn, and returns its command and its next turn.
+pub fn Link.update(edit self, id: Int, slot: Int, state: [F64]) -> Reply
+    fails OutOfTurn | BadMeasurement {
+  claim if fails { identical(self, old self) }
+  claim if succeeds {
+    took_turn(old self, self, id, slot) and result.next == @booking(id)
+  }
+
+  // The deadline is the one that's predicted from this measurement, with the newest bound.
+  claim if succeeds {
+    result.next.deadline == slot + (@controllers[id].coast(state, result.command) else 0)
+  }
+
+  claim if succeeds and result.surprise is some(surprise) {
+    controller.answers((old self).disturbance_bound(id), surprise, @disturbance_bound(id))
+  }
+
+  due = @check_turn(id, slot)
+  plan = @controllers[due].measure(slot, state)
+  outlook = match plan.coast {
+    none => Outlook { deadline: slot, blame: :out_of_tolerance }
+    some(0) => Outlook { deadline: slot, blame: :cannot_coast }
+    some(slots) => Outlook { deadline: slot + slots, blame: :link_busy }
+  }
+
+  @outlooks[due] = outlook
+  _ = @timetable.book(due, outlook.deadline)
+  Reply { command: plan.command, next: @booking(due), surprise: plan.surprise }
+}
+
+fn Link.check_turn(self, id: Int, slot: Int) -> Size fails OutOfTurn {
+  turn = @next_turn()
+  if id != turn.id or slot != turn.slot { fail OutOfTurn { id: turn.id, slot: turn.slot } }
+  turn.id
+}
+
+pub spec fn Link.max_sleep(self, id: Int) -> Int { @controllers[id].model.max_sleep }
+
+// What every turn does to the bookings.
+pub spec fn took_turn(before: Link, after: Link, id: Int, slot: Int) -> Bool {
+  0 <= id < before.size() == after.size()
+    and before.booking(id).slot == slot
+    // The loop doesn't sleep past its maximum, and no maximum changes.
+    and slot < after.booking(id).slot <= slot + before.max_sleep(id)
+    and (every other in 0..before.size() { after.max_sleep(other) == before.max_sleep(other) })
+    // The others keep their bookings. None of those is this slot, an earlier one or the new one.
+    and every other in 0..before.size() {
+      other == id
+        or (after.booking(other) == before.booking(other)
+          and after.booking(other).slot > slot
+          and after.booking(other).slot != after.booking(id).slot)
+    }
+}

@@ -37,9 +37,7 @@ pub fn Controller.measure(edit self, slot: Int, state: [F64]) -> Plan fails BadM
   claim if succeeds and result.surprise is some(surprise) { answers(old @bound, surprise, @bound) }
 
   // The coast comes from the bound as it is after this surprise.
-  claim if succeeds {
-    result.coast == forecast.coast(@model, state, result.command, @bound)
-  }
+  claim if succeeds { result.coast == @coast(state, result.command) }
 
   if state.size != @bound.size { fail :wrong_size }
   if not state.all(x => x.is_finite()) { fail :not_finite }
@@ -49,7 +47,11 @@ pub fn Controller.measure(edit self, slot: Int, state: [F64]) -> Plan fails BadM
   surprise = @surprise(slot, state)
   if surprise is some(sizes) { @bound = learn(@model, @bound, sizes) }
   @held = Held { slot, state, command }
-  Plan { coast: forecast.coast(@model, state, command, @bound), command, surprise }
+  Plan { coast: @coast(state, command), command, surprise }
+}
+
+pub fn Controller.coast(self, state: [F64], command: [F64]) -> Int? {
+  forecast.coast(@model, state, command, @bound)
 }
 
 fn Controller.surprise(self, slot: Int, state: [F64]) -> List<F64>? {

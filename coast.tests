@@ -1,0 +1,65 @@
+import ./samples { cart, tank }
+
+test "an update returns the command, and books the last slot that's safe" {
+  var link = Link([tank(), cart()])
+  expect link.next_turn() == Booking { id: 0, slot: 1, deadline: 0, status: :at_risk(:unmeasured) }
+
+  next = Booking { id: 0, slot: 13, deadline: 13, status: :on_time }
+  expect link.update(0, 1, [4.0]) == Reply { command: [-0.5], next, surprise: none }
+  expect link.update(1, 2, [0.0, 0.0]).next.slot == 7
+  expect link.next_turn().id == 1 and link.at_risk().is_empty()
+}
+
+test "a loop whose deadline is taken wakes earlier" {
+  var link = Link([tank(), tank(max_sleep: 15)])
+  expect link.update(0, 1, [0.0]).next.slot == 17
+  expect link.update(1, 2, [0.0]).next
+    == Booking { id: 1, slot: 16, deadline: 17, status: :on_time }
+}
+
+test "a loop that can't be fitted in is reported, until it's on time again" {
+  var link = Link([Loop { ..tank(), disturbance: [6.0] }, tank()])
+  late = Booking { id: 0, slot: 3, deadline: 2, status: :at_risk(:link_busy) }
+  expect link.update(0, 1, [0.0]).next == late
+  _ = link.update(1, 2, [0.0])
+  expect link.at_risk() == [late]
+  expect link.update(0, 3, [0.0]).next.status == :on_time
+  expect link.at_risk().is_empty()
+}
+
+test "a loop that no slot would save still gets a command, and the next slot" {
+  var link = Link([Loop { ..tank(), disturbance: [2.0] }])
+  (level, risk) = each((8.0, Risk.cannot_coast), (16.0, Risk.out_of_tolerance))
+  reply = link.update(0, 1, [level])
+  expect reply.command == [-level / 8.0]
+  expect reply.next == Booking { id: 0, slot: 2, deadline: 1, status: :at_risk(risk) }
+}
+
+test "a surprise shortens the sleep that's booked in the same reply" {
+  var link = Link([tank()])
+  expect link.update(0, 1, [0.0]).next.slot == 17
+  expect link.update(0, 17, [16.0]).surprise == [1.0]
+  expect link.disturbance_bound(0) == [2.0]
+  expect link.update(0, 18, [0.0]).next.status == :at_risk(:cannot_coast)
+}
+
+test "a turn can't be taken early, late, twice or by another loop" {
+  var link = Link([tank(), tank()])
+  _ = link.update(0, 1, [0.0])
+  (id, slot) = each((0, 1), (0, 2), (0, 17), (1, 1), (1, 3), (2, 2), (-1, 2))
+  expect link.update(id, slot, [0.0]) fails OutOfTurn { id: 1, slot: 2 }
+  expect link.update(1, 2, [0.0]).next.slot == 18
+}
+
+test "a bad measurement doesn't use up the turn" {
+  var link = Link([tank()])
+  expect link.update(0, 1, [F64.nan()]) fails BadMeasurement.not_finite
+  expect link.update(0, 1, [0.0]).next.slot == 17
+}
+
+test "a bad setup is refused" {
+  expect Link([]) fails :no_loops
+  expect Link([tank(), tank(max_sleep: 0)]) fails :bad_loop(1, :max_sleep)
+  expect Link([tank(max_sleep: 1), tank()]) fails :too_crowded
+  expect "{BadSetup.bad_loop(1, :max_sleep)}" == "loop 1: max_sleep must be at least 1"
+}
