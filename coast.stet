@@ -30,6 +30,7 @@ pub type Risk =
   | out_of_tolerance  // Its error was outside the tolerance when it was measured.
   | cannot_coast      // Its error may be outside the tolerance even in the next slot.
   | link_busy         // Every slot up to its deadline was taken.
+  | missed            // Its last turn brought no measurement, and the retry is too late.
 
 pub data Reply {
   command: List<F64>,  // Apply this now, and hold it until the next one.
@@ -148,6 +149,23 @@ pub fn Link.update(edit self, id: Int, slot: Int, state: [F64]) -> Reply
   @outlooks[due] = outlook
   _ = @timetable.book(due, outlook.deadline)
   Reply { command: plan.command, next: @booking(due), surprise: plan.surprise }
+}
+
+// Ends a turn that brought no usable measurement, and books the earliest open slot for a retry. The
+// loop is taken to be still holding its last command, so its deadline stays as it was.
+pub fn Link.miss(edit self, id: Int, slot: Int) -> Booking fails OutOfTurn {
+  claim fails == (id != (old self).next_turn().id or slot != (old self).next_turn().slot)
+  claim if fails { identical(self, old self) }
+  claim if succeeds {
+    took_turn(old self, self, id, slot) and result == @booking(id)
+  }
+
+  claim if succeeds { result.deadline == (old self).booking(id).deadline }
+
+  due = @check_turn(id, slot)
+  @outlooks[due].blame = :missed
+  _ = @timetable.book(due, slot)
+  @booking(due)
 }
 
 fn Link.check_turn(self, id: Int, slot: Int) -> Size fails OutOfTurn {

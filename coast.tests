@@ -63,3 +63,18 @@ test "a bad setup is refused" {
   expect Link([tank(max_sleep: 1), tank()]) fails :too_crowded
   expect "{BadSetup.bad_loop(1, :max_sleep)}" == "loop 1: max_sleep must be at least 1"
 }
+
+test "a missed turn is retried at once, and is at risk once its deadline has gone" {
+  var link = Link([tank(), tank(max_sleep: 15)])
+  _ = link.update(0, 1, [0.0])
+  _ = link.update(1, 2, [0.0])
+  expect link.miss(1, 16) == Booking { id: 1, slot: 18, deadline: 17, status: :at_risk(:missed) }
+  expect link.miss(1, 16) fails OutOfTurn { id: 0, slot: 17 }
+}
+
+test "a surprise is spread over the whole time since the last measurement" {
+  var link = Link([tank()])
+  _ = link.update(0, 1, [0.0])
+  for slot in 17..21 { _ = link.miss(0, slot) }
+  expect link.update(0, 21, [5.0]).surprise == [0.25]
+}
