@@ -26,11 +26,11 @@ pub type Status = on_time | at_risk(Risk)
 
 // Why a loop isn't booked by its deadline.
 pub type Risk =
-  | unmeasured        // It hasn't had its first turn, so nothing can be predicted.
+  | unmeasured  // It hasn't had its first turn, so nothing can be predicted.
   | out_of_tolerance  // Its error was outside the tolerance when it was measured.
-  | cannot_coast      // Its error may be outside the tolerance even in the next slot.
-  | link_busy         // Every slot up to its deadline was taken.
-  | missed            // Its last turn brought no measurement, and the retry is too late.
+  | cannot_coast  // Its error may be outside the tolerance even in the next slot.
+  | link_busy  // Every slot up to its deadline was booked, or kept for another loop's maximum.
+  | missed  // Its last turn brought no measurement, and the retry is too late.
 
 pub data Reply {
   command: List<F64>,  // Apply this now, and hold it until the next one.

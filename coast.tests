@@ -78,3 +78,13 @@ test "a surprise is spread over the whole time since the last measurement" {
   for slot in 17..21 { _ = link.miss(0, slot) }
   expect link.update(0, 21, [5.0]).surprise == [0.25]
 }
+
+test "a fast loop can share the link with more slow ones than its maximum has slots" {
+  var link = Link([tank(max_sleep: 3)] + List.filled(20, tank())), last_turn = 0
+  for _ in 0..500 {
+    turn = link.next_turn()
+    _ = link.update(turn.id, turn.slot, [0.0])
+    expect turn.slot - last_turn <= 3
+    if turn.id == 0 { last_turn = turn.slot }
+  }
+}

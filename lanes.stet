@@ -6,7 +6,11 @@
 // Every slot that leaves this remainder when it's divided by the period.
 pub data Lane { remainder: Int, period: Int } where 0 <= remainder < period
 
-pub fn Lane.has(self, slot: Int) -> Bool { slot.floor_mod(@period) == @remainder }
+pub fn Lane.has(self, slot: Int) -> Bool {
+  claim result == @covers(slot)
+
+  slot.floor_mod(@period) == @remainder
+}
 
 // Returns a lane for each loop, or none if they don't fit.
 pub fn assign(max_sleeps: [Int]) -> List<Lane>? {
@@ -68,13 +72,18 @@ fn cut(max_sleeps: [Int], base: Int) -> List<Lane>? {
 
 fn Lane.halves(self) -> (Lane, Lane) {
   claim result.0.period == 2 * @period and are_apart(result.0, result.1)
-  claim every slot: Int {
-    if result.0.has(slot) or result.1.has(slot) { @has(slot) }
+  claim every other: Lane {
+    if are_apart(self, other) { are_apart(result.0, other) and are_apart(result.1, other) }
   }
 
   period = 2 * @period
   (Lane { remainder: @remainder, period }, Lane { remainder: @remainder + @period, period })
 }
+
+// The claims count slots without end, where the code's numbers have 64 bits.
+pub spec data Slot { number: Int }
+
+pub spec fn Lane.covers(self, slot: Int) -> Bool { slot.floor_mod(@period) == @remainder }
 
 // No two lanes share a slot, and each comes round within its loop's maximum.
 pub spec fn are_sound(lanes: [Lane], max_sleeps: [Int]) -> Bool {
@@ -94,5 +103,5 @@ spec fn is_apart_from(lane: Lane, others: [Lane]) -> Bool {
 }
 
 pub spec fn are_apart(a: Lane, b: Lane) -> Bool {
-  every slot: Int { not (a.has(slot) and b.has(slot)) }
+  every slot: Slot { not (a.covers(slot.number) and b.covers(slot.number)) }
 }

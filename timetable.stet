@@ -1,12 +1,18 @@
 // Shares a link's slots among loops, which are known here only by their numbers and maximum sleeps.
 //
 // Each loop always holds one booking. A booking is never moved, since its loop is asleep and
-// couldn't be told. So however the others book, a loop has to find a slot within its maximum.
+// couldn't be told. So however the others book, a loop has to find a slot within its maximum:
+// - If every maximum is at least the number of loops, the others are too few to fill one.
+// - Otherwise each loop has a lane to fall back on. Others may book the slots in it that the loop
+//   is going to sleep through, but not those after its next turn.
+
+import ./lanes as pinwheel { Lane }
 
 pub type Timetable {
   pub readonly now: Int,          // The slot of the latest turn, or 0 before the first.
   pub readonly slots: List<Int>,  // Each loop's next turn.
   pub readonly max_sleeps: List<Int>,
+  lanes: List<Lane>,  // This is empty if no lanes are needed.
 }
   claim @slots.size == @max_sleeps.size > 0
   claim every slot in @slots { slot > @now >= 0 }
@@ -16,20 +22,36 @@ pub type Timetable {
     every j in 0..i { @slots[i] != @slots[j] }
   }
 
-  claim is_roomy(@max_sleeps)
+  claim has_room(@slots, @lanes, @max_sleeps)
 
-// Gives the loops their first turns in order, or returns none if it can't keep all their maximums.
+// Gives each loop in turn the earliest open slot. Returns none if it can't keep all their maximums.
 pub fn Timetable.new(max_sleeps: [Int]) -> Timetable? {
-  require max_sleeps.size > 0
-  claim (result is not none) == is_roomy(max_sleeps)
+  require max_sleeps.size > 0, max_sleeps.all(sleep => sleep >= 1)
+  claim if is_roomy(max_sleeps) { result is some(made) and made.lanes.is_empty() }
   claim if result is some(made) {
     made.now == 0
       and made.max_sleeps == max_sleeps
       and every i, slot in made.slots { slot <= max_sleeps[i] }
   }
 
-  if not max_sleeps.all(sleep => sleep >= max_sleeps.size) { return none }
-  Timetable { now: 0, slots: List.filled_by(max_sleeps.size, i => i + 1), max_sleeps }
+  needs_lanes = max_sleeps.any(sleep => sleep < max_sleeps.size)
+  lanes = if needs_lanes { try pinwheel.assign(max_sleeps) } else { List<Lane>() }
+
+  var slots = List.filled(max_sleeps.size, 0)
+  for id in 0..max_sleeps.size {
+    invariant slots.size == max_sleeps.size and has_room(slots, lanes, max_sleeps)
+    invariant every i, slot in slots {
+      if i < id { 0 < slot <= max_sleeps[i] } else { slot == 0 }
+    }
+
+    invariant every i in 0..id {
+      every j in 0..i { slots[i] != slots[j] }
+    }
+
+    slots[id] = choose(slots, lanes, max_sleeps, id, 0)
+  }
+
+  Timetable { now: 0, slots, max_sleeps, lanes }
 }
 
 // The loop whose turn comes next.
@@ -44,67 +66,111 @@ pub fn Timetable.due(self) -> Size {
 pub fn Timetable.book(edit self, id: Size, deadline: Int) -> Int {
   proved require id < @slots.size and @is_due(id)
   require deadline - @slots[id] <= @max_sleeps[id]
-  claim @now == old @slots[id] and @max_sleeps == old @max_sleeps
+  claim @now == old @slots[id] and @max_sleeps == old @max_sleeps and @lanes == old @lanes
   claim @slots[id] == result
     and every other in 0..@slots.size { other == id or @slots[other] == old @slots[other] }
 
   // No loop sleeps past its maximum.
   claim @now < result <= @now + @max_sleeps[id]
 
-  // A deadline is missed only if every slot up to it is taken.
-  claim if result > deadline {
-    every slot in @now + 1..result { (old @slots).has(slot) }
-  }
+  // A deadline is missed only if no slot up to it is open, and then by as little as possible.
+  claim if result > deadline { are_closed(old @slots, @lanes, id, @now + 1, result) }
+
+  // A loop is woken no earlier than it has to be.
+  claim are_closed(old @slots, @lanes, id, result + 1, deadline + 1)
 
   now = @slots[id]
-  slot = choose(@slots, @max_sleeps, id, deadline)
+  slot = choose(@slots, @lanes, @max_sleeps, id, deadline)
   @now = now
   @slots[id] = slot
   slot
 }
 
-fn choose(slots: [Int], max_sleeps: [Int], id: Size, deadline: Int) -> Int {
-  proved require id < slots.size == max_sleeps.size and is_roomy(max_sleeps)
+fn choose(slots: [Int], lanes: [Lane], max_sleeps: [Int], id: Size, deadline: Int) -> Int {
+  proved require id < slots.size == max_sleeps.size and has_room(slots, lanes, max_sleeps)
   proved require deadline - slots[id] <= max_sleeps[id]
-  claim slots[id] < result <= slots[id] + max_sleeps[id] and not slots.has(result)
-  claim if result > deadline {
-    every slot in slots[id] + 1..result { slots.has(slot) }
-  }
+  claim slots[id] < result <= slots[id] + max_sleeps[id] and not is_closed(slots, lanes, id, result)
+  claim if result > deadline { are_closed(slots, lanes, id, slots[id] + 1, result) }
+  claim are_closed(slots, lanes, id, result + 1, deadline + 1)
 
   now = slots[id]
   if deadline > now {
     for slot in reverse now + 1..deadline + 1 {
-      invariant every later in slot..deadline + 1 { slots.has(later) }
+      invariant are_closed(slots, lanes, id, slot, deadline + 1)
 
-      if not slots.has(slot) { return slot }
+      if is_open(slots, lanes, id, slot) { return slot }
     }
   }
 
   var slot = max(now, deadline) + 1
-  while slots.has(slot) {
-    invariant now < slot and every earlier in now + 1..slot { slots.has(earlier) }
+  while not is_open(slots, lanes, id, slot) {
+    invariant now < slot and deadline < slot and are_closed(slots, lanes, id, now + 1, slot)
 
     slot += 1
   }
 
-  proof run_is_short(slots, now, slot)
+  proof closed_run_is_short(slots, lanes, max_sleeps, id, slot)
   slot
+}
+
+fn is_open(slots: [Int], lanes: [Lane], id: Size, slot: Int) -> Bool {
+  require lanes.size <= slots.size
+  claim result == not is_closed(slots, lanes, id, slot)
+
+  if slots.has(slot) { return false }
+  for owner, kept in lanes {
+    if owner != id and slots[owner] < slot and kept.has(slot) { return false }
+  }
+
+  true
 }
 
 pub spec fn Timetable.is_due(self, id: Int) -> Bool {
   0 <= id < @slots.size and every slot in @slots { @slots[id] <= slot }
 }
 
-// Whether every loop may sleep for as many slots as there are loops. The others then can't fill
-// them.
+// A slot is closed to a loop if it's booked, or if another loop may need to fall back on it.
+pub spec fn is_closed(slots: [Int], lanes: [Lane], id: Int, slot: Int) -> Bool {
+  slots.has(slot) or any owner in 0..min(lanes.size, slots.size) {
+    owner != id and slots[owner] < slot and lanes[owner].covers(slot)
+  }
+}
+
+pub spec fn are_closed(slots: [Int], lanes: [Lane], id: Int, from: Int, to: Int) -> Bool {
+  every slot in from..to { is_closed(slots, lanes, id, slot) }
+}
+
 pub spec fn is_roomy(max_sleeps: [Int]) -> Bool {
   every sleep in max_sleeps { sleep >= max_sleeps.size }
 }
 
-// A run of booked slots is no longer than the number of bookings.
-proof fn run_is_short(slots: [Int], from: Int, to: Int) {
-  require from <= to, every slot in from..to { slots.has(slot) }
-  claim to - from <= slots.size
+// One of the two reasons at the top of this file applies.
+spec fn has_room(slots: [Int], lanes: [Lane], max_sleeps: [Int]) -> Bool {
+  if lanes.is_empty() { return is_roomy(max_sleeps) }
+  lanes.size == slots.size
+    and pinwheel.are_sound(lanes, max_sleeps)
+    and every owner, kept in lanes {
+      every slot in slots {
+        if kept.covers(slot) { slot <= slots[owner] }
+      }
+    }
+}
 
-  pigeonhole(range_list(from, to), slot => slot, slots)
+// There is always an open slot within a loop's maximum.
+proof fn closed_run_is_short(slots: [Int], lanes: [Lane], max_sleeps: [Int], id: Int, end: Int) {
+  require 0 <= id < slots.size == max_sleeps.size and has_room(slots, lanes, max_sleeps)
+  require slots[id] < end and are_closed(slots, lanes, id, slots[id] + 1, end)
+  claim end <= slots[id] + max_sleeps[id]
+
+  now = slots[id]
+  if lanes.is_empty() {
+    // The run is all booked, and there are only as many bookings as loops.
+    pigeonhole(range_list(now, end), slot => slot, slots)
+  } else {
+    // The next slot in the loop's own lane is open.
+    own = lanes[id]
+    fallback = now + 1 + (own.remainder - now - 1).floor_mod(own.period)
+    prove own.covers(pinwheel.Slot { number: fallback }.number)
+    prove not is_closed(slots, lanes, id, fallback)
+  }
 }

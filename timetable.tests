@@ -42,3 +42,31 @@ test "a full link keeps every maximum" (count: u8, waits: List<u8>) {
   loops = 1 + Int(count) % 8
   expect_rules_hold(List.filled(loops, loops), waits)
 }
+
+test "slow loops can't crowd out a fast loop's maximum" {
+  var max_sleeps = List.filled(13, 64)
+  max_sleeps[each(0, 6, 12)] = each(2, 3, 5)
+
+  // Everyone asks for the same wait, which packs the slow loops into one unbroken run if it can.
+  expect_rules_hold(max_sleeps, List.filled(400, each(u8(0), u8(1), u8(20), u8(64))))
+}
+
+test "a lane's slots are lent while its loop sleeps, and kept after its next turn" {
+  var shared = timetable([2, 8, 8])
+  expect shared.lanes.map(kept => (kept.remainder, kept.period)) == [(0, 2), (1, 8), (5, 8)]
+  expect shared.slots == [2, 1, 3]
+  expect shared.book(1, 6) == 7  // Slots 4 and 6 are kept for loop 0, and 5 for loop 2.
+  expect shared.book(0, 4) == 4
+  expect shared.book(2, 11) == 11
+  expect shared.book(0, 5) == 5  // Loop 2 will be asleep.
+}
+
+test "any mix of maximums that's accepted is kept" (draws: List<u8>, waits: List<u8>) {
+  var max_sleeps: List<Int> = [2 + waits.size % 4]
+  for draw in draws {
+    more = max_sleeps + [1 + Int(draw) % 40]
+    if Timetable.new(more) is not none { max_sleeps = more }
+  }
+
+  expect_rules_hold(max_sleeps, waits.flat_map(wait => [wait % 3, wait, wait % 16]))
+}
