@@ -1,0 +1,103 @@
+// Runs simulated systems under a Link, and judges it by what happens to them.
+
+import coast { Booking, Link, Loop }
+import random { Rng }
+import ../samples
+
+// A system and what its controller has last been told.
+data Node {
+  model: Loop,
+  state: List<F64>,
+  command: List<F64>,
+  booking: Booking,
+  last_turn: Int = 0,
+}
+
+fn Node.is_within_tolerance(self) -> Bool {
+  // The package and this simulation round differently.
+  every i in 0..@state.size { @state[i].abs() <= @model.tolerance[i] * (1.0 + 1e-12) }
+}
+
+fn nodes_of(link: Link, loops: [Loop]) -> List<Node> {
+  List.filled_by(loops.size, id => {
+    model = loops[id]
+    state = model.a.map(_ => 0.0)
+    Node { model, state, command: model.gain.map(_ => 0.0), booking: link.booking(id) }
+  })
+}
+
+// Each node wakes when it was told to, without asking the link whose turn it is.
+fn take_turn(edit link: Link, edit nodes: List<Node>, slot: Int, is_lost: Bool) {
+  expect nodes.count(node => node.booking.slot == slot) <= 1
+  expect nodes.all(node => slot - node.last_turn <= node.model.max_sleep)
+
+  id = nodes.find_where(node => node.booking.slot == slot) else return
+  edit node = nodes[id]
+  node.last_turn = slot
+  if is_lost {
+    node.booking = link.miss(id, slot)
+  } else {
+    reply = link.update(id, slot, node.state)
+    (node.command, node.booking) = (reply.command, reply.next)
+  }
+
+  expect link.at_risk() == nodes.map(n => n.booking).filter(next => next.slot > next.deadline)
+}
+
+// Random loops, some with short maximums, and often more than the link has time for.
+fn crowd(edit rng: Rng) -> List<Loop> {
+  var loops = List<Loop>()
+  for _ in 0..1 + rng.below(12) {
+    max_sleep = 2 + rng.below(if rng.chance(0.2) { 4 } else { 40 })
+    more = loops + [Loop { ..samples.random_loop(edit rng, 3, max_sleep), memory: 1.0 }]
+    _ = Link(more) catch :too_crowded { continue }
+    loops = more
+  }
+
+  loops
+}
+
+test "no error leaves its tolerance without warning, under load and with lost turns" (seed: u32) {
+  var rng = random.new(seed)
+  loops = crowd(edit rng)
+  var link = Link(loops), nodes = nodes_of(link, loops)
+  for slot in 1..=120 {
+    for node in nodes {
+      is_promised = node.booking.status is :on_time or slot <= node.booking.deadline
+      expect node.is_within_tolerance() or not is_promised
+    }
+
+    take_turn(edit link, edit nodes, slot, rng.chance(0.1))
+    for edit node in nodes {
+      sign = if rng.chance(0.9) { 1.0 } else { -1.0 }
+      push = node.model.disturbance.map(bound => sign * bound)
+      node.state = samples.step(node.model, node.state, node.command, push)
+    }
+  }
+}
+
+test "a bound that's learned from a poor guess keeps nearly every slot within tolerance" {
+  var rng = random.new(each(0..4))
+  cart = Loop {
+    a: [[1.0, 0.01], [0.0, 1.0]],
+    b: [[0.00005], [0.01]],
+    gain: [[2.0, 2.5]],
+    tolerance: [0.2, 0.3],
+    disturbance: each([0.0, 0.0], [0.1, 0.1]),
+    max_sleep: 100,
+  }
+
+  loops = List.filled(5, cart)
+  var link = Link(loops), nodes = nodes_of(link, loops), outside = 0, turns = 0
+  for slot in 1..=10_000 {
+    if link.next_turn().slot == slot { turns += 1 }
+    take_turn(edit link, edit nodes, slot, false)
+    for edit node in nodes {
+      node.state = samples.step(node.model, node.state, node.command, [0.0, 0.007 * rng.normal()])
+      if not node.is_within_tolerance() { outside += 1 }
+    }
+  }
+
+  expect outside <= 5 * 10_000 / 100
+  expect turns <= 10_000 / 4
+}
