@@ -147,7 +147,8 @@ pub fn Link.update(edit self, id: Int, slot: Int, state: [F64]) -> Reply
   }
 
   @outlooks[due] = outlook
-  _ = @timetable.book(due, outlook.deadline)
+  sleep = @controllers[due].sleep(state, plan.command, plan.coast else 0)
+  _ = @timetable.book(due, slot + sleep)
   Reply { command: plan.command, next: @booking(due), surprise: plan.surprise }
 }
 

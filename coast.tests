@@ -6,7 +6,10 @@ test "an update returns the command, and books the last slot that's safe" {
 
   next = Booking { id: 0, slot: 13, deadline: 13, status: :on_time }
   expect link.update(0, 1, [4.0]) == Reply { command: [-0.5], next, surprise: none }
-  expect link.update(1, 2, [0.0, 0.0]).next.slot == 7
+
+  // The cart could coast for five slots, but after three it might be going too fast to stop.
+  expect link.update(1, 2, [0.0, 0.0]).next
+    == Booking { id: 1, slot: 5, deadline: 7, status: :on_time }
   expect link.next_turn().id == 1 and link.at_risk().is_empty()
 }
 

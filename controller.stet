@@ -2,8 +2,14 @@
 
 import ./forecast { Forecast }
 import ./model { Loop }
+import ./recovery { Swing }
 
-pub type Controller { pub readonly model: Loop, pub readonly bound: List<F64>, held: Held? = none }
+pub type Controller {
+  pub readonly model: Loop,
+  pub readonly bound: List<F64>,
+  swings: List<Swing>,
+  held: Held? = none,
+}
 
 // The last measurement, and the command that has been held since then.
 type Held { slot: Int, state: List<F64>, command: List<F64> }
@@ -27,7 +33,7 @@ BadMeasurement is Shown {
 pub fn Controller.new(take model: Loop) -> Controller {
   require model.flaw() is none
 
-  Controller { bound: model.disturbance, model }
+  Controller { bound: model.disturbance, swings: recovery.swings(model), model }
 }
 
 pub fn Controller.measure(edit self, slot: Int, state: [F64]) -> Plan fails BadMeasurement {
@@ -52,6 +58,11 @@ pub fn Controller.measure(edit self, slot: Int, state: [F64]) -> Plan fails BadM
 
 pub fn Controller.coast(self, state: [F64], command: [F64]) -> Int? {
   forecast.coast(@model, state, command, @bound)
+}
+
+// How many slots of a coast it's wise to use.
+pub fn Controller.sleep(self, state: [F64], command: [F64], coast: Int) -> Int {
+  recovery.sleep(@model, @swings, state, command, @bound, coast)
 }
 
 fn Controller.surprise(self, slot: Int, state: [F64]) -> List<F64>? {

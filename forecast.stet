@@ -9,7 +9,7 @@ import ./model { Loop }
 
 pub type Forecast {
   // The state, if there has been no disturbance.
-  expected: List<F64>,
+  pub readonly expected: List<F64>,
   // reach[i][j] is how far state i can have been moved by a disturbance of 1 a slot on state j.
   reach: Matrix,
   // echoes[j] is what has become of a push of 1 on state j in the first slot. It's a column of a^k.
@@ -36,6 +36,11 @@ pub fn Forecast.advance(edit self, model: Loop) {
     for i, echo in @echoes[j] { @reach[i][j] += echo.abs() }
     matrix.transform(model.a, edit @echoes[j], edit @scratch)
   }
+}
+
+// How far each state can be from where it's expected.
+pub fn Forecast.spread(self, bound: [F64]) -> List<F64> {
+  @reach.map(row => matrix.dot(row, bound))
 }
 
 // A forecast that has overflowed to NaN fails the comparison, and so counts as outside.

@@ -29,3 +29,9 @@ pub fn transform(matrix: Matrix, edit vector: List<F64>, edit scratch: List<F64>
   for row in matrix { scratch.push(dot(row, vector)) }
   swap(edit vector, edit scratch)
 }
+
+pub fn product(left: Matrix, right: Matrix) -> Matrix {
+  width = right.first()?.size else 0
+  columns = List.filled_by(width, j => right.map(row => row[j]))
+  left.map(row => columns.map(column => dot(row, column)))
+}

@@ -32,23 +32,23 @@ fn machines() -> List<Machine> {
 
   oven = Loop { ..tank, a: [[0.999]], gain: [[0.5]], tolerance: [2.0], max_sleep: 300 }
 
-  // These two have a position and a speed. The pendulum falls over if it's left alone.
+  // These two have a position and a speed, which is free. The pendulum falls if it's left alone.
   cart = Loop {
     a: [[1.0, 0.01], [0.0, 1.0]],
     b: [[0.00005], [0.01]],
     gain: [[2.0, 2.5]],
-    tolerance: [0.2, 0.3],
+    tolerance: [0.2, F64.infinity()],
     disturbance: [0.0, 0.002],
-    max_sleep: 100,
+    max_sleep: 300,
   }
 
   pendulum = Loop {
     a: [[1.0005, 0.01], [0.1, 1.0005]],
     b: [[0.00005], [0.01]],
     gain: [[20.0, 6.0]],
-    tolerance: [0.1, 0.3],
+    tolerance: [0.1, F64.infinity()],
     disturbance: [0.0, 0.003],
-    max_sleep: 50,
+    max_sleep: 100,
   }
 
   [

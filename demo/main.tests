@@ -7,10 +7,10 @@ test "the demo's machines ride out the storm on a twentieth of the slots" {
   expect stdout.out.utf8_lossy().lines() == [
     "           updates a second",
     "            calm   storm   after   at risk   worst error",
-    "pendulum     2.6     3.9     2.6         0           75%",
-    "cart         1.2     2.0     1.2         0           74%",
+    "pendulum     2.7     3.2     2.7         0           69%",
+    "cart         1.2     2.9     1.2         0           94%",
     "tank         0.5     0.8     0.6         0           85%",
     "oven         0.4     0.3     0.4         0           50%",
-    "The loops used 306 of the link's 6000 slots.",
+    "The loops used 314 of the link's 6000 slots.",
   ]
 }

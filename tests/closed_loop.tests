@@ -101,3 +101,24 @@ test "a bound that's learned from a poor guess keeps nearly every slot within to
   expect outside <= 5 * 10_000 / 100
   expect turns <= 10_000 / 4
 }
+
+// Coasting right up to the deadline took this pendulum to nearly twice its tolerance.
+test "a loop whose speed is free isn't left to reach its tolerance too fast to stop" {
+  var rng = random.new(each(0..4))
+  pendulum = Loop {
+    a: [[1.0005, 0.01], [0.1, 1.0005]],
+    b: [[0.00005], [0.01]],
+    gain: [[20.0, 6.0]],
+    tolerance: [0.1, F64.infinity()],
+    disturbance: [0.0, 0.003],
+    max_sleep: 1000,
+  }
+
+  var link = Link([pendulum]), nodes = nodes_of(link, [pendulum])
+  for slot in 1..=5000 {
+    take_turn(edit link, edit nodes, slot, false)
+    edit node = nodes[0]
+    node.state = samples.step(pendulum, node.state, node.command, [0.0, 0.002 * rng.float()])
+    expect node.is_within_tolerance() and node.booking.status is :on_time
+  }
+}

@@ -1,0 +1,84 @@
+// Finds when a loop should wake, so that its next command isn't too late to help.
+//
+// A cart that coasts right up to its tolerance at speed will cross it, whatever it's told there. So
+// a loop aims to wake while feedback in every slot could still hold it. This is a rule of thumb,
+// which only ever brings a turn forward. No deadline depends on it.
+
+import ./forecast { Forecast }
+import ./matrix { Matrix }
+import ./model { Loop }
+
+// Feedback is taken not to settle if it hasn't done so in 2^40 slots.
+const max_doublings = 40
+const settled = 1e-9
+
+// Some time after feedback takes over at the state x, one of the states will be `weights` times x.
+pub data Swing { weights: List<F64>, tolerance: F64 }
+
+// Samples the swings after 1, 2, 3, 4, 6, 8, 12 and so on slots of feedback. There are none if the
+// feedback doesn't settle, since waking early would then use up slots without saving the loop.
+pub fn swings(model: Loop) -> List<Swing> {
+  var found = List<Swing>(), power = closed_loop(model)
+  for _ in 0..max_doublings {
+    if power.all(row => row.all(x => x.abs() < settled)) { return found }
+    squared = matrix.product(power, power)
+    for response in [power, matrix.product(squared, power)] {
+      for i, weights in response {
+        swing = Swing { weights, tolerance: model.tolerance[i] }
+        if swing.can_cross(model.tolerance) { found.push(swing) }
+      }
+    }
+
+    power = squared
+  }
+
+  []
+}
+
+// What one slot does to the state if the command is fresh.
+fn closed_loop(model: Loop) -> Matrix {
+  feedback = matrix.product(model.b, model.gain)
+  List.filled_by(
+    model.a.size,
+    i => List.filled_by(model.a.size, j => model.a[i][j] - feedback[i][j]),
+  )
+}
+
+// Whether any state that's within tolerance could swing outside it.
+fn Swing.can_cross(self, tolerances: [F64]) -> Bool {
+  var furthest = 0.0
+  for j, weight in @weights {
+    if weight != 0.0 { furthest += weight.abs() * tolerances[j] }
+  }
+
+  furthest > @tolerance
+}
+
+// Returns how many slots of its coast the loop can use, and still be caught at the end of each.
+pub fn sleep(
+  model: Loop,
+  swings: [Swing],
+  state: [F64],
+  command: [F64],
+  bound: [F64],
+  coast: Int,
+) -> Int {
+  require coast >= 0
+  claim 0 <= result <= coast
+
+  if swings.is_empty() { return coast }
+  var ahead = Forecast(model, state, command)
+  for slots in 0..coast {
+    ahead.advance(model)
+    spread = ahead.spread(bound)
+    if not swings.all(swing => swing.is_safe(ahead.expected, spread)) { return slots }
+  }
+
+  coast
+}
+
+fn Swing.is_safe(self, expected: [F64], spread: [F64]) -> Bool {
+  var furthest = matrix.dot(@weights, expected).abs()
+  for j, weight in @weights { furthest += weight.abs() * spread[j] }
+  furthest <= @tolerance
+}
