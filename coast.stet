@@ -61,7 +61,7 @@ OutOfTurn is Shown {
 
 pub type Link { controllers: List<Controller>, outlooks: List<Outlook>, timetable: Timetable }
   claim @controllers.size == @outlooks.size == @timetable.slots.size
-  claim every id, each_one in @controllers { @timetable.max_sleeps[id] == each_one.model.max_sleep }
+  claim every id, member in @controllers { @timetable.max_sleeps[id] == member.model.max_sleep }
 
 // A loop's deadline, and what to blame if its booking is later than that.
 type Outlook { deadline: Int, blame: Risk }
@@ -71,6 +71,12 @@ pub fn Link.new(loops: [Loop]) -> Link fails BadSetup {
     result.size() == loops.size and every id, given in loops {
       result.max_sleep(id) == given.max_sleep and 0 < result.booking(id).slot <= given.max_sleep
     }
+  }
+
+  // A link is never too crowded if each loop may sleep for as many slots as there are loops.
+  claim if loops.size > 0
+      and loops.all(given => given.flaw() is none and given.max_sleep >= loops.size) {
+    succeeds
   }
 
   if loops.is_empty() { fail :no_loops }
@@ -124,6 +130,7 @@ pub fn Link.disturbance_bound(self, id: Size) -> [F64] {
 // Takes the measurement that a loop made in its turn, and returns its command and its next turn.
 pub fn Link.update(edit self, id: Int, slot: Int, state: [F64]) -> Reply
     fails OutOfTurn | BadMeasurement {
+  claim (fails OutOfTurn) == not (old self).is_next(id, slot)
   claim if fails { identical(self, old self) }
   claim if succeeds {
     took_turn(old self, self, id, slot) and result.next == @booking(id)
@@ -134,8 +141,17 @@ pub fn Link.update(edit self, id: Int, slot: Int, state: [F64]) -> Reply
     result.next.deadline == slot + (@controllers[id].coast(state, result.command) else 0)
   }
 
+  // A loop is at risk only if no slot by its deadline was open, and it then gets the earliest one.
+  claim if succeeds and result.next.status is :at_risk(_) {
+    (old @timetable).is_full_until(id, result.next.slot)
+  }
+
   claim if succeeds and result.surprise is some(surprise) {
     controller.answers((old self).disturbance_bound(id), surprise, @disturbance_bound(id))
+  }
+
+  claim every other in 0..@size() {
+    other == id or identical(@disturbance_bound(other), (old self).disturbance_bound(other))
   }
 
   due = @check_turn(id, slot)
@@ -155,13 +171,14 @@ pub fn Link.update(edit self, id: Int, slot: Int, state: [F64]) -> Reply
 // Ends a turn that brought no usable measurement, and books the earliest open slot for a retry. The
 // loop is taken to be still holding its last command, so its deadline stays as it was.
 pub fn Link.miss(edit self, id: Int, slot: Int) -> Booking fails OutOfTurn {
-  claim fails == (id != (old self).next_turn().id or slot != (old self).next_turn().slot)
+  claim fails == not (old self).is_next(id, slot)
   claim if fails { identical(self, old self) }
   claim if succeeds {
     took_turn(old self, self, id, slot) and result == @booking(id)
   }
 
   claim if succeeds { result.deadline == (old self).booking(id).deadline }
+  claim identical(@controllers, old @controllers)
 
   due = @check_turn(id, slot)
   @outlooks[due].blame = :missed
@@ -176,6 +193,10 @@ fn Link.check_turn(self, id: Int, slot: Int) -> Size fails OutOfTurn {
 }
 
 pub spec fn Link.max_sleep(self, id: Int) -> Int { @controllers[id].model.max_sleep }
+
+pub spec fn Link.is_next(self, id: Int, slot: Int) -> Bool {
+  id == @next_turn().id and slot == @next_turn().slot
+}
 
 // What every turn does to the bookings.
 pub spec fn took_turn(before: Link, after: Link, id: Int, slot: Int) -> Bool {

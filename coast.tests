@@ -91,3 +91,23 @@ test "a fast loop can share the link with more slow ones than its maximum has sl
     if turn.id == 0 { last_turn = turn.slot }
   }
 }
+
+test "any numbers at all are refused or booked" (n: [F64; 10], measured: List<(F64, F64)>) {
+  model = Loop {
+    a: [[n[0], n[1]], [n[2], n[3]]],
+    b: [[n[4]], [n[5]]],
+    gain: [[n[6], n[7]]],
+    tolerance: [n[8].abs(), F64.infinity()],
+    disturbance: [0.0, n[9].abs()],
+    max_sleep: 20,
+  }
+
+  var link = Link([model]) catch :bad_loop(_, _) { return }
+  for (x, y) in measured {
+    slot = link.next_turn().slot
+    reply = link.update(0, slot, [x, y]) catch BadMeasurement(_) { continue }
+    expect reply.command[0].is_finite() and slot < reply.next.slot <= slot + 20
+    expect x.abs() <= n[8].abs() or reply.next.status == :at_risk(:out_of_tolerance)
+    expect link.disturbance_bound(0).all(bound => bound.is_finite() and bound >= 0.0)
+  }
+}

@@ -61,11 +61,11 @@ pub fn Timetable.due(self) -> Size {
   @slots.find_min_by(slot => slot) else panic("a timetable has at least one loop")
 }
 
-// Ends a loop's turn, and books its next. That's the latest open slot by the deadline, which saves
+// Ends a loop's turn, and books its next. That's the latest open slot by the target, which saves
 // the most battery and leaves the nearest slots for urgent loops. Failing that, it's the earliest.
-pub fn Timetable.book(edit self, id: Size, deadline: Int) -> Int {
+pub fn Timetable.book(edit self, id: Size, target: Int) -> Int {
   proved require id < @slots.size and @is_due(id)
-  require deadline - @slots[id] <= @max_sleeps[id]
+  require target - @slots[id] <= @max_sleeps[id]
   claim @now == old @slots[id] and @max_sleeps == old @max_sleeps and @lanes == old @lanes
   claim @slots[id] == result
     and every other in 0..@slots.size { other == id or @slots[other] == old @slots[other] }
@@ -73,38 +73,38 @@ pub fn Timetable.book(edit self, id: Size, deadline: Int) -> Int {
   // No loop sleeps past its maximum.
   claim @now < result <= @now + @max_sleeps[id]
 
-  // A deadline is missed only if no slot up to it is open, and then by as little as possible.
-  claim if result > deadline { are_closed(old @slots, @lanes, id, @now + 1, result) }
+  // A target is missed only if no slot up to it is open, and then by as little as possible.
+  claim if result > target { (old self).is_full_until(id, result) }
 
   // A loop is woken no earlier than it has to be.
-  claim are_closed(old @slots, @lanes, id, result + 1, deadline + 1)
+  claim are_closed(old @slots, @lanes, id, result + 1, target + 1)
 
   now = @slots[id]
-  slot = choose(@slots, @lanes, @max_sleeps, id, deadline)
+  slot = choose(@slots, @lanes, @max_sleeps, id, target)
   @now = now
   @slots[id] = slot
   slot
 }
 
-fn choose(slots: [Int], lanes: [Lane], max_sleeps: [Int], id: Size, deadline: Int) -> Int {
+fn choose(slots: [Int], lanes: [Lane], max_sleeps: [Int], id: Size, target: Int) -> Int {
   proved require id < slots.size == max_sleeps.size and has_room(slots, lanes, max_sleeps)
-  proved require deadline - slots[id] <= max_sleeps[id]
+  proved require target - slots[id] <= max_sleeps[id]
   claim slots[id] < result <= slots[id] + max_sleeps[id] and not is_closed(slots, lanes, id, result)
-  claim if result > deadline { are_closed(slots, lanes, id, slots[id] + 1, result) }
-  claim are_closed(slots, lanes, id, result + 1, deadline + 1)
+  claim if result > target { are_closed(slots, lanes, id, slots[id] + 1, result) }
+  claim are_closed(slots, lanes, id, result + 1, target + 1)
 
   now = slots[id]
-  if deadline > now {
-    for slot in reverse now + 1..deadline + 1 {
-      invariant are_closed(slots, lanes, id, slot, deadline + 1)
+  if target > now {
+    for slot in reverse now + 1..target + 1 {
+      invariant are_closed(slots, lanes, id, slot, target + 1)
 
       if is_open(slots, lanes, id, slot) { return slot }
     }
   }
 
-  var slot = max(now, deadline) + 1
+  var slot = max(now, target) + 1
   while not is_open(slots, lanes, id, slot) {
-    invariant now < slot and deadline < slot and are_closed(slots, lanes, id, now + 1, slot)
+    invariant now < slot and target < slot and are_closed(slots, lanes, id, now + 1, slot)
 
     slot += 1
   }
@@ -127,6 +127,11 @@ fn is_open(slots: [Int], lanes: [Lane], id: Size, slot: Int) -> Bool {
 
 pub spec fn Timetable.is_due(self, id: Int) -> Bool {
   0 <= id < @slots.size and every slot in @slots { @slots[id] <= slot }
+}
+
+// Whether none of the slots after a loop's turn, and before `end`, is open to it.
+pub spec fn Timetable.is_full_until(self, id: Int, end: Int) -> Bool {
+  are_closed(@slots, @lanes, id, @slots[id] + 1, end)
 }
 
 // A slot is closed to a loop if it's booked, or if another loop may need to fall back on it.
