@@ -1,0 +1,40 @@
+// Times a link's setup and its updates.
+
+import coast { Link, Loop }
+
+// Four states, which can coast for the whole maximum if they start at zero.
+fn calm(max_sleep: Int) -> Loop {
+  Loop {
+    a: [[0.9, 0.1, 0.0, 0.0], [0.0, 0.9, 0.1, 0.0], [0.0, 0.0, 0.9, 0.1], [0.0, 0.0, 0.0, 0.999]],
+    b: [[0.0], [0.0], [0.0], [0.1]],
+    gain: [[0.1, 0.1, 0.1, 0.1]],
+    tolerance: [1.0, 1.0, 1.0, 1.0],
+    disturbance: [0.0001, 0.0001, 0.0001, 0.0001],
+    max_sleep,
+  }
+}
+
+fn time(name: Str, loops: [Loop], error: F64, updates: Int) {
+  start = Clock.monotonic()
+  var link = Link(loops)
+  ready = Clock.monotonic()
+  for _ in 0..updates {
+    turn = link.next_turn()
+    _ = link.update(turn.id, turn.slot, [error, 0.0, 0.0, 0.0])
+  }
+
+  each_update = (Clock.monotonic() - ready) / updates
+  Console.print("{name}: {ready - start} to set up, {each_update} an update")
+}
+
+fn main() {
+  time("20 loops that sleep for 100 slots", List.filled(20, calm(100)), 0.0, 100_000)
+  time("1 loop that sleeps for a million slots", [calm(1_000_000)], 0.0, 5)
+  for count in [100, 1000] {
+    crowd = List.filled(count, calm(count * 2))
+    time("{count} calm loops", crowd, 0.0, 2 * count)
+    time("{count} loops, all at risk", crowd, 2.0, 2 * count)
+    time("{count} calm loops and a fast one", crowd + [calm(4)], 0.0, 2 * count)
+    time("{count} loops and a fast one, all at risk", crowd + [calm(4)], 2.0, 2 * count)
+  }
+}
