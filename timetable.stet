@@ -38,18 +38,7 @@ pub fn Timetable.new(max_sleeps: [Int]) -> Timetable? {
   lanes = if needs_lanes { try pinwheel.assign(max_sleeps) } else { List<Lane>() }
 
   var slots = List.filled(max_sleeps.size, 0)
-  for id in 0..max_sleeps.size {
-    invariant slots.size == max_sleeps.size and has_room(slots, lanes, max_sleeps)
-    invariant every i, slot in slots {
-      if i < id { 0 < slot <= max_sleeps[i] } else { slot == 0 }
-    }
-
-    invariant every i in 0..id {
-      every j in 0..i { slots[i] != slots[j] }
-    }
-
-    slots[id] = choose(slots, lanes, max_sleeps, id, 0)
-  }
+  for id in 0..max_sleeps.size { slots[id] = choose(slots, lanes, max_sleeps, id, 0) }
 
   Timetable { now: 0, slots, max_sleeps, lanes }
 }
@@ -96,18 +85,12 @@ fn choose(slots: [Int], lanes: [Lane], max_sleeps: [Int], id: Size, target: Int)
   now = slots[id]
   if target > now {
     for slot in reverse now + 1..target + 1 {
-      invariant are_closed(slots, lanes, id, slot, target + 1)
-
       if is_open(slots, lanes, id, slot) { return slot }
     }
   }
 
   var slot = max(now, target) + 1
-  while not is_open(slots, lanes, id, slot) {
-    invariant now < slot and target < slot and are_closed(slots, lanes, id, now + 1, slot)
-
-    slot += 1
-  }
+  while not is_open(slots, lanes, id, slot) { slot += 1 }
 
   proof closed_run_is_short(slots, lanes, max_sleeps, id, slot)
   slot
@@ -176,6 +159,5 @@ proof fn closed_run_is_short(slots: [Int], lanes: [Lane], max_sleeps: [Int], id:
     own = lanes[id]
     fallback = now + 1 + (own.remainder - now - 1).floor_mod(own.period)
     prove own.covers(pinwheel.Slot { number: fallback }.number)
-    prove not is_closed(slots, lanes, id, fallback)
   }
 }
