@@ -12,3 +12,13 @@
 4. A surprise larger than the disturbance bound raises that bound at once, before the next sleep is worked out.
 5. If the model is right and the disturbance stays within its bound, the error stays within tolerance up to the deadline.
 6. A call that's refused changes nothing.
+
+## Other rules
+- Every loop is reported as at risk until its first measurement, since nothing can be predicted for it.
+- An error that exactly equals its tolerance is within it.
+- A loop that's measured outside its tolerance is at risk, even if its command would bring it back in one slot.
+- A missed turn counts as waking, so the maximum sleep starts again from it. The deadline doesn't move, so the retry is usually at risk.
+- A loop that stays silent is retried for as long as the link runs. It holds one booking at a time, like any other.
+- Slots go to whoever asks first. No loop has priority.
+- If a forecast has overflowed, as an unstable loop's does after a long silence, the next measurement has no surprise and leaves the bound as it was.
+- Sensor noise and errors in the model count as disturbance.

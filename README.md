@@ -1,2 +1,75 @@
 # coast
-Tells each feedback loop how long it may coast before its next measurement and command, and shares scarce communication slots among the loops.
+Battery-powered controllers on a shared link can't afford to report at a fixed fast rate. This package tells each feedback loop how long it may coast, and shares the link's slots among the loops.
+
+Give each loop a small linear model, a feedback gain and a tolerance. After each measurement you get a command to hold and a booked slot for the next update. The sleep is predicted from a disturbance bound that's learned from past surprises, and a loop that can't be fitted in is flagged. The package reads no clock and sends nothing.
+
+## Using it
+Add this folder to your program with `stet add DIR control/coast`.
+
+```stet
+import control/coast { Link, Loop }
+
+fn main() {
+  // In each slot, the level's error x becomes x + 0.01 u, plus a disturbance. The command u is -x.
+  tank = Loop {
+    a: [[1.0]],
+    b: [[0.01]],
+    gain: [[1.0]],
+    tolerance: [1.0],
+    disturbance: [0.004],
+    max_sleep: 200,
+  }
+
+  var link = Link([tank, tank])
+  for level in [0.5, 0.0, 0.1, 1.2] {
+    turn = link.next_turn()  // A real program waits for turn.slot, and hears from loop turn.id.
+    reply = link.update(turn.id, turn.slot, [level])
+    Console.print("slot {turn.slot}: tank {turn.id} holds {reply.command} until {reply.next.slot}")
+    if reply.next.status is :at_risk(why) { Console.print("  at risk: {why}") }
+  }
+}
+```
+```text
+slot 1: tank 0 holds [-0.5] until 167
+slot 2: tank 1 holds [0] until 202
+slot 167: tank 0 holds [-0.1] until 344
+slot 202: tank 1 holds [-1.2] until 203
+  at risk: out_of_tolerance
+```
+
+| Call | What it does |
+|-|-|
+| `Link(loops)` | Checks the loops and books their first turns, from slot 1. A loop's id is its place in the list. |
+| `next_turn()` | Returns the earliest booking: an id, a slot, a deadline and a status. |
+| `update(id, slot, state)` | Takes that turn's measurement. Returns the command, the next booking and the surprise. |
+| `miss(id, slot)` | Ends a turn that brought no usable measurement, and books a retry. |
+| `booking(id)`, `at_risk()` | Return one loop's booking, or all those that are later than their deadlines. |
+| `disturbance_bound(id)` | Returns the bound that has been learned for each state. |
+
+End every turn, in order, with `update` or `miss`. A controller that gets no reply should hold its command and keep listening, since it doesn't yet know its next slot. [model.stet](model.stet) describes a Loop's fields, and [coast.stet](coast.stet) the replies and failures.
+
+[demo/main.stet](demo/main.stet) runs a pendulum, a cart, a tank and an oven through a storm. They stay within tolerance on 314 of the link's 6,000 slots.
+
+## How it decides
+- **The model** is for one slot, with each state measured from its set point. If yours is `dx/dt = F x + G u` and a slot lasts a short time h, use `a = I + h F` and `b = h G`. A command takes effect in its measurement's slot, and isn't limited in size.
+- **The deadline** is the last slot up to which the worst disturbance within the bound leaves every state within tolerance. It's never more than `max_sleep` away.
+- **The surprise** is how far a measurement is from its forecast, as a steady disturbance per slot on each state. The new bound is the largest of twice the surprise, 95% of the old bound and zero. Change those by `headroom`, `memory` and `least_disturbance`. A bound only knows the past, so a sudden larger push can take a sleeping loop out of tolerance before anyone sees it.
+- **The booking** is the latest open slot by the deadline. It's earlier if the loop would by then be moving too fast for its feedback to stop it. If no slot by the deadline is open, the loop is at risk, and gets the earliest one.
+- **Maximums** are always kept. If any is less than the number of loops, some slots are kept free for that, and so aren't open to other loops. Otherwise every unbooked slot is open. `Link` accepts loops if every `max_sleep` is at least their number, or if the sum of `1 / max_sleep` is at most a half. It accepts many other sets too, and refuses the rest as `too_crowded`.
+
+An update's work grows with the slots that it predicts, so `max_sleep` is also its limit, and shouldn't be astronomical. With four states, [bench/main.stet](bench/main.stet) measures about 40 µs an update for 20 loops that sleep for 100 slots, 1 ms for 1,000 loops, and 2 s for a sleep of a million slots. Setting up 1,000 loops takes up to a second, and that grows with the cube of their number.
+
+## What's proved
+These hold for every call that returns.
+- No slot is booked for two loops. Turns come in order, and one loop's turn never moves another's booking.
+- A loop's first turn, and each one after an update or a miss, is within its `max_sleep`.
+- A booking is marked on time exactly if it's by its deadline, and `at_risk()` lists every one that isn't. An update marks a loop as at risk only if no slot by its deadline was open.
+- If a reply's surprise is larger than a state's bound, the bound has been raised to cover it (up to the largest float), and that reply's deadline is predicted from the new bound.
+- A call that's refused changes nothing.
+- Loops that pass the checks on their fields are accepted, if every `max_sleep` is at least their number.
+
+## What's only tested
+- That the deadline is right. It's compared with a search of every extreme disturbance, and simulated systems on a crowded, lossy link stay within tolerance up to their deadlines. It's worked out in floats, so it can be off by a rounding error.
+- The command, the size of a surprise, how a bound fades, and waking early to stop in time.
+- The checks on loops and measurements, and that loops which need up to half the slots are accepted.
+- That no call panics. Indexes and sums are checked at run time, and `booking` and `disturbance_bound` panic on an id that's not in the link.
