@@ -1,4 +1,4 @@
-import ./samples { cart, tank }
+import ./samples { cart, mixer, tank }
 
 test "an update returns the command, and books the last slot that's safe" {
   var link = Link([tank(), cart()])
@@ -11,6 +11,19 @@ test "an update returns the command, and books the last slot that's safe" {
   expect link.update(1, 2, [0.0, 0.0]).next
     == Booking { id: 1, slot: 5, deadline: 7, status: :on_time }
   expect link.next_turn().id == 1 and link.at_risk().is_empty()
+}
+
+test "a loop with two commands gets each in its place, and is forecast under both" {
+  var link = Link([mixer()])
+  reply = link.update(0, 1, [8.0, -4.0, 8.0])
+  expect reply.command == [-0.5, 0.75]
+
+  // The levels move by -0.5, 1.5 and -0.25 a slot. The second could pass 128 after 52 slots.
+  expect reply.next == Booking { id: 0, slot: 53, deadline: 53, status: :on_time }
+
+  // They should be at -18, 74 and -5 by then.
+  expect link.update(0, 53, [34.0, 61.0, -5.0]).surprise == [1.0, 0.25, 0.0]
+  expect link.disturbance_bound(0) == [2.0, 0.95, 1.9]
 }
 
 test "a loop whose deadline is taken wakes earlier" {
@@ -67,12 +80,33 @@ test "a bad setup is refused" {
   expect "{BadSetup.bad_loop(1, :max_sleep)}" == "loop 1: max_sleep must be at least 1"
 }
 
+test "a refusal says what was wrong" {
+  expect "{BadSetup.no_loops}" == "a link needs at least one loop"
+  expect "{BadSetup.too_crowded}".contains("max_sleep")
+  expect "{OutOfTurn { id: 1, slot: 2 }}" == "the next turn is loop 1's, in slot 2"
+  expect "{BadMeasurement.not_finite}" == "the measurement has a number that isn't finite"
+}
+
 test "a missed turn is retried at once, and is at risk once its deadline has gone" {
   var link = Link([tank(), tank(max_sleep: 15)])
   _ = link.update(0, 1, [0.0])
   _ = link.update(1, 2, [0.0])
   expect link.miss(1, 16) == Booking { id: 1, slot: 18, deadline: 17, status: :at_risk(:missed) }
   expect link.miss(1, 16) fails OutOfTurn { id: 0, slot: 17 }
+}
+
+test "a missed turn is retried at once, even if its deadline is further off" {
+  var link = Link([cart()])
+  expect link.update(0, 1, [0.0, 0.0]).next
+    == Booking { id: 0, slot: 4, deadline: 6, status: :on_time }
+  expect link.miss(0, 4) == Booking { id: 0, slot: 5, deadline: 6, status: :on_time }
+  expect link.miss(0, 5) == Booking { id: 0, slot: 6, deadline: 6, status: :on_time }
+  expect link.miss(0, 6) == Booking { id: 0, slot: 7, deadline: 6, status: :at_risk(:missed) }
+}
+
+test "a first turn can be missed too" {
+  var link = Link([tank(), tank()])
+  expect link.miss(0, 1) == Booking { id: 0, slot: 3, deadline: 0, status: :at_risk(:missed) }
 }
 
 test "a surprise is spread over the whole time since the last measurement" {

@@ -1,5 +1,5 @@
 import random
-import ./samples { cart, tank }
+import ./samples { cart, mixer, tank }
 
 test "the first measurement is planned with the user's guess" {
   var controller = Controller(tank())
@@ -31,6 +31,13 @@ test "a bound fades while nothing is surprising, but not below its floor" {
   }
 }
 
+test "each state's bound fades to a floor of its own" {
+  floors: List<F64> = [0.25, 0.0, 1.5]
+  var controller = Controller(Loop { ..mixer(), memory: 0.5, least_disturbance: floors })
+  for slot in 0..4 { _ = controller.measure(slot, [0.0, 0.0, 0.0]) }
+  expect controller.bound == [0.25, 0.125, 1.5]
+}
+
 test "a steady disturbance is learned from a guess of zero" {
   model = Loop { ..tank(), a: [[0.5]], disturbance: [0.0], headroom: 1.0 }
   var controller = Controller(model), state: List<F64> = [4.0]
@@ -49,6 +56,12 @@ test "a bad measurement is refused, and leaves nothing behind" {
   expect controller.measure(1, [0.0]) == Plan { command: [0.0], coast: 16, surprise: none }
 }
 
+test "one bad number among good ones is enough to refuse a measurement" {
+  var controller = Controller(Loop { ..mixer(), gain: [[0.0, 0.0, 0.0], [0.0, 0.0, 4.0]] })
+  expect controller.measure(1, [0.0, F64.nan(), 0.0]) fails :not_finite
+  expect controller.measure(1, [0.0, 0.0, F64.max_value()]) fails :too_large
+}
+
 test "a bound recovers from the wildest glitch" {
   var controller = Controller(Loop { ..tank(), memory: 0.25 })
   _ = controller.measure(1, [-F64.max_value()])
@@ -60,7 +73,9 @@ test "a bound recovers from the wildest glitch" {
 
 test "an unstable loop that's heard from after a very long time keeps its bound" {
   var controller = Controller(Loop { ..tank(), a: [[2.0]] })
-  _ = controller.measure(1, [1.0])
+
+  // From zero, the expected state stays at zero, and only the disturbance's reach overflows.
+  _ = controller.measure(1, [each(1.0, 0.0)])
   expect controller.measure(5000, [0.0]) == Plan { command: [0.0], coast: 4, surprise: none }
   expect controller.bound == [0.5]
 }

@@ -12,6 +12,10 @@ test "a disturbance on the speed builds up in the position" {
   expect coast(cart(), [0.0, 0.0], [0.0], [0.0, 1.0]) == 5
 }
 
+test "a long coast still ends at the tolerance" {
+  expect coast(tank(max_sleep: 10_000), [0.0], [0.0], [1.0 / 1024.0]) == 8192
+}
+
 test "a calm loop coasts for its maximum" {
   expect coast(tank(max_sleep: 7), [0.0], [0.0], [0.0]) == 7
 }

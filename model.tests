@@ -1,9 +1,10 @@
-import ./samples { cart, tank }
+import ./samples { cart, mixer, tank }
 
 expect tank().flaw() is none
 expect cart().flaw() is none
 expect tank().command([4.0]) == [-0.5]
 expect cart().command([8.0, -4.0]) == [0.5]
+expect mixer().command([8.0, -4.0, 8.0]) == [-0.5, 0.75]
 
 test "a field of the wrong shape is named" {
   expect Loop { ..cart(), a: [] }.flaw() == :a
@@ -35,4 +36,16 @@ test "a setting for learning that's out of range is refused" {
   expect Loop { ..tank(), least_disturbance: [each(-0.1, 0.6)] }.flaw() == :least_disturbance
   expect Loop { ..tank(), headroom: each(0.9, F64.infinity(), F64.nan()) }.flaw() == :headroom
   expect Loop { ..tank(), memory: each(-0.1, 1.1, F64.nan()) }.flaw() == :memory
+}
+
+test "each state's numbers are checked, and not just the first state's" {
+  at = each(0..3)
+  var model = mixer()
+  model.tolerance[at] = 0.0
+  expect model.flaw() == :tolerance
+
+  var least = mixer().disturbance
+  expect Loop { ..mixer(), least_disturbance: least }.flaw() is none
+  least[at] += 0.125
+  expect Loop { ..mixer(), least_disturbance: least }.flaw() == :least_disturbance
 }

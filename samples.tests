@@ -1,5 +1,5 @@
-// Loops for the tests, and a simulation of the systems that they describe. The numbers in tank and
-// cart are exact in binary, so answers can be worked out by hand.
+// Loops for the tests, and a simulation of the systems that they describe. The numbers in tank,
+// cart and mixer are exact in binary, so answers can be worked out by hand.
 
 import random { Rng }
 import ./model { Loop }
@@ -17,6 +17,18 @@ pub fn cart() -> Loop {
     gain: [[0.0625, 0.25]],
     tolerance: [10.0, F64.infinity()],
     disturbance: [0.0, 1.0],
+    max_sleep: 100,
+  }
+}
+
+// Three levels and two pumps, which both draw from the third. No two states or commands are alike.
+pub fn mixer() -> Loop {
+  Loop {
+    a: [[1.0, 0.0, 0.0], [0.0, 1.0, 0.0], [0.0, 0.0, 1.0]],
+    b: [[1.0, 0.0], [0.0, 2.0], [-1.0, -1.0]],
+    gain: [[0.125, 0.0, -0.0625], [0.0, 0.25, 0.03125]],
+    tolerance: [64.0, 128.0, 256.0],
+    disturbance: [0.5, 1.0, 2.0],
     max_sleep: 100,
   }
 }
