@@ -44,6 +44,16 @@ pub fn step(model: Loop, state: [F64], command: [F64], disturbance: [F64]) -> Li
   next
 }
 
+// What becomes of a push of 1 on one state. Item k is the state k slots after the push.
+pub fn response(model: Loop, pushed: Int, slots: Int) -> List<List<F64>> {
+  no_command = model.gain.map(_ => 0.0)
+  no_push = model.a.map(_ => 0.0)
+  var states = List<List<F64>>()
+  states.push(List.filled_by(model.a.size, i => if i == pushed { 1.0 } else { 0.0 }))
+  for k in 0..slots { states.push(step(model, states[k], no_command, no_push)) }
+  states
+}
+
 pub fn numbers(edit rng: Rng, count: Size, low: F64, high: F64) -> List<F64> {
   var drawn = List<F64>()
   for _ in 0..count { drawn.push(low + (high - low) * rng.float()) }
@@ -65,4 +75,16 @@ pub fn random_loop(edit rng: Rng, max_states: Int, max_sleep: Int) -> Loop {
   tolerance = numbers(edit rng, states, 0.8, 2.0)
   disturbance = numbers(edit rng, states, 0.0, 0.3)
   Loop { a, b, gain, tolerance, disturbance, max_sleep }
+}
+
+// Gives a loop any settings for learning, with a floor for each state about half the time.
+pub fn with_random_learning(edit rng: Rng, model: Loop) -> Loop {
+  var floors = List<F64>()
+  for guess in model.disturbance { floors.push(guess * rng.float()) }
+  Loop {
+    ..model,
+    least_disturbance: if rng.chance(0.5) { floors } else { none },
+    headroom: 1.0 + rng.float(),
+    memory: rng.float(),
+  }
 }

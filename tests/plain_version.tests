@@ -1,0 +1,111 @@
+// Compares a Link's replies with a plain version of what README.md says about each loop. The plain
+// version runs the simulated system, and shares no code with the package.
+
+import coast { Link, Loop }
+import random { Rng }
+import ../samples
+
+// A loop as of its last measurement, whose slot is 0 if it has had none.
+data Plain {
+  model: Loop,
+  bound: List<F64>,
+  slot: Int = 0,
+  state: List<F64> = [],
+  command: List<F64> = [],
+}
+
+// Item k is the state k slots after the last measurement, if nothing disturbs it.
+fn Plain.path(self, slots: Int) -> List<List<F64>> {
+  var path: List<List<F64>> = [@state]
+  for k in 0..slots {
+    path.push(samples.step(@model, path[k], @command, @state.map(_ => 0.0)))
+  }
+
+  path
+}
+
+fn Plain.surprise(self, slot: Int, state: [F64]) -> List<F64> {
+  slept = slot - @slot
+  expected = @path(slept)[slept]
+  List.filled_by(state.size, i => {
+    reach = samples.response(@model, i, slept - 1).sum(later => later[i].abs())
+    (state[i] - expected[i]).abs() / reach
+  })
+}
+
+fn Plain.measure(edit self, slot: Int, state: [F64]) -> List<F64>? {
+  surprise = if @slot == 0 { none } else { @surprise(slot, state) }
+  if surprise is some(sizes) {
+    for i, size in sizes {
+      @bound[i] = max(@model.headroom * size, @model.memory * @bound[i])
+      if @model.least_disturbance is some(floors) { @bound[i] = max(@bound[i], floors[i]) }
+    }
+  }
+
+  @slot = slot
+  @state = state
+  @command = @model.gain.map(_ => 0.0)
+  for k, row in @model.gain {
+    for i, x in state { @command[k] -= row[i] * x }
+  }
+
+  surprise
+}
+
+fn Plain.deadline(self) -> Int {
+  responses = List.filled_by(@state.size, j => samples.response(@model, j, @model.max_sleep))
+  var spread = @state.map(_ => 0.0)
+  for slept, expected in @path(@model.max_sleep) {
+    for i, x in expected {
+      if x.abs() + spread[i] > @model.tolerance[i] { return @slot + max(slept - 1, 0) }
+      for j, response in responses { spread[i] += response[slept][i].abs() * @bound[j] }
+    }
+  }
+
+  @slot + @model.max_sleep
+}
+
+// The two versions round differently.
+fn expect_close(found: [F64], wanted: [F64]) {
+  expect found.size == wanted.size
+  for i, x in wanted { expect (found[i] - x).abs() <= 1e-9 * (1.0 + x.abs()) }
+}
+
+// Some of the loops are calm enough to sleep for a long time.
+fn random_loops(edit rng: Rng) -> List<Loop> {
+  var loops = List<Loop>()
+  for _ in 0..1 + rng.below(3) {
+    var model = samples.random_loop(edit rng, 6, 3 + rng.below(60))
+    if rng.chance(0.5) {
+      model.tolerance = model.tolerance.map(limit => 1000.0 * limit)
+    }
+
+    loops.push(samples.with_random_learning(edit rng, model))
+  }
+
+  loops
+}
+
+test "commands, surprises, bounds and deadlines match the plain version" (seed: u32) {
+  var rng = random.new(seed)
+  loops = random_loops(edit rng)
+  var link = Link(loops), plains = loops.map(model => Plain { model, bound: model.disturbance })
+  var silent_until = 0
+  for _ in 0..120 {
+    turn = link.next_turn()
+    edit plain = plains[turn.id]
+    if rng.chance(0.02) { silent_until = turn.slot + rng.below(80) }
+    if turn.slot < silent_until {
+      expect link.miss(turn.id, turn.slot).deadline == turn.deadline
+      continue
+    }
+
+    state = samples.numbers(edit rng, plain.model.a.size, -1.0, 1.0)
+    reply = link.update(turn.id, turn.slot, state)
+    surprise = plain.measure(turn.slot, state)
+    expect_close(reply.command, plain.command)
+    expect_close(reply.surprise else [], surprise else [])
+    expect_close(link.disturbance_bound(turn.id), plain.bound)
+    expect reply.next.deadline == plain.deadline()
+  }
+}
