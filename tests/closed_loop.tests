@@ -76,6 +76,84 @@ test "no error leaves its tolerance without warning, under load and with lost tu
   }
 }
 
+// The pushes within the bound that take one state furthest from zero by the node's deadline. The
+// last in the list comes first.
+fn Node.worst_pushes(self, target: Int, bound: [F64]) -> List<List<F64>> {
+  slots = @booking.deadline - @last_turn
+  var calm = @state
+  for _ in 0..slots {
+    calm = samples.step(@model, calm, @command, bound.map(_ => 0.0))
+  }
+
+  side = if calm[target] < 0.0 { -1.0 } else { 1.0 }
+  responses = List.filled_by(bound.size, j => samples.response(@model, j, slots))
+  List.filled_by(slots, early => List.filled_by(bound.size, j => {
+    if side * responses[j][early][target] < 0.0 { -bound[j] } else { bound[j] }
+  }))
+}
+
+// The largest errors under the worst pushes, as shares of their tolerances.
+data Closest { risen: F64 = 0.0, faded: F64 = 0.0 }
+
+// After each measurement, a node meets a calm that lets its bound fade, a storm that raises it, or
+// the worst that its bound now allows. Only a storm may take it outside before its deadline.
+fn push_at_learned_bounds(seed: Int) -> Closest {
+  var rng = random.new(seed), loops = List<Loop>(), closest = Closest {}
+  for model in crowd(edit rng) { loops.push(samples.with_random_learning(edit rng, model)) }
+
+  var link = Link(loops), nodes = nodes_of(link, loops)
+  var pushes = loops.map(_ => List<List<F64>>()), is_stormy = loops.map(_ => false)
+  for slot in 1..=300 {
+    turn = link.next_turn()
+    is_lost = rng.chance(0.1)
+
+    // A system that has run away is put back, which is as much of a surprise as a storm.
+    edit due = nodes[turn.id]
+    if turn.slot == slot and not due.is_within_tolerance() { due.state = due.state.map(_ => 0.0) }
+
+    take_turn(edit link, edit nodes, slot, is_lost)
+    if turn.slot == slot and not is_lost {
+      node = nodes[turn.id]
+      is_stormy[turn.id] = rng.chance(0.1)
+      pushes[turn.id] = if is_stormy[turn.id] {
+        List.filled(3, node.model.disturbance.map(guess => 3.0 * guess))
+      } else if rng.chance(0.5) {
+        node.worst_pushes(rng.below(node.state.size), link.disturbance_bound(turn.id))
+      } else {
+        []
+      }
+    }
+
+    for id, edit node in nodes {
+      push = pushes[id].pop()
+      node.state =
+        samples.step(node.model, node.state, node.command, push else node.state.map(_ => 0.0))
+      if is_stormy[id] or slot >= node.booking.deadline { continue }
+      expect node.is_within_tolerance()
+      if push is not none { closest.note(node, link.disturbance_bound(id)) }
+    }
+  }
+
+  closest
+}
+
+fn Closest.note(edit self, node: Node, bound: [F64]) {
+  for i, x in node.state {
+    share = x.abs() / node.model.tolerance[i]
+    if bound[i] > node.model.disturbance[i] { @risen = max(@risen, share) }
+    if bound[i] < node.model.disturbance[i] { @faded = max(@faded, share) }
+  }
+}
+
+test "the worst pushes at a bound that has risen or faded stay within tolerance" (seed: u32) {
+  _ = push_at_learned_bounds(seed)
+}
+
+test "those pushes come within a hundredth of the tolerance, at both kinds of bound" {
+  runs = List.filled_by(20, seed => push_at_learned_bounds(seed))
+  expect runs.any(run => run.risen > 0.99) and runs.any(run => run.faded > 0.99)
+}
+
 test "a bound that's learned from a poor guess keeps nearly every slot within tolerance" {
   var rng = random.new(each(0..4))
   cart = Loop {
