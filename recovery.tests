@@ -1,3 +1,4 @@
+import random
 import ./samples { cart, tank }
 
 test "a level can always be caught, so it uses its whole coast" {
@@ -17,4 +18,55 @@ test "a cart that can't stop any more wakes as soon as it can" {
 
 test "a loop whose feedback doesn't settle isn't woken early" {
   expect swings(Loop { ..cart(), gain: [each([0.0, 0.0], [-1.0, 0.0], [1e300, 1e300])] }).is_empty()
+}
+
+// The states that feedback in every slot takes a system through. Item k is the one after k slots.
+fn under_feedback(model: Loop, start: [F64]) -> List<List<F64>> {
+  var states: List<List<F64>> = [copy start]
+  for k in 0..256 {
+    states.push(samples.step(model, states[k], model.command(states[k]), start.map(_ => 0.0)))
+  }
+
+  states
+}
+
+// Whether feedback would hold the system from every corner of a box, at the times that are sampled.
+fn can_be_caught(model: Loop, center: [F64], spread: [F64]) -> Bool {
+  for signs in 0..1 << center.size {
+    corner = List.filled_by(center.size, i => {
+      center[i] + if (signs >> i) & 1 == 1 { spread[i] } else { -spread[i] }
+    })
+
+    states = under_feedback(model, corner)
+    for later in [1, 2, 3, 4, 6, 8, 12, 16, 24, 32, 48, 64, 96, 128, 192] {
+      for i, x in states[later] {
+        if x.abs() > model.tolerance[i] { return false }
+      }
+    }
+  }
+
+  true
+}
+
+test "a loop sleeps for as long as simulated feedback could still catch it" (seed: u32) {
+  var rng = random.new(seed)
+  for _ in 0..10 {
+    var model = samples.random_loop(edit rng, 3, 10)
+    model.tolerance[rng.below(model.a.size)] *= 10.0
+    start = model.tolerance.map(limit => limit * (rng.float() - 0.5))
+
+    // The simulation is too short to judge feedback that settles slowly, or not at all.
+    if under_feedback(model, start)[256].any(x => x.abs() > 1e-12) { continue }
+
+    command = model.command(start)
+    coast = forecast.coast(model, start, command, model.disturbance) else 0
+    var ahead = Forecast(model, start, command), safe = 0
+    while safe < coast {
+      ahead.advance(model)
+      if not can_be_caught(model, ahead.expected, ahead.spread(model.disturbance)) { break }
+      safe += 1
+    }
+
+    expect sleep(model, swings(model), start, command, model.disturbance, coast) == safe
+  }
 }
