@@ -73,6 +73,10 @@ pub fn Link.new(loops: [Loop]) -> Link fails BadSetup {
     }
   }
 
+  claim if succeeds {
+    every id in 0..loops.size { result.booking(id).status == :at_risk(:unmeasured) }
+  }
+
   // A link is never too crowded if each loop may sleep for as many slots as there are loops.
   claim if loops.size > 0
       and loops.all(given => given.flaw() is none and given.max_sleep >= loops.size) {
@@ -96,6 +100,7 @@ pub fn Link.size(self) -> Size { @controllers.size }
 
 pub fn Link.booking(self, id: Size) -> Booking {
   require id < @size()
+  claim result.id == id
   claim (result.status is :on_time) == (result.slot <= result.deadline)
 
   slot = @timetable.slots[id]
@@ -116,6 +121,12 @@ pub fn Link.at_risk(self) -> List<Booking> {
   claim every id in 0..@size() {
     @booking(id).slot <= @booking(id).deadline or result.has(@booking(id))
   }
+
+  claim every late in result {
+    late.id < @size() and late == @booking(late.id) and late.slot > late.deadline
+  }
+
+  claim every at in 1..result.size { result[at - 1].id < result[at].id }
 
   List.filled_by(@size(), id => @booking(id)).filter(booking => booking.status is not :on_time)
 }
@@ -144,6 +155,12 @@ pub fn Link.update(edit self, id: Int, slot: Int, state: [F64]) -> Reply
   // A loop is at risk only if no slot by its deadline was open, and it then gets the earliest one.
   claim if succeeds and result.next.status is :at_risk(_) {
     (old @timetable).is_full_until(id, result.next.slot)
+  }
+
+  // It isn't woken while a later slot would do, which would waste its battery.
+  claim if succeeds {
+    wanted = @controllers[id].sleep(state, result.command, result.next.deadline - slot)
+    (old @timetable).is_full_between(id, result.next.slot, slot + wanted)
   }
 
   claim if succeeds and result.surprise is some(surprise) {
@@ -178,6 +195,8 @@ pub fn Link.miss(edit self, id: Int, slot: Int) -> Booking fails OutOfTurn {
   }
 
   claim if succeeds { result.deadline == (old self).booking(id).deadline }
+  claim if succeeds { (old @timetable).is_full_until(id, result.slot) }
+  claim if succeeds and result.status is :at_risk(why) { why is :missed }
   claim identical(@controllers, old @controllers)
 
   due = @check_turn(id, slot)
@@ -190,6 +209,12 @@ fn Link.check_turn(self, id: Int, slot: Int) -> Size fails OutOfTurn {
   turn = @next_turn()
   if id != turn.id or slot != turn.slot { fail OutOfTurn { id: turn.id, slot: turn.slot } }
   turn.id
+}
+
+// No slot is booked for two loops, whatever calls the link has been through.
+pub proof fn no_slot_is_shared(link: Link, one: Size, other: Size) {
+  require one < link.size(), other < link.size(), one != other
+  claim link.booking(one).slot != link.booking(other).slot
 }
 
 pub spec fn Link.max_sleep(self, id: Int) -> Int { @controllers[id].model.max_sleep }

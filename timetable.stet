@@ -23,6 +23,7 @@ pub type Timetable {
   }
 
   claim has_room(@slots, @lanes, @max_sleeps)
+  claim if is_roomy(@max_sleeps) { @lanes.is_empty() }
 
 // Gives each loop in turn the earliest open slot. Returns none if it can't keep all their maximums.
 pub fn Timetable.new(max_sleeps: [Int]) -> Timetable? {
@@ -66,7 +67,7 @@ pub fn Timetable.book(edit self, id: Size, target: Int) -> Int {
   claim if result > target { (old self).is_full_until(id, result) }
 
   // A loop is woken no earlier than it has to be.
-  claim are_closed(old @slots, @lanes, id, result + 1, target + 1)
+  claim (old self).is_full_between(id, result, target)
 
   now = @slots[id]
   slot = choose(@slots, @lanes, @max_sleeps, id, target)
@@ -115,6 +116,17 @@ pub spec fn Timetable.is_due(self, id: Int) -> Bool {
 // Whether none of the slots after a loop's turn, and before `end`, is open to it.
 pub spec fn Timetable.is_full_until(self, id: Int, end: Int) -> Bool {
   are_closed(@slots, @lanes, id, @slots[id] + 1, end)
+}
+
+// Whether none of the slots after `after`, up to and including `last`, is open to a loop.
+pub spec fn Timetable.is_full_between(self, id: Int, after: Int, last: Int) -> Bool {
+  are_closed(@slots, @lanes, id, after + 1, last + 1)
+}
+
+// No slot is kept free unless some maximum is less than the number of loops.
+pub proof fn unbooked_slots_are_open(timetable: Timetable, id: Size, slot: Int) {
+  require is_roomy(timetable.max_sleeps), not timetable.slots.has(slot)
+  claim not is_closed(timetable.slots, timetable.lanes, id, slot)
 }
 
 // A slot is closed to a loop if it's booked, or if another loop may need to fall back on it.
