@@ -7,6 +7,7 @@
 pub module
 
 import ./controller { Controller }
+import ./formulas
 import ./model
 import ./timetable { Timetable }
 
@@ -74,8 +75,15 @@ pub fn Link.new(loops: [Loop]) -> Link fails BadSetup {
   }
 
   claim if succeeds {
-    every id in 0..loops.size { result.booking(id).status == :at_risk(:unmeasured) }
+    every id, given in loops {
+      given.is_valid()
+        and identical(result.model(id), given)
+        and identical(result.disturbance_bound(id), given.disturbance)
+        and result.booking(id).status == :at_risk(:unmeasured)
+    }
   }
+
+  claim if fails BadSetup.bad_loop(id, field) { id < loops.size and not loops[id].is_right(field) }
 
   // A link is never too crowded if each loop may sleep for as many slots as there are loops.
   claim if loops.size > 0
@@ -142,9 +150,14 @@ pub fn Link.disturbance_bound(self, id: Size) -> [F64] {
 pub fn Link.update(edit self, id: Int, slot: Int, state: [F64]) -> Reply
     fails OutOfTurn | BadMeasurement {
   claim (fails OutOfTurn) == not (old self).is_next(id, slot)
+  claim succeeds == ((old self).is_next(id, slot) and formulas.is_usable(@model(id), state))
   claim if fails { identical(self, old self) }
   claim if succeeds {
     took_turn(old self, self, id, slot) and result.next == @booking(id)
+  }
+
+  claim if succeeds {
+    identical(result.command, formulas.command(@model(id), state))
   }
 
   // The deadline is the one that's predicted from this measurement, with the newest bound.
@@ -217,6 +230,8 @@ pub proof fn no_slot_is_shared(link: Link, one: Size, other: Size) {
   claim link.booking(one).slot != link.booking(other).slot
 }
 
+pub spec fn Link.model(self, id: Int) -> Loop { @controllers[id].model }
+
 pub spec fn Link.max_sleep(self, id: Int) -> Int { @controllers[id].model.max_sleep }
 
 pub spec fn Link.is_next(self, id: Int, slot: Int) -> Bool {
@@ -227,9 +242,9 @@ pub spec fn Link.is_next(self, id: Int, slot: Int) -> Bool {
 pub spec fn took_turn(before: Link, after: Link, id: Int, slot: Int) -> Bool {
   0 <= id < before.size() == after.size()
     and before.booking(id).slot == slot
-    // The loop doesn't sleep past its maximum, and no maximum changes.
+    // The loop doesn't sleep past its maximum, and no loop's description changes.
     and slot < after.booking(id).slot <= slot + before.max_sleep(id)
-    and (every other in 0..before.size() { after.max_sleep(other) == before.max_sleep(other) })
+    and (every other in 0..before.size() { identical(after.model(other), before.model(other)) })
     // The others keep their bookings. None of those is this slot, an earlier one or the new one.
     and every other in 0..before.size() {
       other == id

@@ -1,6 +1,7 @@
 // One loop's side of an update: it learns from the measurement, and then plans the next coast.
 
 import ./forecast { Forecast }
+import ./formulas
 import ./model { Loop }
 import ./recovery { Swing }
 
@@ -10,6 +11,7 @@ pub type Controller {
   swings: List<Swing>,
   held: Held? = none,
 }
+  claim @model.is_valid() and @bound.size == @model.a.size
 
 // The last measurement, and the command that has been held since then.
 type Held { slot: Int, state: List<F64>, command: List<F64> }
@@ -32,12 +34,15 @@ BadMeasurement is Shown {
 
 pub fn Controller.new(take model: Loop) -> Controller {
   require model.flaw() is none
+  claim identical(result.model, model) and identical(result.bound, model.disturbance)
 
   Controller { bound: model.disturbance, swings: recovery.swings(model), model }
 }
 
 pub fn Controller.measure(edit self, slot: Int, state: [F64]) -> Plan fails BadMeasurement {
   require if @held is some(held) { held.slot < slot }
+  claim succeeds == formulas.is_usable(@model, state)
+  claim if succeeds { identical(result.command, formulas.command(@model, state)) }
   claim if fails { identical(self, old self) }
   claim identical(@model, old @model)
   claim if succeeds and result.surprise is some(surprise) { answers(old @bound, surprise, @bound) }

@@ -1,5 +1,7 @@
 // The little linear algebra that small models need.
 
+import ./formulas
+
 // A list of rows.
 pub type Matrix = List<List<F64>>
 
@@ -11,9 +13,15 @@ pub fn is_finite(matrix: Matrix) -> Bool { matrix.all(row => row.all(x => x.is_f
 
 pub fn dot(left: [F64], right: [F64]) -> F64 {
   require left.size == right.size
+  claim identical(result, formulas.weigh(left, right))
 
   var sum = 0.0
-  for i, x in left { sum += x * right[i] }
+  for i, x in left {
+    invariant identical(sum, formulas.weigh(left[..i], right))
+
+    sum += x * right[i]
+  }
+
   sum
 }
 

@@ -1,5 +1,6 @@
 // What the user says about a feedback loop, and the command that follows from it.
 
+import ./formulas
 import ./matrix { Matrix }
 
 // A feedback loop with n states and m commands. Time is counted in slots, and each state is
@@ -36,6 +37,9 @@ pub table Flaw      | needs: Str {
 }
 
 pub fn Loop.flaw(self) -> Flaw? {
+  claim (result is none) == @is_valid()
+  claim if result is some(field) { not @is_right(field) }
+
   states = @a.size
   if states == 0 or not is_matrix(@a, states, states) { return :a }
   commands = @b.first()?.size else 0
@@ -71,6 +75,45 @@ fn is_floor(least: [F64], bound: [F64]) -> Bool {
 }
 
 pub fn Loop.command(self, state: [F64]) -> List<F64> {
+  claim identical(result, formulas.command(self, state))
+
   // Subtracting from zero keeps a zero command from being sent as -0.
   @gain.map(row => 0.0 - matrix.dot(row, state))
+}
+
+pub spec fn Loop.is_valid(self) -> Bool {
+  @is_right(:a)
+    and @is_right(:b)
+    and @is_right(:gain)
+    and @is_right(:tolerance)
+    and @is_right(:disturbance)
+    and @is_right(:max_sleep)
+    and @is_right(:least_disturbance)
+    and @is_right(:headroom)
+    and @is_right(:memory)
+}
+
+// Whether a field has what its row in Flaw says that it needs.
+pub spec fn Loop.is_right(self, field: Flaw) -> Bool {
+  states = @a.size
+  commands = if @b.is_empty() { 0 } else { @b[0].size }
+  match field {
+    :a => states > 0 and is_grid(@a, states, states)
+    :b => commands > 0 and is_grid(@b, states, commands)
+    :gain => is_grid(@gain, commands, states)
+    :tolerance => @tolerance.size == states and every x in @tolerance { x > 0.0 }
+    :disturbance => @disturbance.size == states
+      and every x in @disturbance { x.is_finite() and x >= 0.0 }
+    :max_sleep => @max_sleep >= 1
+    :least_disturbance => if @least_disturbance is some(least) {
+      least.size == @disturbance.size
+        and every i, x in least { x.is_finite() and 0.0 <= x <= @disturbance[i] }
+    }
+    :headroom => @headroom.is_finite() and @headroom >= 1.0
+    :memory => 0.0 <= @memory <= 1.0
+  }
+}
+
+spec fn is_grid(rows: Matrix, height: Int, width: Int) -> Bool {
+  rows.size == height and every row in rows { row.size == width and formulas.are_finite(row) }
 }
