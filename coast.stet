@@ -7,7 +7,7 @@
 pub module
 
 import ./controller { Controller }
-import ./formulas
+import ./formulas { Hold }
 import ./model
 import ./timetable { Timetable }
 
@@ -163,6 +163,15 @@ pub fn Link.update(edit self, id: Int, slot: Int, state: [F64]) -> Reply
   // The deadline is the one that's predicted from this measurement, with the newest bound.
   claim if succeeds {
     result.next.deadline == slot + (@controllers[id].coast(state, result.command) else 0)
+  }
+
+  claim if succeeds {
+    hold = Hold { model: @model(id), state, command: result.command }
+    if result.next.status is :at_risk(:out_of_tolerance) {
+      result.next.deadline == slot and not hold.is_safe(@disturbance_bound(id), 0)
+    } else {
+      hold.is_longest_coast(@disturbance_bound(id), result.next.deadline - slot)
+    }
   }
 
   // A loop is at risk only if no slot by its deadline was open, and it then gets the earliest one.

@@ -1,7 +1,7 @@
 // One loop's side of an update: it learns from the measurement, and then plans the next coast.
 
 import ./forecast { Forecast }
-import ./formulas
+import ./formulas { Hold }
 import ./model { Loop }
 import ./recovery { Swing }
 
@@ -12,6 +12,7 @@ pub type Controller {
   held: Held? = none,
 }
   claim @model.is_valid() and @bound.size == @model.a.size
+  claim if @held is some(held) { @model.fits(held.state, held.command) }
 
 // The last measurement, and the command that has been held since then.
 type Held { slot: Int, state: List<F64>, command: List<F64> }
@@ -49,6 +50,14 @@ pub fn Controller.measure(edit self, slot: Int, state: [F64]) -> Plan fails BadM
 
   // The coast comes from the bound as it is after this surprise.
   claim if succeeds { result.coast == @coast(state, result.command) }
+  claim if succeeds {
+    hold = Hold { model: @model, state, command: result.command }
+    if result.coast is some(slots) {
+      hold.is_longest_coast(@bound, slots)
+    } else {
+      not hold.is_safe(@bound, 0)
+    }
+  }
 
   if state.size != @bound.size { fail :wrong_size }
   if not state.all(x => x.is_finite()) { fail :not_finite }
@@ -62,11 +71,15 @@ pub fn Controller.measure(edit self, slot: Int, state: [F64]) -> Plan fails BadM
 }
 
 pub fn Controller.coast(self, state: [F64], command: [F64]) -> Int? {
+  proved require @model.fits(state, command)
+
   forecast.coast(@model, state, command, @bound)
 }
 
 // How many slots of a coast it's wise to use.
 pub fn Controller.sleep(self, state: [F64], command: [F64], coast: Int) -> Int {
+  proved require @model.fits(state, command)
+
   recovery.sleep(@model, @swings, state, command, @bound, coast)
 }
 

@@ -4,6 +4,7 @@
 // disturbances. Each of those is chosen freely within the bound, so the worst case for a state adds
 // up their effects' absolute values. Some disturbance reaches it, so no safe forecast is tighter.
 
+import ./formulas { Hold }
 import ./matrix { Matrix }
 import ./model { Loop }
 
@@ -17,8 +18,14 @@ pub type Forecast {
   drive: List<F64>,  // What the command adds to the state in each slot.
   scratch: List<F64> = [],
 }
+  claim @drive.size == @expected.size
+  claim matrix.is_shaped(@reach, @expected.size, @expected.size)
+  claim matrix.is_shaped(@echoes, @expected.size, @expected.size)
 
 pub fn Forecast.new(model: Loop, state: [F64], command: [F64]) -> Forecast {
+  proved require model.fits(state, command)
+  claim result.is_after(Hold { model, state, command }, 0)
+
   Forecast {
     expected: copy state,
     reach: matrix.zeros(state.size),
@@ -29,12 +36,24 @@ pub fn Forecast.new(model: Loop, state: [F64], command: [F64]) -> Forecast {
 
 // Looks one slot further ahead.
 pub fn Forecast.advance(edit self, model: Loop) {
-  matrix.transform(model.a, edit @expected, edit @scratch)
-  for i, push in @drive { @expected[i] += push }
+  proved require matrix.is_shaped(model.a, @expected.size, @expected.size)
+  claim @follows(old self, model)
 
-  for j in 0..@echoes.size {
-    for i, echo in @echoes[j] { @reach[i][j] += echo.abs() }
-    matrix.transform(model.a, edit @echoes[j], edit @scratch)
+  matrix.transform(model.a, edit @expected, edit @scratch)
+  matrix.add(edit @expected, @drive)
+  add_echoes(edit @reach, @echoes)
+  matrix.transform_each(model.a, edit @echoes, edit @scratch)
+}
+
+fn add_echoes(edit reach: Matrix, echoes: Matrix) {
+  spec size = echoes.size
+
+  proved require matrix.is_shaped(reach, size, size) and matrix.is_shaped(echoes, size, size)
+  claim matrix.is_shaped(reach, size, size)
+  claim every i in 0..size { has_echoes(reach[i], (old reach)[i], echoes, i) }
+
+  for i, edit row in reach {
+    for j, edit x in row { x += echoes[j][i].abs() }
   }
 }
 
@@ -45,6 +64,9 @@ pub fn Forecast.spread(self, bound: [F64]) -> List<F64> {
 
 // A forecast that has overflowed to NaN fails the comparison, and so counts as outside.
 fn Forecast.is_within(self, tolerance: [F64], bound: [F64]) -> Bool {
+  proved require tolerance.size == bound.size == @expected.size
+  claim result == @stays_within(tolerance, bound)
+
   for i, limit in tolerance {
     worst = @expected[i].abs() + matrix.dot(@reach[i], bound)
     if not worst <= limit { return false }
@@ -57,13 +79,28 @@ fn Forecast.is_within(self, tolerance: [F64], bound: [F64]) -> Bool {
 // tolerance in every one of them. Returns none if the error is outside its tolerance already.
 pub fn coast(model: Loop, state: [F64], command: [F64], bound: [F64]) -> Int? {
   require model.max_sleep >= 0
+  proved require model.fits(state, command) and bound.size == state.size
+  spec hold = Hold { model, state, command }
+
   claim if result is some(slots) { 0 <= slots <= model.max_sleep }
+  claim if result is some(slots) {
+    hold.is_longest_coast(bound, slots)
+  } else {
+    not hold.is_safe(bound, 0)
+  }
 
   var forecast = Forecast(model, state, command)
+  proof judges_safety(forecast, hold, bound, 0)
   if not forecast.is_within(model.tolerance, bound) { return none }
 
   for slots in 0..model.max_sleep {
+    invariant forecast.is_after(hold, slots)
+    invariant every earlier in 0..slots + 1 { hold.is_safe(bound, earlier) }
+
+    spec before = forecast
     forecast.advance(model)
+    proof stays_in_step(before, forecast, hold, slots)
+    proof judges_safety(forecast, hold, bound, slots + 1)
     if not forecast.is_within(model.tolerance, bound) { return slots }
   }
 
@@ -80,4 +117,48 @@ pub fn Forecast.surprise(self, measured: [F64]) -> List<F64>? {
 
   // After one slot or more, a state's reach on itself is at least 1.
   List.filled_by(measured.size, i => { (measured[i] - @expected[i]).abs() / @reach[i][i] })
+}
+
+// Whether this is the forecast for that many slots into a hold.
+pub spec fn Forecast.is_after(self, hold: Hold, slots: Int) -> Bool {
+  size = hold.model.a.size
+  @expected.size == size
+    and identical(@expected, hold.expected(slots))
+    and identical(@drive, formulas.times(hold.model.b, hold.command))
+    and (every j in 0..size { identical(@echoes[j], formulas.echo(hold.model, j, slots)) })
+    and every i in 0..size { identical(@reach[i], formulas.reaches(hold.model, i, slots)) }
+}
+
+// Whether this is one slot on from another forecast.
+pub spec fn Forecast.follows(self, before: Forecast, model: Loop) -> Bool {
+  size = before.expected.size
+  @expected.size == size
+    and identical(@expected, formulas.plus(formulas.times(model.a, before.expected), @drive))
+    and identical(@drive, before.drive)
+    and (every j in 0..size {
+      identical(@echoes[j], formulas.times(model.a, before.echoes[j]))
+    })
+    and every i in 0..size { has_echoes(@reach[i], before.reach[i], before.echoes, i) }
+}
+
+spec fn has_echoes(row: [F64], before: [F64], echoes: Matrix, i: Int) -> Bool {
+  every j, echo in echoes { identical(row[j], before[j] + echo[i].abs()) }
+}
+
+pub proof fn stays_in_step(before: Forecast, after: Forecast, hold: Hold, slots: Int) {
+  require slots >= 0, before.is_after(hold, slots), after.follows(before, hold.model)
+  claim after.is_after(hold, slots + 1)
+}
+
+spec fn Forecast.stays_within(self, tolerance: [F64], bound: [F64]) -> Bool {
+  opaque
+
+  every i in 0..min(tolerance.size, @expected.size) {
+    @expected[i].abs() + formulas.weigh(@reach[i], bound) <= tolerance[i]
+  }
+}
+
+proof fn judges_safety(forecast: Forecast, hold: Hold, bound: [F64], slots: Int) {
+  require hold.model.is_valid(), forecast.is_after(hold, slots)
+  claim forecast.stays_within(hold.model.tolerance, bound) == hold.is_safe(bound, slots)
 }

@@ -23,3 +23,57 @@ pub spec fn are_finite(numbers: [F64]) -> Bool {
 pub spec fn is_usable(model: Loop, state: [F64]) -> Bool {
   state.size == model.a.size and are_finite(state) and are_finite(command(model, state))
 }
+
+// A command that's held from a measured state onward.
+pub spec data Hold { model: Loop, state: [F64], command: [F64] }
+
+// The state after some slots of a x + b u, with no disturbance.
+pub spec fn Hold.expected(self, slots: Int) -> [F64] {
+  if slots <= 0 { return @state }
+  plus(times(@model.a, @expected(slots - 1)), times(@model.b, @command))
+}
+
+// What a push of 1 on state j has become after some slots. It's column j of a power of a.
+pub spec fn echo(model: Loop, j: Int, slots: Int) -> [F64] {
+  if slots <= 0 {
+    return range_list(0, model.a.size).map(i => if i == j { 1.0 } else { 0.0 })
+  }
+
+  times(model.a, echo(model, j, slots - 1))
+}
+
+// How far state i can have been moved by a push on state j, of up to 1 either way in each slot.
+pub spec fn reach(model: Loop, i: Int, j: Int, slots: Int) -> F64 {
+  if slots <= 0 { return 0.0 }
+  reach(model, i, j, slots - 1) + (echo(model, j, slots - 1).get(i) else 0.0).abs()
+}
+
+pub spec fn reaches(model: Loop, i: Int, slots: Int) -> [F64] {
+  range_list(0, model.a.size).map(j => reach(model, i, j, slots))
+}
+
+// Whether the worst disturbance within the bound leaves every state within tolerance in that slot.
+pub spec fn Hold.is_safe(self, bound: [F64], slots: Int) -> Bool {
+  opaque
+
+  every i, limit in @model.tolerance {
+    (@expected(slots).get(i) else 0.0).abs() + weigh(reaches(@model, i, slots), bound) <= limit
+  }
+}
+
+// Whether a coast is safe in every slot from now to its end, and is as long as it can be.
+pub spec fn Hold.is_longest_coast(self, bound: [F64], coast: Int) -> Bool {
+  0 <= coast <= @model.max_sleep
+    and (every slots in 0..coast + 1 { @is_safe(bound, slots) })
+    and (coast == @model.max_sleep or not @is_safe(bound, coast + 1))
+}
+
+pub spec fn is_within_tolerance(model: Loop, state: [F64]) -> Bool {
+  every i, limit in model.tolerance { (state.get(i) else 0.0).abs() <= limit }
+}
+
+pub spec fn times(rows: [List<F64>], values: [F64]) -> [F64] { rows.map(row => weigh(row, values)) }
+
+pub spec fn plus(left: [F64], right: [F64]) -> [F64] {
+  range_list(0, left.size).map(i => left[i] + (right.get(i) else 0.0))
+}

@@ -33,13 +33,33 @@ pub fn identity(size: Size) -> Matrix {
 
 // Replaces a vector with the matrix times it. The scratch space saves allocating on every call.
 pub fn transform(matrix: Matrix, edit vector: List<F64>, edit scratch: List<F64>) {
+  claim identical(vector, formulas.times(matrix, old vector))
+
   scratch.clear()
   for row in matrix { scratch.push(dot(row, vector)) }
   swap(edit vector, edit scratch)
+}
+
+pub fn transform_each(matrix: Matrix, edit vectors: Matrix, edit scratch: List<F64>) {
+  claim vectors.size == (old vectors).size
+  claim every j, before in old vectors { identical(vectors[j], formulas.times(matrix, before)) }
+
+  for edit vector in vectors { transform(matrix, edit vector, edit scratch) }
+}
+
+pub fn add(edit vector: List<F64>, more: [F64]) {
+  require more.size == vector.size
+  claim identical(vector, formulas.plus(old vector, more))
+
+  for i, x in more { vector[i] += x }
 }
 
 pub fn product(left: Matrix, right: Matrix) -> Matrix {
   width = right.first()?.size else 0
   columns = List.filled_by(width, j => right.map(row => row[j]))
   left.map(row => columns.map(column => dot(row, column)))
+}
+
+pub spec fn is_shaped(matrix: Matrix, rows: Int, columns: Int) -> Bool {
+  matrix.size == rows and every row in matrix { row.size == columns }
 }

@@ -117,3 +117,8 @@ pub spec fn Loop.is_right(self, field: Flaw) -> Bool {
 spec fn is_grid(rows: Matrix, height: Int, width: Int) -> Bool {
   rows.size == height and every row in rows { row.size == width and formulas.are_finite(row) }
 }
+
+// Whether the loop is valid, and these have a number for each of its states and commands.
+pub spec fn Loop.fits(self, state: [F64], command: [F64]) -> Bool {
+  @is_valid() and state.size == @a.size and command.size == @gain.size
+}

@@ -64,6 +64,7 @@ pub fn sleep(
   coast: Int,
 ) -> Int {
   require coast >= 0
+  proved require model.fits(state, command)
   claim 0 <= result <= coast
 
   if swings.is_empty() { return coast }
