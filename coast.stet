@@ -63,6 +63,9 @@ OutOfTurn is Shown {
 pub type Link { controllers: List<Controller>, outlooks: List<Outlook>, timetable: Timetable }
   claim @controllers.size == @outlooks.size == @timetable.slots.size
   claim every id, member in @controllers { @timetable.max_sleeps[id] == member.model.max_sleep }
+  claim every member in @controllers {
+    if member.held is some(held) { held.slot <= @timetable.now }
+  }
 
 // A loop's deadline, and what to blame if its booking is later than that.
 type Outlook { deadline: Int, blame: Risk }
@@ -81,6 +84,10 @@ pub fn Link.new(loops: [Loop]) -> Link fails BadSetup {
         and identical(result.disturbance_bound(id), given.disturbance)
         and result.booking(id).status == :at_risk(:unmeasured)
     }
+  }
+
+  claim if succeeds {
+    every member in result.controllers { member.held is none }
   }
 
   claim if fails BadSetup.bad_loop(id, field) { id < loops.size and not loops[id].is_right(field) }
@@ -142,6 +149,8 @@ pub fn Link.at_risk(self) -> List<Booking> {
 // How far the loop's disturbance is now thought to move each state in one slot, at most.
 pub fn Link.disturbance_bound(self, id: Size) -> [F64] {
   require id < @size()
+  claim identical(result, @controllers[id].bound)
+  claim every bound in result { bound.is_finite() and bound >= 0.0 }
 
   @controllers[id].bound
 }
@@ -185,12 +194,18 @@ pub fn Link.update(edit self, id: Int, slot: Int, state: [F64]) -> Reply
     (old @timetable).is_full_between(id, result.next.slot, slot + wanted)
   }
 
+  // The surprise is measured from the loop's last update, and the next one will be from this one.
+  claim if succeeds {
+    controller.learned((old @controllers)[id], @controllers[id], slot, state, result.surprise)
+      and @controllers[id].is_holding(slot, state, result.command)
+  }
+
   claim if succeeds and result.surprise is some(surprise) {
     controller.answers((old self).disturbance_bound(id), surprise, @disturbance_bound(id))
   }
 
   claim every other in 0..@size() {
-    other == id or identical(@disturbance_bound(other), (old self).disturbance_bound(other))
+    other == id or identical(@controllers[other], (old @controllers)[other])
   }
 
   due = @check_turn(id, slot)

@@ -9,13 +9,14 @@ pub type Controller {
   pub readonly model: Loop,
   pub readonly bound: List<F64>,
   swings: List<Swing>,
-  held: Held? = none,
+  pub readonly held: Held? = none,
 }
   claim @model.is_valid() and @bound.size == @model.a.size
+  claim formulas.are_finite(@bound) and formulas.are_sizes(@bound)
   claim if @held is some(held) { @model.fits(held.state, held.command) }
 
 // The last measurement, and the command that has been held since then.
-type Held { slot: Int, state: List<F64>, command: List<F64> }
+pub data Held { slot: Int, state: List<F64>, command: List<F64> }
 
 pub data Plan {
   command: List<F64>,
@@ -36,6 +37,7 @@ BadMeasurement is Shown {
 pub fn Controller.new(take model: Loop) -> Controller {
   require model.flaw() is none
   claim identical(result.model, model) and identical(result.bound, model.disturbance)
+  claim result.held is none
 
   Controller { bound: model.disturbance, swings: recovery.swings(model), model }
 }
@@ -47,6 +49,9 @@ pub fn Controller.measure(edit self, slot: Int, state: [F64]) -> Plan fails BadM
   claim if fails { identical(self, old self) }
   claim identical(@model, old @model)
   claim if succeeds and result.surprise is some(surprise) { answers(old @bound, surprise, @bound) }
+
+  claim if succeeds { learned(old self, self, slot, state, result.surprise) }
+  claim if succeeds { @is_holding(slot, state, result.command) }
 
   // The coast comes from the bound as it is after this surprise.
   claim if succeeds { result.coast == @coast(state, result.command) }
@@ -84,16 +89,35 @@ pub fn Controller.sleep(self, state: [F64], command: [F64], coast: Int) -> Int {
 }
 
 fn Controller.surprise(self, slot: Int, state: [F64]) -> List<F64>? {
+  proved require if @held is some(held) { held.slot < slot }
+  proved require state.size == @model.a.size and formulas.are_finite(state)
+  claim @is_surprise(slot, state, result)
+  claim if result is some(sizes) { sizes.size == state.size and formulas.are_sizes(sizes) }
+
   held = try @held
+  spec hold = Hold { model: @model, state: held.state, command: held.command }
   var expected = Forecast(@model, held.state, held.command)
-  for _ in held.slot..slot { expected.advance(@model) }
+  for now in held.slot..slot {
+    invariant expected.is_after(hold, now - held.slot)
+
+    spec before = expected
+    expected.advance(@model)
+    proof forecast.stays_in_step(before, expected, hold, now - held.slot)
+  }
+
   expected.surprise(state)
 }
 
 // A bound rises at once, and falls only slowly.
 fn learn(model: Loop, bound: [F64], surprise: [F64]) -> List<F64> {
   require surprise.size == bound.size
+  proved require model.is_valid() and bound.size == model.a.size
+  proved require formulas.are_finite(bound)
+    and formulas.are_sizes(bound)
+    and formulas.are_sizes(surprise)
   claim answers(bound, surprise, result)
+  claim formulas.is_learned(model, bound, surprise, result)
+  claim formulas.are_finite(result) and formulas.are_sizes(result)
 
   List.filled_by(bound.size, i => {
     least = if model.least_disturbance is some(floor) { floor[i] } else { 0.0 }
@@ -116,4 +140,36 @@ pub spec fn answers(before: [F64], surprise: [F64], after: [F64]) -> Bool {
   surprise.size == before.size and after.size == before.size and every i in 0..before.size {
     if surprise[i] > before[i] { after[i] >= surprise[i] or after[i] == F64.max_value() }
   }
+}
+
+pub spec fn Controller.is_holding(self, slot: Int, state: [F64], command: [F64]) -> Bool {
+  @held is some(held)
+    and held.slot == slot
+    and identical(held.state, state)
+    and identical(held.command, command)
+}
+
+// Every measurement but the first has a surprise, unless its forecast has overflowed.
+pub spec fn Controller.is_surprise(self, slot: Int, state: [F64], surprise: List<F64>?) -> Bool {
+  held = @held else return surprise is none
+  hold = Hold { model: @model, state: held.state, command: held.command }
+  slept = slot - held.slot
+  if not hold.is_finite(slept) { return surprise is none }
+  surprise is some(sizes) and identical(sizes, hold.surprise(slept, state))
+}
+
+// What a measurement does to the bound.
+pub spec fn learned(
+  before: Controller,
+  after: Controller,
+  slot: Int,
+  state: [F64],
+  surprise: List<F64>?,
+) -> Bool {
+  before.is_surprise(slot, state, surprise)
+    and if surprise is some(sizes) {
+      formulas.is_learned(before.model, before.bound, sizes, after.bound)
+    } else {
+      identical(after.bound, before.bound)
+    }
 }

@@ -113,6 +113,8 @@ pub fn coast(model: Loop, state: [F64], command: [F64], bound: [F64]) -> Int? {
 // Each state's miss is put down wholly to the disturbance on that state. Sharing the blame would
 // give smaller bounds, but one state's loose bound could then hide a real push on another.
 pub fn Forecast.surprise(self, measured: [F64]) -> List<F64>? {
+  proved require measured.size == @expected.size
+
   if not (@expected.all(x => x.is_finite()) and matrix.is_finite(@reach)) { return none }
 
   // After one slot or more, a state's reach on itself is at least 1.

@@ -19,6 +19,10 @@ pub spec fn are_finite(numbers: [F64]) -> Bool {
   every x in numbers { x.is_finite() }
 }
 
+pub spec fn are_sizes(numbers: [F64]) -> Bool {
+  every x in numbers { x >= 0.0 }
+}
+
 // A finite number for each state, whose command doesn't overflow.
 pub spec fn is_usable(model: Loop, state: [F64]) -> Bool {
   state.size == model.a.size and are_finite(state) and are_finite(command(model, state))
@@ -44,6 +48,9 @@ pub spec fn echo(model: Loop, j: Int, slots: Int) -> [F64] {
 
 // How far state i can have been moved by a push on state j, of up to 1 either way in each slot.
 pub spec fn reach(model: Loop, i: Int, j: Int, slots: Int) -> F64 {
+  // A push on a state moves it by at least that push, so a surprise never divides by zero.
+  claim if i == j and 0 <= i < model.a.size and slots > 0 { result >= 1.0 or result.is_nan() }
+
   if slots <= 0 { return 0.0 }
   reach(model, i, j, slots - 1) + (echo(model, j, slots - 1).get(i) else 0.0).abs()
 }
@@ -70,6 +77,29 @@ pub spec fn Hold.is_longest_coast(self, bound: [F64], coast: Int) -> Bool {
 
 pub spec fn is_within_tolerance(model: Loop, state: [F64]) -> Bool {
   every i, limit in model.tolerance { (state.get(i) else 0.0).abs() <= limit }
+}
+
+// Whether the forecast for that slot has stayed within what floats can hold.
+pub spec fn Hold.is_finite(self, slots: Int) -> Bool {
+  are_finite(@expected(slots))
+    and every i in 0..@model.a.size { are_finite(reaches(@model, i, slots)) }
+}
+
+// How far each state is from its forecast, over how far a disturbance of 1 on it could move it.
+pub spec fn Hold.surprise(self, slots: Int, measured: [F64]) -> [F64] {
+  range_list(0, measured.size).map(i => {
+    (measured[i] - (@expected(slots).get(i) else 0.0)).abs() / reach(@model, i, i, slots)
+  })
+}
+
+// Each state's new bound is the largest of its surprise with headroom, the share of its old bound
+// that's remembered and its floor, but no more than the largest float.
+pub spec fn is_learned(model: Loop, before: [F64], surprise: [F64], after: [F64]) -> Bool {
+  before.size == surprise.size == after.size and every i, bound in after {
+    floor = if model.least_disturbance is some(floors) { floors.get(i) else 0.0 } else { 0.0 }
+    largest = max(max(surprise[i] * model.headroom, before[i] * model.memory), floor)
+    bound == min(largest, F64.max_value())
+  }
 }
 
 pub spec fn times(rows: [List<F64>], values: [F64]) -> [F64] { rows.map(row => weigh(row, values)) }
