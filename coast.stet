@@ -183,6 +183,20 @@ pub fn Link.update(edit self, id: Int, slot: Int, state: [F64]) -> Reply
     }
   }
 
+  // Whatever the forecast says, an error that's outside its tolerance now never goes unreported.
+  claim if succeeds {
+    (result.next.status is :at_risk(:out_of_tolerance))
+      == not formulas.is_within_tolerance(@model(id), state)
+  }
+
+  claim if succeeds and result.next.status is :at_risk(why) {
+    if result.next.deadline > slot {
+      why is :link_busy
+    } else {
+      why is :out_of_tolerance | :cannot_coast
+    }
+  }
+
   // A loop is at risk only if no slot by its deadline was open, and it then gets the earliest one.
   claim if succeeds and result.next.status is :at_risk(_) {
     (old @timetable).is_full_until(id, result.next.slot)

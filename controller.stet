@@ -53,6 +53,10 @@ pub fn Controller.measure(edit self, slot: Int, state: [F64]) -> Plan fails BadM
   claim if succeeds { learned(old self, self, slot, state, result.surprise) }
   claim if succeeds { @is_holding(slot, state, result.command) }
 
+  claim if succeeds {
+    (result.coast is not none) == formulas.is_within_tolerance(@model, state)
+  }
+
   // The coast comes from the bound as it is after this surprise.
   claim if succeeds { result.coast == @coast(state, result.command) }
   claim if succeeds {
@@ -72,6 +76,7 @@ pub fn Controller.measure(edit self, slot: Int, state: [F64]) -> Plan fails BadM
   surprise = @surprise(slot, state)
   if surprise is some(sizes) { @bound = learn(@model, @bound, sizes) }
   @held = Held { slot, state, command }
+  proof formulas.is_safe_now(Hold { model: @model, state, command }, @bound)
   Plan { coast: @coast(state, command), command, surprise }
 }
 

@@ -107,3 +107,20 @@ pub spec fn times(rows: [List<F64>], values: [F64]) -> [F64] { rows.map(row => w
 pub spec fn plus(left: [F64], right: [F64]) -> [F64] {
   range_list(0, left.size).map(i => left[i] + (right.get(i) else 0.0))
 }
+
+// No disturbance has had time to act in the slot of the measurement.
+pub proof fn is_safe_now(hold: Hold, bound: [F64]) {
+  require are_finite(bound)
+  claim hold.is_safe(bound, 0) == is_within_tolerance(hold.model, hold.state)
+
+  prove every i in 0..hold.model.tolerance.size {
+    weigh(reaches(hold.model, i, 0), bound) == 0.0
+  } by {
+    zeros_weigh_nothing(reaches(hold.model, i, 0), bound)
+  }
+}
+
+proof fn zeros_weigh_nothing(weights: [F64], values: [F64]) {
+  require are_finite(values), every weight in weights { weight == 0.0 }
+  claim weigh(weights, values) == 0.0
+}
