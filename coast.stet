@@ -6,10 +6,13 @@
 
 pub module
 
+must only panic explicitly
+must terminate
+
 import ./controller { Controller }
 import ./formulas { Hold }
 import ./model
-import ./timetable { Timetable }
+import ./timetable { Timetable, slot_after }
 
 pub type Loop = model.Loop
 pub type Flaw = model.Flaw
@@ -71,6 +74,7 @@ pub type Link { controllers: List<Controller>, outlooks: List<Outlook>, timetabl
 type Outlook { deadline: Int, blame: Risk }
 
 pub fn Link.new(loops: [Loop]) -> Link fails BadSetup {
+  claim never panics except [slot_after]
   claim if succeeds {
     result.size() == loops.size and every id, given in loops {
       result.max_sleep(id) == given.max_sleep and 0 < result.booking(id).slot <= given.max_sleep
@@ -115,6 +119,7 @@ pub fn Link.size(self) -> Size { @controllers.size }
 
 pub fn Link.booking(self, id: Size) -> Booking {
   require id < @size()
+  claim never panics
   claim result.id == id
   claim (result.status is :on_time) == (result.slot <= result.deadline)
 
@@ -125,6 +130,7 @@ pub fn Link.booking(self, id: Size) -> Booking {
 
 // The earliest booking. The slots before it are idle.
 pub fn Link.next_turn(self) -> Booking {
+  claim never panics
   claim result.id < @size() and result == @booking(result.id)
   claim every id in 0..@size() { id == result.id or result.slot < @booking(id).slot }
 
@@ -133,6 +139,7 @@ pub fn Link.next_turn(self) -> Booking {
 
 // The bookings that are later than their deadlines, in order of id.
 pub fn Link.at_risk(self) -> List<Booking> {
+  claim never panics
   claim every id in 0..@size() {
     @booking(id).slot <= @booking(id).deadline or result.has(@booking(id))
   }
@@ -149,6 +156,7 @@ pub fn Link.at_risk(self) -> List<Booking> {
 // How far the loop's disturbance is now thought to move each state in one slot, at most.
 pub fn Link.disturbance_bound(self, id: Size) -> [F64] {
   require id < @size()
+  claim never panics
   claim identical(result, @controllers[id].bound)
   claim every bound in result { bound.is_finite() and bound >= 0.0 }
 
@@ -158,6 +166,7 @@ pub fn Link.disturbance_bound(self, id: Size) -> [F64] {
 // Takes the measurement that a loop made in its turn, and returns its command and its next turn.
 pub fn Link.update(edit self, id: Int, slot: Int, state: [F64]) -> Reply
     fails OutOfTurn | BadMeasurement {
+  claim never panics except [slot_after]
   claim (fails OutOfTurn) == not (old self).is_next(id, slot)
   claim succeeds == ((old self).is_next(id, slot) and formulas.is_usable(@model(id), state))
   claim if fails { identical(self, old self) }
@@ -227,18 +236,19 @@ pub fn Link.update(edit self, id: Int, slot: Int, state: [F64]) -> Reply
   outlook = match plan.coast {
     none => Outlook { deadline: slot, blame: :out_of_tolerance }
     some(0) => Outlook { deadline: slot, blame: :cannot_coast }
-    some(slots) => Outlook { deadline: slot + slots, blame: :link_busy }
+    some(slots) => Outlook { deadline: slot_after(slot, slots), blame: :link_busy }
   }
 
   @outlooks[due] = outlook
   sleep = @controllers[due].sleep(state, plan.command, plan.coast else 0)
-  _ = @timetable.book(due, slot + sleep)
+  _ = @timetable.book(due, slot_after(slot, sleep))
   Reply { command: plan.command, next: @booking(due), surprise: plan.surprise }
 }
 
 // Ends a turn that brought no usable measurement, and books the earliest open slot for a retry. The
 // loop is taken to be still holding its last command, so its deadline stays as it was.
 pub fn Link.miss(edit self, id: Int, slot: Int) -> Booking fails OutOfTurn {
+  claim never panics except [slot_after]
   claim fails == not (old self).is_next(id, slot)
   claim if fails { identical(self, old self) }
   claim if succeeds {

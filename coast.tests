@@ -126,6 +126,11 @@ test "a fast loop can share the link with more slow ones than its maximum has sl
   }
 }
 
+test "the largest maximum is no trouble for a loop that has to wake sooner" {
+  var link = Link([tank(max_sleep: Int.max_value()), tank(max_sleep: each(2, 100))])
+  expect link.update(0, 1, [0.0]).next.deadline == 17
+}
+
 test "any numbers at all are refused or booked" (n: [F64; 10], measured: List<(F64, F64)>) {
   model = Loop {
     a: [[n[0], n[1]], [n[2], n[3]]],

@@ -11,7 +11,7 @@ pub type Controller {
   swings: List<Swing>,
   pub readonly held: Held? = none,
 }
-  claim @model.is_valid() and @bound.size == @model.a.size
+  claim @model.is_valid() and @bound.size == @model.a.size and recovery.fit(@swings, @model)
   claim formulas.are_finite(@bound) and formulas.are_sizes(@bound)
   claim if @held is some(held) { @model.fits(held.state, held.command) }
 
@@ -35,7 +35,7 @@ BadMeasurement is Shown {
 }
 
 pub fn Controller.new(take model: Loop) -> Controller {
-  require model.flaw() is none
+  proved require model.is_valid()
   claim identical(result.model, model) and identical(result.bound, model.disturbance)
   claim result.held is none
 
@@ -88,6 +88,7 @@ pub fn Controller.coast(self, state: [F64], command: [F64]) -> Int? {
 
 // How many slots of a coast it's wise to use.
 pub fn Controller.sleep(self, state: [F64], command: [F64], coast: Int) -> Int {
+  proved require coast >= 0
   proved require @model.fits(state, command)
 
   recovery.sleep(@model, @swings, state, command, @bound, coast)

@@ -59,6 +59,8 @@ fn add_echoes(edit reach: Matrix, echoes: Matrix) {
 
 // How far each state can be from where it's expected.
 pub fn Forecast.spread(self, bound: [F64]) -> List<F64> {
+  proved require bound.size == @expected.size
+
   @reach.map(row => matrix.dot(row, bound))
 }
 

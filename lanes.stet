@@ -30,6 +30,8 @@ pub fn assign(max_sleeps: [Int]) -> List<Lane>? {
 
 // The share of all slots that lanes with this base would cover.
 fn share(max_sleeps: [Int], base: Int) -> F64 {
+  require base >= 1
+
   var total = 0.0
   for sleep in max_sleeps {
     var period = base
@@ -71,6 +73,7 @@ fn cut(max_sleeps: [Int], base: Int) -> List<Lane>? {
 }
 
 fn Lane.halves(self) -> (Lane, Lane) {
+  require @period <= Int.max_value() / 2
   claim result.0.period == 2 * @period and are_apart(result.0, result.1)
   claim every other: Lane {
     if are_apart(self, other) { are_apart(result.0, other) and are_apart(result.1, other) }

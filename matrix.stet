@@ -33,6 +33,7 @@ pub fn identity(size: Size) -> Matrix {
 
 // Replaces a vector with the matrix times it. The scratch space saves allocating on every call.
 pub fn transform(matrix: Matrix, edit vector: List<F64>, edit scratch: List<F64>) {
+  proved require is_shaped(matrix, vector.size, vector.size)
   claim identical(vector, formulas.times(matrix, old vector))
 
   scratch.clear()
@@ -41,6 +42,8 @@ pub fn transform(matrix: Matrix, edit vector: List<F64>, edit scratch: List<F64>
 }
 
 pub fn transform_each(matrix: Matrix, edit vectors: Matrix, edit scratch: List<F64>) {
+  proved require is_shaped(matrix, matrix.size, matrix.size)
+    and is_shaped(vectors, vectors.size, matrix.size)
   claim vectors.size == (old vectors).size
   claim every j, before in old vectors { identical(vectors[j], formulas.times(matrix, before)) }
 
@@ -55,7 +58,11 @@ pub fn add(edit vector: List<F64>, more: [F64]) {
 }
 
 pub fn product(left: Matrix, right: Matrix) -> Matrix {
-  width = right.first()?.size else 0
+  proved require right.size > 0 and is_shaped(right, right.size, right[0].size)
+  proved require is_shaped(left, left.size, right.size)
+  claim is_shaped(result, left.size, right[0].size)
+
+  width = right[0].size
   columns = List.filled_by(width, j => right.map(row => row[j]))
   left.map(row => columns.map(column => dot(row, column)))
 }

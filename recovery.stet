@@ -18,8 +18,13 @@ pub data Swing { weights: List<F64>, tolerance: F64 }
 // Samples the swings after 1, 2, 3, 4, 6, 8, 12 and so on slots of feedback. There are none if the
 // feedback doesn't settle, since waking early would then use up slots without saving the loop.
 pub fn swings(model: Loop) -> List<Swing> {
+  proved require model.is_valid()
+  claim fit(result, model)
+
   var found = List<Swing>(), power = closed_loop(model)
   for _ in 0..max_doublings {
+    invariant matrix.is_shaped(power, model.a.size, model.a.size) and fit(found, model)
+
     if power.all(row => row.all(x => x.abs() < settled)) { return found }
     squared = matrix.product(power, power)
     for response in [power, matrix.product(squared, power)] {
@@ -37,6 +42,9 @@ pub fn swings(model: Loop) -> List<Swing> {
 
 // What one slot does to the state if the command is fresh.
 fn closed_loop(model: Loop) -> Matrix {
+  proved require model.is_valid()
+  claim matrix.is_shaped(result, model.a.size, model.a.size)
+
   feedback = matrix.product(model.b, model.gain)
   List.filled_by(
     model.a.size,
@@ -46,6 +54,8 @@ fn closed_loop(model: Loop) -> Matrix {
 
 // Whether any state that's within tolerance could swing outside it.
 fn Swing.can_cross(self, tolerances: [F64]) -> Bool {
+  proved require @weights.size == tolerances.size
+
   var furthest = 0.0
   for j, weight in @weights {
     if weight != 0.0 { furthest += weight.abs() * tolerances[j] }
@@ -64,7 +74,7 @@ pub fn sleep(
   coast: Int,
 ) -> Int {
   require coast >= 0
-  proved require model.fits(state, command)
+  proved require model.fits(state, command) and bound.size == state.size and fit(swings, model)
   claim 0 <= result <= coast
 
   if swings.is_empty() { return coast }
@@ -79,7 +89,14 @@ pub fn sleep(
 }
 
 fn Swing.is_safe(self, expected: [F64], spread: [F64]) -> Bool {
+  proved require @weights.size == expected.size == spread.size
+
   var furthest = matrix.dot(@weights, expected).abs()
   for j, weight in @weights { furthest += weight.abs() * spread[j] }
   furthest <= @tolerance
+}
+
+// Each swing has a weight for each of the loop's states.
+pub spec fn fit(swings: [Swing], model: Loop) -> Bool {
+  every swing in swings { swing.weights.size == model.a.size }
 }

@@ -48,7 +48,7 @@ pub fn Timetable.new(max_sleeps: [Int]) -> Timetable? {
 pub fn Timetable.due(self) -> Size {
   claim result < @slots.size and @is_due(result)
 
-  @slots.find_min_by(slot => slot) else panic("a timetable has at least one loop")
+  @slots.find_min_by(slot => slot) else never
 }
 
 // Ends a loop's turn, and books its next. That's the latest open slot by the target, which saves
@@ -85,16 +85,28 @@ fn choose(slots: [Int], lanes: [Lane], max_sleeps: [Int], id: Size, target: Int)
 
   now = slots[id]
   if target > now {
-    for slot in reverse now + 1..target + 1 {
+    for before in reverse now..target {
+      slot = before + 1
       if is_open(slots, lanes, id, slot) { return slot }
     }
   }
 
-  var slot = max(now, target) + 1
-  while not is_open(slots, lanes, id, slot) { slot += 1 }
+  var slot = slot_after(max(now, target), 1)
+  while not is_open(slots, lanes, id, slot) {
+    decreases Int.max_value() - slot
+
+    slot = slot_after(slot, 1)
+  }
 
   proof closed_run_is_short(slots, lanes, max_sleeps, id, slot)
   slot
+}
+
+// Every slot that a link passes costs it some work, so no real one gets through 2^63 of them.
+pub fn slot_after(slot: Int, wait: Int) -> Int {
+  claim result == slot + wait
+
+  slot.checked_add(wait) else panic("the link has run out of slot numbers")
 }
 
 fn is_open(slots: [Int], lanes: [Lane], id: Size, slot: Int) -> Bool {

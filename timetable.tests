@@ -70,3 +70,8 @@ test "any mix of maximums that's accepted is kept" (draws: List<u8>, waits: List
 
   expect_rules_hold(max_sleeps, waits.flat_map(wait => [wait % 3, wait, wait % 16]))
 }
+
+test "the last slot number can be booked" {
+  var shared = timetable([Int.max_value()])
+  expect shared.book(0, Int.max_value()) == Int.max_value()
+}
