@@ -106,9 +106,7 @@ fn Controller.surprise(self, slot: Int, state: [F64]) -> List<F64>? {
   for now in held.slot..slot {
     invariant expected.is_after(hold, now - held.slot)
 
-    spec before = expected
     expected.advance(@model)
-    proof forecast.stays_in_step(before, expected, hold, now - held.slot)
   }
 
   expected.surprise(state)

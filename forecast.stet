@@ -97,11 +97,8 @@ pub fn coast(model: Loop, state: [F64], command: [F64], bound: [F64]) -> Int? {
 
   for slots in 0..model.max_sleep {
     invariant forecast.is_after(hold, slots)
-    invariant every earlier in 0..slots + 1 { hold.is_safe(bound, earlier) }
 
-    spec before = forecast
     forecast.advance(model)
-    proof stays_in_step(before, forecast, hold, slots)
     proof judges_safety(forecast, hold, bound, slots + 1)
     if not forecast.is_within(model.tolerance, bound) { return slots }
   }

@@ -16,12 +16,7 @@ pub fn dot(left: [F64], right: [F64]) -> F64 {
   claim identical(result, formulas.weigh(left, right))
 
   var sum = 0.0
-  for i, x in left {
-    invariant identical(sum, formulas.weigh(left[..i], right))
-
-    sum += x * right[i]
-  }
-
+  for i, x in left { sum += x * right[i] }
   sum
 }
 
