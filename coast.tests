@@ -1,3 +1,4 @@
+import random
 import ./samples { cart, mixer, tank }
 
 test "an update returns the command, and books the last slot that's safe" {
@@ -124,6 +125,19 @@ test "a fast loop can share the link with more slow ones than its maximum has sl
     expect turn.slot - last_turn <= 3
     if turn.id == 0 { last_turn = turn.slot }
   }
+}
+
+test "loops that need just under half the slots are accepted, however many there are" (seed: u32) {
+  var rng = random.new(seed), loops = List<Loop>(), needed = 0.0
+  longest = 3 + rng.below(400)
+  for _ in 0..400 {
+    max_sleep = rng.between(2, if rng.chance(0.1) { min(longest, 12) } else { longest })
+    if needed + 1.0 / F64(max_sleep) > 0.5 { continue }
+    needed += 1.0 / F64(max_sleep)
+    loops.push(tank(max_sleep))
+  }
+
+  expect Link(loops) succeeds
 }
 
 test "the largest maximum is no trouble for a loop that has to wake sooner" {
