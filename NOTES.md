@@ -20,5 +20,6 @@
 - A missed turn counts as waking, so the maximum sleep starts again from it. The deadline doesn't move, so the retry is usually at risk.
 - A loop that stays silent is retried for as long as the link runs. It holds one booking at a time, like any other.
 - Slots go to whoever asks first. No loop has priority.
-- If a forecast has overflowed, as an unstable loop's does after a long silence, the next measurement has no surprise and leaves the bound as it was.
+- A deadline comes before the forecast overflows, even if the state that overflows is free.
+- If any state's forecast has overflowed, as an unstable loop's does after a long silence, the next measurement has no surprise and leaves the whole bound as it was. That can only happen after the deadline.
 - Sensor noise and errors in the model count as disturbance.

@@ -69,6 +69,13 @@ pub type Link { controllers: List<Controller>, outlooks: List<Outlook>, timetabl
   claim every member in @controllers {
     if member.held is some(held) { held.slot <= @timetable.now }
   }
+  claim every id, member in @controllers {
+    if member.held is none {
+      @outlooks[id].deadline == 0
+    } else {
+      member.can_compare_until(@outlooks[id].deadline)
+    }
+  }
 
 // A loop's deadline, and what to blame if its booking is later than that.
 type Outlook { deadline: Int, blame: Risk }
@@ -222,6 +229,9 @@ pub fn Link.update(edit self, id: Int, slot: Int, state: [F64]) -> Reply
     controller.learned((old @controllers)[id], @controllers[id], slot, state, result.surprise)
       and @controllers[id].is_holding(slot, state, result.command)
   }
+
+  // A measurement that's made by its deadline is always learned from.
+  claim if succeeds and slot <= (old self).booking(id).deadline { result.surprise is not none }
 
   claim if succeeds and result.surprise is some(surprise) {
     controller.answers((old self).disturbance_bound(id), surprise, @disturbance_bound(id))

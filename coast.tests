@@ -60,6 +60,23 @@ test "a surprise shortens the sleep that's booked in the same reply" {
   expect link.update(0, 18, [0.0]).next.status == :at_risk(:cannot_coast)
 }
 
+// This loop used to be booked for a slot whose forecast had overflowed, and so learned nothing.
+test "a free state that grows without limit doesn't hide another state's surprise" {
+  model = Loop {
+    a: [[1.0, 0.0], [0.0, 2.0]],
+    b: [[1.0], [0.0]],
+    gain: [[0.125, 0.0]],
+    tolerance: [8.0, F64.infinity()],
+    disturbance: [0.001, 0.001],
+    max_sleep: 5000,
+  }
+
+  var link = Link([model])
+  expect link.update(0, 1, [0.0, 0.0]).next.slot == 1024
+  expect link.update(0, 1024, [1023.0, 0.0]).surprise == [1.0, 0.0]
+  expect link.disturbance_bound(0)[0] == 2.0
+}
+
 test "a turn can't be taken early, late, twice or by another loop" {
   var link = Link([tank(), tank()])
   _ = link.update(0, 1, [0.0])

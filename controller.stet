@@ -57,6 +57,8 @@ pub fn Controller.measure(edit self, slot: Int, state: [F64]) -> Plan fails BadM
     (result.coast is not none) == formulas.is_within_tolerance(@model, state)
   }
 
+  claim if succeeds and result.coast is some(slots) { @can_compare_until(slot + slots) }
+
   // The coast comes from the bound as it is after this surprise.
   claim if succeeds { result.coast == @coast(state, result.command) }
   claim if succeeds {
@@ -176,4 +178,11 @@ pub spec fn learned(
     } else {
       identical(after.bound, before.bound)
     }
+}
+
+// Whether the forecast is finite in every slot from the last measurement up to this one.
+pub spec fn Controller.can_compare_until(self, slot: Int) -> Bool {
+  held = @held else return true
+  hold = Hold { model: @model, state: held.state, command: held.command }
+  every slept in 1..slot - held.slot + 1 { hold.is_finite(slept) }
 }

@@ -64,14 +64,15 @@ pub fn Forecast.spread(self, bound: [F64]) -> List<F64> {
   @reach.map(row => matrix.dot(row, bound))
 }
 
-// A forecast that has overflowed to NaN fails the comparison, and so counts as outside.
+// A forecast that has overflowed counts as outside, even for a state that's free, since a
+// measurement in that slot couldn't be compared with it.
 fn Forecast.is_within(self, tolerance: [F64], bound: [F64]) -> Bool {
   proved require tolerance.size == bound.size == @expected.size
   claim result == @stays_within(tolerance, bound)
 
   for i, limit in tolerance {
     worst = @expected[i].abs() + matrix.dot(@reach[i], bound)
-    if not worst <= limit { return false }
+    if not (worst <= limit and worst.is_finite()) { return false }
   }
 
   true
@@ -155,7 +156,8 @@ spec fn Forecast.stays_within(self, tolerance: [F64], bound: [F64]) -> Bool {
   opaque
 
   every i in 0..min(tolerance.size, @expected.size) {
-    @expected[i].abs() + formulas.weigh(@reach[i], bound) <= tolerance[i]
+    worst = @expected[i].abs() + formulas.weigh(@reach[i], bound)
+    worst.is_finite() and worst <= tolerance[i]
   }
 }
 

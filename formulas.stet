@@ -64,7 +64,8 @@ pub spec fn Hold.is_safe(self, bound: [F64], slots: Int) -> Bool {
   opaque
 
   every i, limit in @model.tolerance {
-    (@expected(slots).get(i) else 0.0).abs() + weigh(reaches(@model, i, slots), bound) <= limit
+    worst = (@expected(slots).get(i) else 0.0).abs() + weigh(reaches(@model, i, slots), bound)
+    worst.is_finite() and worst <= limit
   }
 }
 
@@ -81,6 +82,8 @@ pub spec fn is_within_tolerance(model: Loop, state: [F64]) -> Bool {
 
 // Whether the forecast for that slot has stayed within what floats can hold.
 pub spec fn Hold.is_finite(self, slots: Int) -> Bool {
+  opaque
+
   are_finite(@expected(slots))
     and every i in 0..@model.a.size { are_finite(reaches(@model, i, slots)) }
 }
@@ -110,7 +113,7 @@ pub spec fn plus(left: [F64], right: [F64]) -> [F64] {
 
 // No disturbance has had time to act in the slot of the measurement.
 pub proof fn is_safe_now(hold: Hold, bound: [F64]) {
-  require are_finite(bound)
+  require are_finite(bound), are_finite(hold.state)
   claim hold.is_safe(bound, 0) == is_within_tolerance(hold.model, hold.state)
 
   prove every i in 0..hold.model.tolerance.size {
@@ -123,4 +126,25 @@ pub proof fn is_safe_now(hold: Hold, bound: [F64]) {
 proof fn zeros_weigh_nothing(weights: [F64], values: [F64]) {
   require are_finite(values), every weight in weights { weight == 0.0 }
   claim weigh(weights, values) == 0.0
+}
+
+// A slot that's safe has a forecast to compare a measurement with.
+pub proof fn safe_is_finite(hold: Hold, bound: [F64], slots: Int) {
+  about hold.is_safe(bound, slots), hold.is_finite(slots)
+
+  require hold.model.is_valid(), slots > 0, hold.is_safe(bound, slots)
+
+  claim hold.is_finite(slots)
+
+  prove every i in 0..hold.model.a.size {
+    hold.expected(slots)[i].is_finite() and are_finite(reaches(hold.model, i, slots))
+  } by {
+    prove weigh(reaches(hold.model, i, slots), bound).is_finite()
+    overflow_spreads(reaches(hold.model, i, slots), bound)
+  }
+}
+
+proof fn overflow_spreads(weights: [F64], values: [F64]) {
+  require weigh(weights, values).is_finite()
+  claim are_finite(weights)
 }
