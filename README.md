@@ -60,16 +60,36 @@ End every turn, in order, with `update` or `miss`. A controller that gets no rep
 An update's work grows with the slots that it predicts, so `max_sleep` is also its limit, and shouldn't be astronomical. With four states, [bench/main.stet](bench/main.stet) measures about 40 µs an update for 20 loops that sleep for 100 slots, 1 ms for 1,000 loops, and 2 s for a sleep of a million slots. Setting up 1,000 loops takes up to a second, and that grows with the cube of their number.
 
 ## What's proved
-These hold for every call that returns.
-- No slot is booked for two loops. Turns come in order, and one loop's turn never moves another's booking.
+These hold for any loops and any order of calls. The claims are in [coast.stet](coast.stet), and the formulas that they name are in [formulas.stet](formulas.stet).
+
+**Bookings**
+- No slot is booked for two loops. Turns come in order, and one loop's turn never changes another's booking or bound.
 - A loop's first turn, and each one after an update or a miss, is within its `max_sleep`.
-- A booking is marked on time exactly if it's by its deadline, and `at_risk()` lists every one that isn't. An update marks a loop as at risk only if no slot by its deadline was open.
-- If a reply's surprise is larger than a state's bound, the bound has been raised to cover it (up to the largest float), and that reply's deadline is predicted from the new bound.
+- A booking is marked on time exactly if it's by its deadline. `at_risk()` lists just those that aren't, in order of id.
+- An update marks a loop as at risk only if no slot by its deadline was open, and it then gets the earliest one. So does a retry after a miss, whose deadline doesn't move.
+- Every unbooked slot is open if every `max_sleep` is at least the number of loops.
+- A loop is marked `out_of_tolerance` by an update exactly if its measurement is outside its tolerance.
+
+**Commands, deadlines and bounds**
+- The command is minus the gain times the measurement.
+- The deadline is the last slot, up to `max_sleep`, until which the formula for the worst disturbance stays finite and within tolerance. It uses the bound as it is after this measurement.
+- Every measurement but a loop's first has a surprise, unless its forecast has overflowed. That never happens to one that's made by its deadline.
+- A state's surprise is its distance from the forecast, divided by how far a disturbance of 1 on that state could have moved it. The forecast starts from the loop's last update, however many turns were missed.
+- Each state's new bound is the largest of its surprise times `headroom`, its old bound times `memory` and its `least_disturbance`. So it covers any surprise that was larger than the old bound. It stops at the largest float, and nothing but a surprise changes it.
+
+**Refusals and panics**
+- `update` accepts a measurement exactly if it's that loop's turn and slot, and the measurement has a finite number for each state and a finite command. `miss` accepts exactly the next turn.
+- `Link` refuses loops if a field of one is wrong, and a field that it names really is. It accepts loops whose fields are right, if there's at least one and every `max_sleep` is at least their number.
 - A call that's refused changes nothing.
-- Loops that pass the checks on their fields are accepted, if every `max_sleep` is at least their number.
+- Every call ends, and none panics, with the two exceptions below.
+
+## Where the proofs stop
+- The formulas are worked out in floats, just as the code is. It's proved that the code follows them, and only tested that they describe a real system. They can be off by a rounding error, which an unstable model magnifies like any other disturbance, so don't let such a loop's bound fade to zero.
+- Two things are checked at run time, and panic: an id that's not in the link, given to `booking` or `disturbance_bound`, and a slot number past the largest Int.
+- Nothing is proved about time or memory. With a huge `max_sleep`, a calm loop's update ends only in theory.
 
 ## What's only tested
-- That the deadline is right. It's compared with a search of every extreme disturbance, and simulated systems on a crowded, lossy link stay within tolerance up to their deadlines. It's worked out in floats, so it can be off by a rounding error.
-- The command, the size of a surprise, how a bound fades, and waking early to stop in time.
-- The checks on loops and measurements, and that loops which need up to half the slots are accepted.
-- That no call panics. Indexes and sums are checked at run time, and `booking` and `disturbance_bound` panic on an id that's not in the link.
+- That the error stays within tolerance up to the deadline. The deadline is compared with a search of every extreme disturbance. Simulated systems on a crowded, lossy link are also pushed as hard as their bounds allow, including bounds that have risen or faded.
+- How early a loop wants to wake so that it can stop in time, which is compared with simulated feedback. It's proved that no open slot lies between its booking and that time.
+- That loops which need up to half the slots are accepted, and which slots are kept free when some `max_sleep` is less than the number of loops.
+- Which of the three reasons a bad measurement is refused with.

@@ -190,6 +190,7 @@ pub fn Link.update(edit self, id: Int, slot: Int, state: [F64]) -> Reply
     result.next.deadline == slot + (@controllers[id].coast(state, result.command) else 0)
   }
 
+  // That's the last slot up to which the worst disturbance leaves the error within tolerance.
   claim if succeeds {
     hold = Hold { model: @model(id), state, command: result.command }
     if result.next.status is :at_risk(:out_of_tolerance) {
@@ -266,6 +267,8 @@ pub fn Link.miss(edit self, id: Int, slot: Int) -> Booking fails OutOfTurn {
   }
 
   claim if succeeds { result.deadline == (old self).booking(id).deadline }
+
+  // The retry gets the earliest open slot, however far off its deadline is.
   claim if succeeds { (old @timetable).is_full_until(id, result.slot) }
   claim if succeeds and result.status is :at_risk(why) { why is :missed }
   claim identical(@controllers, old @controllers)
