@@ -219,10 +219,12 @@ pub fn Link.update(edit self, id: Int, slot: Int, state: [F64]) -> Reply
     (old @timetable).is_full_until(id, result.next.slot)
   }
 
-  // It isn't woken while a later slot would do, which would waste its battery.
+  // It's booked as near to when it wants to wake as the open slots allow.
   claim if succeeds {
     wanted = @controllers[id].sleep(state, result.command, result.next.deadline - slot)
     (old @timetable).is_full_between(id, result.next.slot, slot + wanted)
+      and (result.next.slot <= slot + wanted
+        or (old @timetable).is_full_until(id, result.next.slot))
   }
 
   // The surprise is measured from the loop's last update, and the next one will be from this one.
