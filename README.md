@@ -81,11 +81,11 @@ These hold for any loops and any order of calls. The claims are in [coast.stet](
 - `update` accepts a measurement exactly if it's that loop's turn and slot, and the measurement has a finite number for each state and a finite command. `miss` accepts exactly the next turn.
 - `Link` refuses loops if a field of one is wrong, and a field that it names really is. It accepts loops whose fields are right, if there's at least one and every `max_sleep` is at least their number.
 - A call that's refused changes nothing.
-- Every call ends, and none panics, with the two exceptions below.
+- Every call ends, and none panics, with the exceptions below.
 
 ## Where the proofs stop
 - The formulas are worked out in floats, just as the code is. It's proved that the code follows them, and only tested that they describe a real system. They can be off by a rounding error, which an unstable model magnifies like any other disturbance, so don't let such a loop's bound fade to zero.
-- Two things are checked at run time, and panic: an id that's not in the link, given to `booking` or `disturbance_bound`, and a slot number past the largest Int.
+- Three things are checked at run time, and panic: an id that's not in the link, given to `booking` or `disturbance_bound`; a state of the wrong size, given straight to `Loop.command`; and a slot number past the largest Int.
 - Nothing is proved about time or memory. With a huge `max_sleep`, a calm loop's update ends only in theory.
 
 ## What's only tested

@@ -75,7 +75,7 @@ fn is_floor(least: [F64], bound: [F64]) -> Bool {
 }
 
 pub fn Loop.command(self, state: [F64]) -> List<F64> {
-  proved require @is_valid() and state.size == @a.size
+  require @gain.all(row => row.size == state.size)
   claim identical(result, formulas.command(self, state))
 
   // Subtracting from zero keeps a zero command from being sent as -0.
