@@ -60,9 +60,9 @@ test "a surprise shortens the sleep that's booked in the same reply" {
   expect link.update(0, 18, [0.0]).next.status == :at_risk(:cannot_coast)
 }
 
-// This loop used to be booked for a slot whose forecast had overflowed, and so learned nothing.
-test "a free state that grows without limit doesn't hide another state's surprise" {
-  model = Loop {
+// A level, and a free state that has nothing to do with it and doubles in every slot.
+fn tank_and_runaway() -> Loop {
+  Loop {
     a: [[1.0, 0.0], [0.0, 2.0]],
     b: [[1.0], [0.0]],
     gain: [[0.125, 0.0]],
@@ -70,11 +70,22 @@ test "a free state that grows without limit doesn't hide another state's surpris
     disturbance: [0.001, 0.001],
     max_sleep: 5000,
   }
+}
 
-  var link = Link([model])
+test "a free state that grows without limit doesn't hide another state's surprise" {
+  var link = Link([tank_and_runaway()])
   expect link.update(0, 1, [0.0, 0.0]).next.slot == 1024
   expect link.update(0, 1024, [1023.0, 0.0]).surprise == [1.0, 0.0]
   expect link.disturbance_bound(0)[0] == 2.0
+}
+
+test "a missed turn doesn't hide a surprise, though another state's forecast overflows" {
+  var link = Link([tank_and_runaway()])
+  _ = link.update(0, 1, [0.0, 0.0])
+  misses = each(1, 1025)
+  for slot in 1024..1024 + misses { _ = link.miss(0, slot) }
+  _ = link.update(0, 1024 + misses, [F64(1023 + misses), 0.0])
+  expect link.disturbance_bound(0) == [2.0, 0.001]
 }
 
 test "a turn can't be taken early, late, twice or by another loop" {
