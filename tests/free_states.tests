@@ -1,0 +1,44 @@
+// A free state that feeds into nothing, such as a wheel's angle, makes no difference to the real
+// system's other states. So adding one to a model mustn't weaken what's done for them.
+
+import coast { Link, Loop }
+import random { Rng }
+import ../samples
+
+// Adds such a state, which the others and the commands drive, and which grows by a factor each
+// slot.
+fn with_free_state(edit rng: Rng, model: Loop, growth: F64) -> Loop {
+  var more = Loop {
+    ..model,
+    a: model.a.map(row => row + [0.0]),
+    gain: model.gain.map(row => row + [0.0]),
+    tolerance: model.tolerance + [F64.infinity()],
+    disturbance: model.disturbance + [rng.float()],
+  }
+
+  more.a.push(samples.numbers(edit rng, model.a.size, -1.0, 1.0) + [growth])
+  more.b.push(samples.numbers(edit rng, model.gain.size, -1.0, 1.0))
+  more
+}
+
+// Misses a lone loop's turns up to a slot, and returns the surprise of a measurement there.
+fn measure_at(edit link: Link, slot: Int, state: [F64]) -> List<F64>? {
+  while link.next_turn().slot < slot { _ = link.miss(0, link.next_turn().slot) }
+  link.update(0, slot, state).surprise
+}
+
+test "a free state changes no other state's surprise or bound, after any silence" (seed: u32) {
+  var rng = random.new(seed)
+  model = samples.random_loop(edit rng, 3, 10)
+  size = model.a.size
+  growth = each(0.5, 1.0, -2.0, 1e10, -1e100, 1e300)
+  var plain = Link([model]), extended = Link([with_free_state(edit rng, model, growth)])
+  for _ in 0..10 {
+    slot = max(plain.next_turn().slot, extended.next_turn().slot) + rng.below(40)
+    state = samples.numbers(edit rng, size, -2.0, 2.0)
+    wanted = measure_at(edit plain, slot, state) else []
+    found = measure_at(edit extended, slot, state + [rng.float()]) else []
+    expect found.first_items(size) == wanted
+    expect extended.disturbance_bound(0)[..size] == plain.disturbance_bound(0)
+  }
+}
