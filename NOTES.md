@@ -21,5 +21,5 @@
 - A loop that stays silent is retried for as long as the link runs. It holds one booking at a time, like any other.
 - Slots go to whoever asks first. No loop has priority.
 - A deadline comes before the forecast overflows, even if the state that overflows is free.
-- If any state's forecast has overflowed, as an unstable loop's does after a long silence, the next measurement has no surprise and leaves the whole bound as it was. That can only happen after the deadline.
+- If a state's forecast has overflowed, as an unstable one's does after a long silence, its surprise is NaN and its bound stays as it was. The states that don't depend on it learn as usual. If every state's has overflowed, the reply has no surprise.
 - Sensor noise and errors in the model count as disturbance.

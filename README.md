@@ -73,9 +73,9 @@ These hold for any loops and any order of calls. The claims are in [coast.stet](
 **Commands, deadlines and bounds**
 - The command is minus the gain times the measurement.
 - The deadline is the last slot, up to `max_sleep`, until which the formula for the worst disturbance stays finite and within tolerance. It uses the bound as it is after this measurement.
-- Every measurement but a loop's first has a surprise, unless its forecast has overflowed. That never happens to one that's made by its deadline.
+- Every measurement but a loop's first has a surprise for each state whose own forecast hasn't overflowed. None has if the measurement is made by its deadline.
 - A state's surprise is its distance from the forecast, divided by how far a disturbance of 1 on that state could have moved it. The forecast starts from the loop's last update, however many turns were missed.
-- Each state's new bound is the largest of its surprise times `headroom`, its old bound times `memory` and its `least_disturbance`. So it covers any surprise that was larger than the old bound. It stops at the largest float, and nothing but a surprise changes it.
+- Each state's new bound is the largest of its surprise times `headroom`, its old bound times `memory` and its `least_disturbance`. So it covers any surprise that was larger than the old bound. It stops at the largest float, and nothing but that state's surprise changes it.
 
 **Refusals and panics**
 - `update` accepts a measurement exactly if it's that loop's turn and slot, and the measurement has a finite number for each state and a finite command. `miss` accepts exactly the next turn.
@@ -90,6 +90,7 @@ These hold for any loops and any order of calls. The claims are in [coast.stet](
 
 ## What's only tested
 - That the error stays within tolerance up to the deadline. The deadline is compared with a search of every extreme disturbance. Simulated systems on a crowded, lossy link are also pushed as hard as their bounds allow, including bounds that have risen or faded.
+- That a free state which feeds into nothing doesn't hide another state's surprise, even if it overflows.
 - How early a loop wants to wake so that it can stop in time, which is compared with simulated feedback. It's proved that no open slot lies between its booking and that time.
 - That loops which need up to half the slots are accepted, and which slots are kept free when some `max_sleep` is less than the number of loops.
 - Which of the three reasons a bad measurement is refused with.

@@ -39,8 +39,9 @@ pub type Risk =
 pub data Reply {
   command: List<F64>,  // Apply this now, and hold it until the next one.
   next: Booking,
-  // For each state, the disturbance per slot that would explain this measurement. It's none at a
-  // loop's first measurement, or if its forecast has overflowed.
+  // For each state, the disturbance per slot that would explain this measurement. That's NaN for a
+  // state whose forecast has overflowed, which can only happen after the deadline. It's none if
+  // every state's has, and at a loop's first measurement.
   surprise: List<F64>?,
 }
 
@@ -233,8 +234,10 @@ pub fn Link.update(edit self, id: Int, slot: Int, state: [F64]) -> Reply
       and @controllers[id].is_holding(slot, state, result.command)
   }
 
-  // A measurement that's made by its deadline is always learned from.
-  claim if succeeds and slot <= (old self).booking(id).deadline { result.surprise is not none }
+  // A measurement that's made by its deadline is always learned from, for every state.
+  claim if succeeds and slot <= (old self).booking(id).deadline {
+    result.surprise is some(sizes) and formulas.are_sizes(sizes)
+  }
 
   claim if succeeds and result.surprise is some(surprise) {
     controller.answers((old self).disturbance_bound(id), surprise, @disturbance_bound(id))

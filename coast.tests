@@ -84,7 +84,8 @@ test "a missed turn doesn't hide a surprise, though another state's forecast ove
   _ = link.update(0, 1, [0.0, 0.0])
   misses = each(1, 1025)
   for slot in 1024..1024 + misses { _ = link.miss(0, slot) }
-  _ = link.update(0, 1024 + misses, [F64(1023 + misses), 0.0])
+  reply = link.update(0, 1024 + misses, [F64(1023 + misses), 0.0])
+  expect reply.surprise is some(sizes) and sizes[0] == 1.0 and sizes[1].is_nan()
   expect link.disturbance_bound(0) == [2.0, 0.001]
 }
 

@@ -52,6 +52,9 @@ pub fn Controller.measure(edit self, slot: Int, state: [F64]) -> Plan fails BadM
 
   claim if succeeds { learned(old self, self, slot, state, result.surprise) }
   claim if succeeds { @is_holding(slot, state, result.command) }
+  claim if succeeds and (old self).can_compare_in(slot) {
+    result.surprise is some(sizes) and formulas.are_sizes(sizes)
+  }
 
   claim if succeeds {
     (result.coast is not none) == formulas.is_within_tolerance(@model, state)
@@ -100,7 +103,11 @@ fn Controller.surprise(self, slot: Int, state: [F64]) -> List<F64>? {
   proved require if @held is some(held) { held.slot < slot }
   proved require state.size == @model.a.size and formulas.are_finite(state)
   claim @is_surprise(slot, state, result)
-  claim if result is some(sizes) { sizes.size == state.size and formulas.are_sizes(sizes) }
+  claim if result is some(sizes) {
+    sizes.size == state.size and formulas.are_sizes_or_unknown(sizes)
+  }
+
+  claim if @can_compare_in(slot) { result is some(sizes) and formulas.are_sizes(sizes) }
 
   held = try @held
   spec hold = Hold { model: @model, state: held.state, command: held.command }
@@ -120,12 +127,13 @@ fn learn(model: Loop, bound: [F64], surprise: [F64]) -> List<F64> {
   proved require model.is_valid() and bound.size == model.a.size
   proved require formulas.are_finite(bound)
     and formulas.are_sizes(bound)
-    and formulas.are_sizes(surprise)
+    and formulas.are_sizes_or_unknown(surprise)
   claim answers(bound, surprise, result)
   claim formulas.is_learned(model, bound, surprise, result)
   claim formulas.are_finite(result) and formulas.are_sizes(result)
 
   List.filled_by(bound.size, i => {
+    if surprise[i].is_nan() { return bound[i] }
     least = if model.least_disturbance is some(floor) { floor[i] } else { 0.0 }
     next_bound(bound[i] * model.memory, least, surprise[i], model.headroom)
   })
@@ -155,13 +163,13 @@ pub spec fn Controller.is_holding(self, slot: Int, state: [F64], command: [F64])
     and identical(held.command, command)
 }
 
-// Every measurement but the first has a surprise, unless its forecast has overflowed.
+// Every measurement but the first has a surprise, unless every state's forecast has overflowed.
 pub spec fn Controller.is_surprise(self, slot: Int, state: [F64], surprise: List<F64>?) -> Bool {
   held = @held else return surprise is none
   hold = Hold { model: @model, state: held.state, command: held.command }
-  slept = slot - held.slot
-  if not hold.is_finite(slept) { return surprise is none }
-  surprise is some(sizes) and identical(sizes, hold.surprise(slept, state))
+  wanted = hold.surprise(slot - held.slot, state)
+  if every size in wanted { size.is_nan() } { return surprise is none }
+  surprise is some(sizes) and identical(sizes, wanted)
 }
 
 // What a measurement does to the bound.
@@ -178,6 +186,12 @@ pub spec fn learned(
     } else {
       identical(after.bound, before.bound)
     }
+}
+
+// Whether there's a forecast for this slot, and all of it is finite.
+pub spec fn Controller.can_compare_in(self, slot: Int) -> Bool {
+  held = @held else return false
+  Hold { model: @model, state: held.state, command: held.command }.is_finite(slot - held.slot)
 }
 
 // Whether the forecast is finite in every slot from the last measurement up to this one.

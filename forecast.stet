@@ -65,7 +65,7 @@ pub fn Forecast.spread(self, bound: [F64]) -> List<F64> {
 }
 
 // A forecast that has overflowed counts as outside, even for a state that's free, since a
-// measurement in that slot couldn't be compared with it.
+// measurement of it in that slot couldn't be compared with anything.
 fn Forecast.is_within(self, tolerance: [F64], bound: [F64]) -> Bool {
   proved require tolerance.size == bound.size == @expected.size
   claim result == @stays_within(tolerance, bound)
@@ -108,17 +108,25 @@ pub fn coast(model: Loop, state: [F64], command: [F64], bound: [F64]) -> Int? {
 }
 
 // Returns, for each state, the steady disturbance per slot that would explain how far a measurement
-// is from the forecast. Returns none if the forecast has overflowed, and so says nothing.
+// is from the forecast. That's NaN for a state whose own forecast has overflowed, and so says
+// nothing. Returns none if every state's has.
 //
 // Each state's miss is put down wholly to the disturbance on that state. Sharing the blame would
 // give smaller bounds, but one state's loose bound could then hide a real push on another.
 pub fn Forecast.surprise(self, measured: [F64]) -> List<F64>? {
   proved require measured.size == @expected.size
 
-  if not (@expected.all(x => x.is_finite()) and matrix.is_finite(@reach)) { return none }
+  sizes = List.filled_by(measured.size, i => {
+    expected = @expected[i]
+    reach = @reach[i][i]  // After one slot or more, this is at least 1.
+    if expected.is_finite() and reach.is_finite() {
+      (measured[i] - expected).abs() / reach
+    } else {
+      F64.nan()
+    }
+  })
 
-  // After one slot or more, a state's reach on itself is at least 1.
-  List.filled_by(measured.size, i => { (measured[i] - @expected[i]).abs() / @reach[i][i] })
+  if sizes.all(size => size.is_nan()) { none } else { sizes }
 }
 
 // Whether this is the forecast for that many slots into a hold.

@@ -3,11 +3,12 @@
 
 import ./model { Loop }
 
-// The sum of each weight times its value.
+// The sum of each weight times its value. A weight of zero leaves out even an infinite value.
 pub spec fn weigh(weights: [F64], values: [F64]) -> F64 {
   last = weights.size - 1
   if last < 0 { return 0.0 }
-  weigh(weights[..last], values) + weights[last] * (values.get(last) else 0.0)
+  rest = weigh(weights[..last], values)
+  if weights[last] == 0.0 { rest } else { rest + weights[last] * (values.get(last) else 0.0) }
 }
 
 // Minus the gain times the state.
@@ -21,6 +22,11 @@ pub spec fn are_finite(numbers: [F64]) -> Bool {
 
 pub spec fn are_sizes(numbers: [F64]) -> Bool {
   every x in numbers { x >= 0.0 }
+}
+
+// A surprise has NaN for a state whose size isn't known.
+pub spec fn are_sizes_or_unknown(numbers: [F64]) -> Bool {
+  every x in numbers { x >= 0.0 or x.is_nan() }
 }
 
 // A finite number for each state, whose command doesn't overflow.
@@ -89,19 +95,27 @@ pub spec fn Hold.is_finite(self, slots: Int) -> Bool {
 }
 
 // How far each state is from its forecast, over how far a disturbance of 1 on it could move it.
+// It's NaN if either of those has overflowed.
 pub spec fn Hold.surprise(self, slots: Int, measured: [F64]) -> [F64] {
   range_list(0, measured.size).map(i => {
-    (measured[i] - (@expected(slots).get(i) else 0.0)).abs() / reach(@model, i, i, slots)
+    expected = @expected(slots).get(i) else 0.0
+    own_reach = reach(@model, i, i, slots)
+    if expected.is_finite() and own_reach.is_finite() {
+      (measured[i] - expected).abs() / own_reach
+    } else {
+      F64.nan()
+    }
   })
 }
 
 // Each state's new bound is the largest of its surprise with headroom, the share of its old bound
-// that's remembered and its floor, but no more than the largest float.
+// that's remembered and its floor, but no more than the largest float. If its surprise isn't known,
+// it keeps its old bound.
 pub spec fn is_learned(model: Loop, before: [F64], surprise: [F64], after: [F64]) -> Bool {
   before.size == surprise.size == after.size and every i, bound in after {
     floor = if model.least_disturbance is some(floors) { floors.get(i) else 0.0 } else { 0.0 }
     largest = max(max(surprise[i] * model.headroom, before[i] * model.memory), floor)
-    bound == min(largest, F64.max_value())
+    bound == if surprise[i].is_nan() { before[i] } else { min(largest, F64.max_value()) }
   }
 }
 

@@ -11,12 +11,17 @@ pub fn has_shape(matrix: Matrix, rows: Size, columns: Size) -> Bool {
 
 pub fn is_finite(matrix: Matrix) -> Bool { matrix.all(row => row.all(x => x.is_finite())) }
 
+// A zero on the left adds nothing, even against an infinity. So a state that has overflowed spoils
+// only the states that depend on it.
 pub fn dot(left: [F64], right: [F64]) -> F64 {
   require left.size == right.size
   claim identical(result, formulas.weigh(left, right))
 
   var sum = 0.0
-  for i, x in left { sum += x * right[i] }
+  for i, x in left {
+    if x != 0.0 { sum += x * right[i] }
+  }
+
   sum
 }
 
