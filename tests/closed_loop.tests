@@ -180,10 +180,9 @@ test "a bound that's learned from a poor guess keeps nearly every slot within to
   expect turns <= 10_000 / 4
 }
 
-// Coasting right up to the deadline took this pendulum to nearly twice its tolerance.
-test "a loop whose speed is free isn't left to reach its tolerance too fast to stop" {
-  var rng = random.new(each(0..4))
-  pendulum = Loop {
+// An angle, and its speed, which is free.
+fn pendulum() -> Loop {
+  Loop {
     a: [[1.0005, 0.01], [0.1, 1.0005]],
     b: [[0.00005], [0.01]],
     gain: [[20.0, 6.0]],
@@ -191,12 +190,35 @@ test "a loop whose speed is free isn't left to reach its tolerance too fast to s
     disturbance: [0.0, 0.003],
     max_sleep: 1000,
   }
+}
 
-  var link = Link([pendulum]), nodes = nodes_of(link, [pendulum])
+// Pushes on the second state, and expects the loop to be on time and within tolerance throughout.
+fn expect_held_upright(model: Loop, seed: Int) {
+  var rng = random.new(seed), link = Link([model]), nodes = nodes_of(link, [model])
+  var push = model.a.map(_ => 0.0)
   for slot in 1..=5000 {
     take_turn(edit link, edit nodes, slot, false)
     edit node = nodes[0]
-    node.state = samples.step(pendulum, node.state, node.command, [0.0, 0.002 * rng.float()])
+    push[1] = 0.002 * rng.float()
+    node.state = samples.step(model, node.state, node.command, push)
     expect node.is_within_tolerance() and node.booking.status is :on_time
   }
+}
+
+// Coasting right up to the deadline took this pendulum to nearly twice its tolerance.
+test "a loop whose speed is free isn't left to reach its tolerance too fast to stop" {
+  expect_held_upright(pendulum(), each(0..4))
+}
+
+test "nor is one whose model also has the free speed of the wheel that it pushes against" {
+  with_wheel = Loop {
+    ..pendulum(),
+    a: [[1.0005, 0.01, 0.0], [0.1, 1.0005, 0.0], [0.0, 0.0, 1.0]],
+    b: [[0.00005], [0.01], [-0.01]],
+    gain: [[20.0, 6.0, 0.0]],
+    tolerance: [0.1, F64.infinity(), F64.infinity()],
+    disturbance: [0.0, 0.003, 0.0],
+  }
+
+  expect_held_upright(with_wheel, each(0..4))
 }
