@@ -42,3 +42,17 @@ test "a free state changes no other state's surprise or bound, after any silence
     expect extended.disturbance_bound(0)[..size] == plain.disturbance_bound(0)
   }
 }
+
+test "a free state changes no booking, whether or not it settles" (seed: u32) {
+  var rng = random.new(seed)
+  growth = each(0.5, 1.0, -1.0, 1.01, 1e10)  // None of these overflows within the maximum.
+  for _ in 0..10 {
+    // A loose tolerance on one state lets the others swing, so that some loops have to wake early.
+    var model = samples.random_loop(edit rng, 3, 10)
+    model.tolerance[rng.below(model.a.size)] *= 10.0
+    state = model.tolerance.map(limit => limit * (rng.float() - 0.5))
+
+    var plain = Link([model]), extended = Link([with_free_state(edit rng, model, growth)])
+    expect extended.update(0, 1, state + [rng.float()]).next == plain.update(0, 1, state).next
+  }
+}
