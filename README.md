@@ -54,7 +54,7 @@ End every turn, in order, with `update` or `miss`. A controller that gets no rep
 - **The model** is for one slot, with each state measured from its set point. If yours is `dx/dt = F x + G u` and a slot lasts a short time h, use `a = I + h F` and `b = h G`. A command takes effect in its measurement's slot, and isn't limited in size.
 - **The deadline** is the last slot up to which the worst disturbance within the bound leaves every state within tolerance. It's never more than `max_sleep` away.
 - **The surprise** is how far a measurement is from its forecast, as a steady disturbance per slot on each state. The new bound is the largest of twice the surprise, 95% of the old bound and zero. Change those by `headroom`, `memory` and `least_disturbance`. A bound only knows the past, so a sudden larger push can take a sleeping loop out of tolerance before anyone sees it.
-- **The booking** is the latest open slot by the deadline. It's earlier if the loop would by then be moving too fast for its feedback to stop it. If no slot by the deadline is open, the loop is at risk, and gets the earliest one.
+- **The booking** is the latest open slot by the deadline. It's earlier if the loop would by then be moving too fast for its feedback to stop it, as judged by the states that the feedback brings back to zero. If no slot by the deadline is open, the loop is at risk, and gets the earliest one.
 - **Maximums** are always kept. If any is less than the number of loops, some slots are kept free for that, and so aren't open to other loops. Otherwise every unbooked slot is open. `Link` accepts loops if every `max_sleep` is at least their number, or if the sum of `1 / max_sleep` is at most a half. It accepts many other sets too, and refuses the rest as `too_crowded`.
 
 An update's work grows with the slots that it predicts, so `max_sleep` is also its limit, and shouldn't be astronomical. With four states, [bench/main.stet](bench/main.stet) measures about 40 µs an update for 20 loops that sleep for 100 slots, 1 ms for 1,000 loops, and 2 s for a sleep of a million slots. Setting up 1,000 loops takes up to a second, and that grows with the cube of their number.
@@ -90,7 +90,7 @@ These hold for any loops and any order of calls. The claims are in [coast.stet](
 
 ## What's only tested
 - That the error stays within tolerance up to the deadline. The deadline is compared with a search of every extreme disturbance. Simulated systems on a crowded, lossy link are also pushed as hard as their bounds allow, including bounds that have risen or faded.
-- That a free state which feeds into nothing doesn't hide another state's surprise, even if it overflows.
+- That a free state which feeds into nothing doesn't hide another state's surprise, even if it overflows. Nor does it change a booking, until it would overflow.
 - How early a loop wants to wake so that it can stop in time, which is compared with simulated feedback. It's proved that no open slot lies between its booking and that time.
 - That loops which need up to half the slots are accepted, and which slots are kept free when some `max_sleep` is less than the number of loops.
 - Which of the three reasons a bad measurement is refused with.

@@ -8,15 +8,15 @@ import ./forecast { Forecast }
 import ./matrix { Matrix }
 import ./model { Loop }
 
-// Feedback is taken not to settle if it hasn't done so in 2^40 slots.
+// Feedback is taken not to settle a state if it hasn't done so in 2^40 slots.
 const max_doublings = 40
 const settled = 1e-9
 
-// Some time after feedback takes over at the state x, one of the states will be `weights` times x.
-pub data Swing { weights: List<F64>, tolerance: F64 }
+// Some time after feedback takes over at the state x, this state will be `weights` times x.
+pub data Swing { state: Size, weights: List<F64>, tolerance: F64 }
 
-// Samples the swings after 1, 2, 3, 4, 6, 8, 12 and so on slots of feedback. There are none if the
-// feedback doesn't settle, since waking early would then use up slots without saving the loop.
+// Samples the swings after 1, 2, 3, 4, 6, 8, 12 and so on slots of feedback. A state that the
+// feedback doesn't settle has none, since waking early would use up slots without saving it.
 pub fn swings(model: Loop) -> List<Swing> {
   proved require model.is_valid()
   claim fit(result, model)
@@ -25,11 +25,11 @@ pub fn swings(model: Loop) -> List<Swing> {
   for _ in 0..max_doublings {
     invariant matrix.is_shaped(power, model.a.size, model.a.size) and fit(found, model)
 
-    if power.all(row => row.all(x => x.abs() < settled)) { return found }
+    if power.all(row => has_settled(row)) { break }
     squared = matrix.product(power, power)
     for response in [power, matrix.product(squared, power)] {
       for i, weights in response {
-        swing = Swing { weights, tolerance: model.tolerance[i] }
+        swing = Swing { state: i, weights, tolerance: model.tolerance[i] }
         if swing.can_cross(model.tolerance) { found.push(swing) }
       }
     }
@@ -37,8 +37,10 @@ pub fn swings(model: Loop) -> List<Swing> {
     power = squared
   }
 
-  []
+  found.filter(swing => has_settled(power[swing.state]))
 }
+
+fn has_settled(weights: [F64]) -> Bool { weights.all(x => x.abs() < settled) }
 
 // What one slot does to the state if the command is fresh.
 fn closed_loop(model: Loop) -> Matrix {
@@ -96,7 +98,7 @@ fn Swing.is_safe(self, expected: [F64], spread: [F64]) -> Bool {
   furthest <= @tolerance
 }
 
-// Each swing has a weight for each of the loop's states.
+// Each swing is of one of the loop's states, and has a weight for each of them.
 pub spec fn fit(swings: [Swing], model: Loop) -> Bool {
-  every swing in swings { swing.weights.size == model.a.size }
+  every swing in swings { swing.state < swing.weights.size == model.a.size }
 }
