@@ -1,0 +1,34 @@
+// The update that ends a long silence has to be quick, since the other loops' turns wait for it.
+// This is a script because a test's clock is simulated.
+
+import coast { Link, Loop }
+
+fn main() -> u8 {
+  cart = Loop {
+    a: [[1.0, 0.01], [0.0, 1.0]],
+    b: [[0.00005], [0.01]],
+    gain: [[2.0, 2.5]],
+    tolerance: [0.2, 0.3],
+    disturbance: [0.0, 0.002],
+    max_sleep: 100,
+  }
+
+  var link = Link([cart])
+  _ = link.update(0, 1, [0.1, 0.0])
+  start = Clock.monotonic()
+  for _ in 0..1_000_000 { _ = link.miss(0, link.next_turn().slot) }
+  misses = Clock.monotonic() - start
+
+  // The best of three leaves out any time that the machine gave to something else.
+  update = min(time_update(link), min(time_update(link), time_update(link)))
+  Console.print("A million misses took {misses}, and the update after them took {update}.")
+
+  // It should cost about as much as a few hundred misses, on a machine of any speed.
+  if update < misses / 10 { 0 } else { 1 }
+}
+
+fn time_update(take link: Link) -> Duration {
+  start = Clock.monotonic()
+  _ = link.update(0, link.next_turn().slot, [0.0, 0.0])
+  Clock.monotonic() - start
+}
