@@ -70,6 +70,7 @@ pub type Link { controllers: List<Controller>, outlooks: List<Outlook>, timetabl
   claim every member in @controllers {
     if member.held is some(held) { held.slot <= @timetable.now }
   }
+  claim every id, member in @controllers { member.is_near(@timetable.slots[id]) }
   claim every id, member in @controllers {
     if member.held is none {
       @outlooks[id].deadline == 0

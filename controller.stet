@@ -44,6 +44,7 @@ pub fn Controller.new(take model: Loop) -> Controller {
 
 pub fn Controller.measure(edit self, slot: Int, state: [F64]) -> Plan fails BadMeasurement {
   require if @held is some(held) { held.slot < slot }
+  proved require @is_near(slot)
   claim succeeds == formulas.is_usable(@model, state)
   claim if succeeds { identical(result.command, formulas.command(@model, state)) }
   claim if fails { identical(self, old self) }
@@ -101,6 +102,7 @@ pub fn Controller.sleep(self, state: [F64], command: [F64], coast: Int) -> Int {
 
 fn Controller.surprise(self, slot: Int, state: [F64]) -> List<F64>? {
   proved require if @held is some(held) { held.slot < slot }
+  proved require @is_near(slot)
   proved require state.size == @model.a.size and formulas.are_finite(state)
   claim @is_surprise(slot, state, result)
   claim if result is some(sizes) {
@@ -161,6 +163,12 @@ pub spec fn Controller.is_holding(self, slot: Int, state: [F64], command: [F64])
     and held.slot == slot
     and identical(held.state, state)
     and identical(held.command, command)
+}
+
+// Whether the forecast has no more than one sleep to cover to reach this slot. That limits the work
+// of a call, however long the loop has been silent.
+pub spec fn Controller.is_near(self, slot: Int) -> Bool {
+  if @held is some(held) { slot - held.slot <= @model.max_sleep }
 }
 
 // Every measurement but the first has a surprise, unless every state's forecast has overflowed.
