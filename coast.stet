@@ -68,7 +68,7 @@ pub type Link { controllers: List<Controller>, outlooks: List<Outlook>, timetabl
   claim @controllers.size == @outlooks.size == @timetable.slots.size
   claim every id, member in @controllers { @timetable.max_sleeps[id] == member.model.max_sleep }
   claim every member in @controllers {
-    if member.held is some(held) { held.slot <= @timetable.now }
+    if member.held is some(held) { held.last_turn <= @timetable.now }
   }
   claim every id, member in @controllers { member.is_near(@timetable.slots[id]) }
   claim every id, member in @controllers {
@@ -277,9 +277,15 @@ pub fn Link.miss(edit self, id: Int, slot: Int) -> Booking fails OutOfTurn {
   // The retry gets the earliest open slot, however far off its deadline is.
   claim if succeeds { (old @timetable).is_full_until(id, result.slot) }
   claim if succeeds and result.status is :at_risk(why) { why is :missed }
-  claim identical(@controllers, old @controllers)
+
+  // Nothing is learned or forgotten, so the next surprise is still measured from the last update.
+  claim if succeeds { @controllers[id].knows_as_much_as((old @controllers)[id]) }
+  claim every other in 0..@size() {
+    other == id or identical(@controllers[other], (old @controllers)[other])
+  }
 
   due = @check_turn(id, slot)
+  @controllers[due].wait_until(slot)
   @outlooks[due].blame = :missed
   _ = @timetable.book(due, slot)
   @booking(due)

@@ -13,10 +13,16 @@ pub type Controller {
 }
   claim @model.is_valid() and @bound.size == @model.a.size and recovery.fit(@swings, @model)
   claim formulas.are_finite(@bound) and formulas.are_sizes(@bound)
-  claim if @held is some(held) { @model.fits(held.state, held.command) }
+  claim if @held is some(held) { held.is_sound(@model) }
 
 // The last measurement, and the command that has been held since then.
-pub data Held { slot: Int, state: List<F64>, command: List<F64> }
+pub data Held {
+  slot: Int,
+  state: List<F64>,
+  command: List<F64>,
+  last_turn: Int,      // This is later than `slot` if turns have been missed.
+  forecast: Forecast,  // For the slot of the last turn.
+}
 
 pub data Plan {
   command: List<F64>,
@@ -43,7 +49,7 @@ pub fn Controller.new(take model: Loop) -> Controller {
 }
 
 pub fn Controller.measure(edit self, slot: Int, state: [F64]) -> Plan fails BadMeasurement {
-  require if @held is some(held) { held.slot < slot }
+  require if @held is some(held) { held.last_turn < slot }
   proved require @is_near(slot)
   claim succeeds == formulas.is_usable(@model, state)
   claim if succeeds { identical(result.command, formulas.command(@model, state)) }
@@ -79,11 +85,31 @@ pub fn Controller.measure(edit self, slot: Int, state: [F64]) -> Plan fails BadM
   command = @model.command(state)
   if not command.all(u => u.is_finite()) { fail :too_large }
 
+  @wait_until(slot)
   surprise = @surprise(slot, state)
   if surprise is some(sizes) { @bound = learn(@model, @bound, sizes) }
-  @held = Held { slot, state, command }
+  @held = Held { slot, state, command, last_turn: slot, forecast: Forecast(@model, state, command) }
   proof formulas.is_safe_now(Hold { model: @model, state, command }, @bound)
   Plan { coast: @coast(state, command), command, surprise }
+}
+
+// Moves the forecast on to a turn. Doing so at each missed turn spreads out the work of a long
+// silence, which would otherwise all fall on the update that ends it.
+pub fn Controller.wait_until(edit self, slot: Int) {
+  require if @held is some(held) { held.last_turn < slot }
+  proved require @is_near(slot)
+  claim @knows_as_much_as(old self)
+  claim if @held is some(held) { held.last_turn == slot }
+
+  edit held = @held else return
+  spec hold = Hold { model: @model, state: held.state, command: held.command }
+  for now in held.last_turn..slot {
+    invariant held.forecast.is_after(hold, now - held.slot)
+
+    held.forecast.advance(@model)
+  }
+
+  held.last_turn = slot
 }
 
 pub fn Controller.coast(self, state: [F64], command: [F64]) -> Int? {
@@ -101,8 +127,7 @@ pub fn Controller.sleep(self, state: [F64], command: [F64], coast: Int) -> Int {
 }
 
 fn Controller.surprise(self, slot: Int, state: [F64]) -> List<F64>? {
-  proved require if @held is some(held) { held.slot < slot }
-  proved require @is_near(slot)
+  proved require if @held is some(held) { held.slot < slot == held.last_turn }
   proved require state.size == @model.a.size and formulas.are_finite(state)
   claim @is_surprise(slot, state, result)
   claim if result is some(sizes) {
@@ -113,14 +138,8 @@ fn Controller.surprise(self, slot: Int, state: [F64]) -> List<F64>? {
 
   held = try @held
   spec hold = Hold { model: @model, state: held.state, command: held.command }
-  var expected = Forecast(@model, held.state, held.command)
-  for now in held.slot..slot {
-    invariant expected.is_after(hold, now - held.slot)
-
-    expected.advance(@model)
-  }
-
-  expected.surprise(state)
+  proof formulas.finite_has_sizes(hold, slot - held.slot, state)
+  held.forecast.surprise(state)
 }
 
 // A bound rises at once, and falls only slowly.
@@ -165,10 +184,29 @@ pub spec fn Controller.is_holding(self, slot: Int, state: [F64], command: [F64])
     and identical(held.command, command)
 }
 
+// The forecast that's kept is the one that the formulas give for the last turn.
+pub spec fn Held.is_sound(self, model: Loop) -> Bool {
+  model.fits(@state, @command)
+    and @slot <= @last_turn
+    and @forecast.is_after(Hold { model, state: @state, command: @command }, @last_turn - @slot)
+}
+
+// Whether two controllers have the same model, bound, last measurement and command.
+pub spec fn Controller.knows_as_much_as(self, other: Controller) -> Bool {
+  identical(@model, other.model)
+    and identical(@bound, other.bound)
+    and identical(@swings, other.swings)
+    and if other.held is some(held) {
+      @is_holding(held.slot, held.state, held.command)
+    } else {
+      @held is none
+    }
+}
+
 // Whether the forecast has no more than one sleep to cover to reach this slot. That limits the work
 // of a call, however long the loop has been silent.
 pub spec fn Controller.is_near(self, slot: Int) -> Bool {
-  if @held is some(held) { slot - held.slot <= @model.max_sleep }
+  if @held is some(held) { slot - held.last_turn <= @model.max_sleep }
 }
 
 // Every measurement but the first has a surprise, unless every state's forecast has overflowed.

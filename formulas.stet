@@ -158,6 +158,12 @@ pub proof fn safe_is_finite(hold: Hold, bound: [F64], slots: Int) {
   }
 }
 
+// A forecast that's finite gives every state's surprise a size.
+pub proof fn finite_has_sizes(hold: Hold, slots: Int, measured: [F64]) {
+  require slots > 0, measured.size == hold.model.a.size, are_finite(measured)
+  claim if hold.is_finite(slots) { are_sizes(hold.surprise(slots, measured)) }
+}
+
 proof fn overflow_spreads(weights: [F64], values: [F64]) {
   require weigh(weights, values).is_finite()
   claim are_finite(weights)
