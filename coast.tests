@@ -174,6 +174,11 @@ test "the largest maximum is no trouble for a loop that has to wake sooner" {
   expect link.update(0, 1, [0.0]).next.deadline == 17
 }
 
+test "nor for a loop that's so stable that it would never have to wake" {
+  var link = Link([Loop { ..tank(max_sleep: Int.max_value()), a: [[0.5]] }])
+  expect link.update(0, 1, [0.0]).next.status == :on_time
+}
+
 test "any numbers at all are refused or booked" (n: [F64; 10], measured: List<(F64, F64)>) {
   model = Loop {
     a: [[n[0], n[1]], [n[2], n[3]]],
