@@ -202,6 +202,9 @@ pub fn Link.update(edit self, id: Int, slot: Int, state: [F64]) -> Reply
     }
   }
 
+  // However long the loop may sleep, nothing is predicted beyond its horizon.
+  claim if succeeds { result.next.deadline - slot <= @model(id).horizon }
+
   // Whatever the forecast says, an error that's outside its tolerance now never goes unreported.
   claim if succeeds {
     (result.next.status is :at_risk(:out_of_tolerance))

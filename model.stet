@@ -21,6 +21,10 @@ pub data Loop {
   least_disturbance: List<F64>? = none,
   headroom: F64 = 2.0,  // After a surprise, the bound is at least this many times the surprise.
   memory: F64 = 0.95,   // The share of the bound that's kept at each measurement. 1 never forgets.
+
+  // The most slots that an update predicts, which limits its work. A loop is woken by the end of
+  // them, even if its max_sleep is longer.
+  horizon: Int = 1_000_000,
 }
 
 // The field of a Loop that's wrong.
@@ -34,6 +38,7 @@ pub table Flaw      | needs: Str {
   least_disturbance | "must have a number for each state, from zero up to its disturbance"
   headroom          | "must be a finite number, 1 or more"
   memory            | "must be from 0 to 1"
+  horizon           | "must be at least 1"
 }
 
 pub fn Loop.flaw(self) -> Flaw? {
@@ -54,6 +59,7 @@ pub fn Loop.flaw(self) -> Flaw? {
 
   if not (@headroom.is_finite() and @headroom >= 1.0) { return :headroom }
   if not 0.0 <= @memory <= 1.0 { return :memory }
+  if @horizon < 1 { return :horizon }
   none
 }
 
@@ -92,6 +98,7 @@ pub spec fn Loop.is_valid(self) -> Bool {
     and @is_right(:least_disturbance)
     and @is_right(:headroom)
     and @is_right(:memory)
+    and @is_right(:horizon)
 }
 
 // Whether a field has what its row in Flaw says that it needs.
@@ -112,6 +119,7 @@ pub spec fn Loop.is_right(self, field: Flaw) -> Bool {
     }
     :headroom => @headroom.is_finite() and @headroom >= 1.0
     :memory => 0.0 <= @memory <= 1.0
+    :horizon => @horizon >= 1
   }
 }
 

@@ -29,6 +29,7 @@ test "a number that's out of range is refused" {
   expect Loop { ..tank(), tolerance: [each(0.0, -1.0, F64.nan())] }.flaw() == :tolerance
   expect Loop { ..tank(), disturbance: [-0.5] }.flaw() == :disturbance
   expect tank(max_sleep: each(0, -1)).flaw() == :max_sleep
+  expect Loop { ..tank(), horizon: each(0, -1) }.flaw() == :horizon
 }
 
 test "a setting for learning that's out of range is refused" {
