@@ -4,6 +4,7 @@
 - **What if the maximum sleeps can't all be kept?** SPEC.md lets a deadline be missed if that's reported, but never a maximum. So such a set of loops is refused when the link is made, and the set is fixed from then on.
 - **May a booking be moved to make room for a more urgent loop?** We say no, since a sleeping controller can't hear of the change. The urgent loop is reported as at risk, and gets the earliest open slot.
 - **What is "the error"?** We take it to be the state's distance from its set point, with a tolerance for each state, and not the drift since the last measurement.
+- **May a loop be woken before it needs to be, to limit the work of predicting?** We say yes. A loop is woken by its `horizon`, a million slots unless the caller changes it, since a stable loop with no practical maximum would otherwise be predicted for ever. The alternative is to refuse a large `max_sleep`.
 
 ## Rules that must always hold
 1. No slot is booked for two loops.

@@ -52,12 +52,12 @@ End every turn, in order, with `update` or `miss`. A controller that gets no rep
 
 ## How it decides
 - **The model** is for one slot, with each state measured from its set point. If yours is `dx/dt = F x + G u` and a slot lasts a short time h, use `a = I + h F` and `b = h G`. A command takes effect in its measurement's slot, and isn't limited in size.
-- **The deadline** is the last slot up to which the worst disturbance within the bound leaves every state within tolerance. It's never more than `max_sleep` away.
+- **The deadline** is the last slot up to which the worst disturbance within the bound leaves every state within tolerance. It's never more than `max_sleep` away, or than the loop's `horizon`, which is a million slots unless you change it.
 - **The surprise** is how far a measurement is from its forecast, as a steady disturbance per slot on each state. The new bound is the largest of twice the surprise, 95% of the old bound and zero. Change those by `headroom`, `memory` and `least_disturbance`. A bound only knows the past, so a sudden larger push can take a sleeping loop out of tolerance before anyone sees it.
 - **The booking** is the latest open slot by the deadline. It's earlier if the loop would by then be moving too fast for its feedback to stop it, as judged by the states that the feedback brings back to zero. If no slot by the deadline is open, the loop is at risk, and gets the earliest one.
 - **Maximums** are always kept. If any is less than the number of loops, some slots are kept free for that, and so aren't open to other loops. Otherwise every unbooked slot is open. `Link` accepts loops if every `max_sleep` is at least their number, or if the sum of `1 / max_sleep` is at most a half. It accepts many other sets too, and refuses the rest as `too_crowded`.
 
-A call's work grows with the slots that it predicts, so `max_sleep` is also its limit, and shouldn't be astronomical. A silence doesn't add to that, since each miss does its own share. With four states, [bench/main.stet](bench/main.stet) measures about 40 µs an update for 20 loops that sleep for 100 slots, 1 ms for 1,000 loops, and 2 s for a sleep of a million slots. Setting up 1,000 loops takes up to a second, and that grows with the cube of their number.
+A call's work grows with the slots that it predicts, so the lesser of `max_sleep` and `horizon` is also its limit. A silence doesn't add to that, since each miss does its own share. With four states, [bench/main.stet](bench/main.stet) measures about 40 µs an update for 20 loops that sleep for 100 slots, 1 ms for 1,000 loops, and 2 s for a sleep of a million slots. Setting up 1,000 loops takes up to a second, and that grows with the cube of their number.
 
 ## What's proved
 These hold for any loops and any order of calls. The claims are in [coast.stet](coast.stet), and the formulas that they name are in [formulas.stet](formulas.stet).
@@ -72,7 +72,7 @@ These hold for any loops and any order of calls. The claims are in [coast.stet](
 
 **Commands, deadlines and bounds**
 - The command is minus the gain times the measurement.
-- The deadline is the last slot, up to `max_sleep`, until which the formula for the worst disturbance stays finite and within tolerance. It uses the bound as it is after this measurement.
+- The deadline is the last slot, up to `max_sleep` and `horizon`, until which the formula for the worst disturbance stays finite and within tolerance. It uses the bound as it is after this measurement.
 - Every measurement but a loop's first has a surprise for each state whose own forecast hasn't overflowed. None has if the measurement is made by its deadline.
 - A state's surprise is its distance from the forecast, divided by how far a disturbance of 1 on that state could have moved it. The forecast starts from the loop's last update, however many turns were missed.
 - Each state's new bound is the largest of its surprise times `headroom`, its old bound times `memory` and its `least_disturbance`. So it covers any surprise that was larger than the old bound. It stops at the largest float, and nothing but that state's surprise changes it.
@@ -86,7 +86,7 @@ These hold for any loops and any order of calls. The claims are in [coast.stet](
 ## Where the proofs stop
 - The formulas are worked out in floats, just as the code is. It's proved that the code follows them, and only tested that they describe a real system. They can be off by a rounding error, which an unstable model magnifies like any other disturbance, so don't let such a loop's bound fade to zero.
 - Three things are checked at run time, and panic: an id that's not in the link, given to `booking` or `disturbance_bound`; a state of the wrong size, given straight to `Loop.command`; and a slot number past the largest Int.
-- Nothing is proved about time or memory. With a huge `max_sleep`, a calm loop's update ends only in theory.
+- Nothing is proved about time or memory. What's proved is that no deadline is past the `horizon`, and that no call has more than `max_sleep` slots of the past to predict.
 
 ## What's only tested
 - That the error stays within tolerance up to the deadline. The deadline is compared with a search of every extreme disturbance. Simulated systems on a crowded, lossy link are also pushed as hard as their bounds allow, including bounds that have risen or faded.

@@ -176,7 +176,14 @@ test "the largest maximum is no trouble for a loop that has to wake sooner" {
 
 test "nor for a loop that's so stable that it would never have to wake" {
   var link = Link([Loop { ..tank(max_sleep: Int.max_value()), a: [[0.5]] }])
-  expect link.update(0, 1, [0.0]).next.status == :on_time
+  expect link.update(0, 1, [0.0]).next
+    == Booking { id: 0, slot: 1_000_001, deadline: 1_000_001, status: :on_time }
+}
+
+test "a calm loop wakes at its horizon or its maximum, whichever comes first" {
+  (horizon, slot) = each((7, 8), (Int.max_value(), 101))
+  var link = Link([Loop { ..tank(), disturbance: [0.0], horizon }])
+  expect link.update(0, 1, [0.0]).next.slot == slot
 }
 
 test "any numbers at all are refused or booked" (n: [F64; 10], measured: List<(F64, F64)>) {

@@ -78,8 +78,8 @@ fn Forecast.is_within(self, tolerance: [F64], bound: [F64]) -> Bool {
   true
 }
 
-// Returns how many slots the command can be held, up to the loop's maximum, with the error within
-// tolerance in every one of them. Returns none if the error is outside its tolerance already.
+// Returns how many slots the command can be held, up to the loop's maximum and its horizon, with
+// the error within tolerance in every one of them. Returns none if it's outside already.
 pub fn coast(model: Loop, state: [F64], command: [F64], bound: [F64]) -> Int? {
   require model.max_sleep >= 0
   proved require model.fits(state, command) and bound.size == state.size
@@ -96,7 +96,8 @@ pub fn coast(model: Loop, state: [F64], command: [F64], bound: [F64]) -> Int? {
   proof judges_safety(forecast, hold, bound, 0)
   if not forecast.is_within(model.tolerance, bound) { return none }
 
-  for slots in 0..model.max_sleep {
+  longest = min(model.max_sleep, model.horizon)
+  for slots in 0..longest {
     invariant forecast.is_after(hold, slots)
 
     forecast.advance(model)
@@ -104,7 +105,7 @@ pub fn coast(model: Loop, state: [F64], command: [F64], bound: [F64]) -> Int? {
     if not forecast.is_within(model.tolerance, bound) { return slots }
   }
 
-  model.max_sleep
+  longest
 }
 
 // Returns, for each state, the steady disturbance per slot that would explain how far a measurement

@@ -77,9 +77,10 @@ pub spec fn Hold.is_safe(self, bound: [F64], slots: Int) -> Bool {
 
 // Whether a coast is safe in every slot from now to its end, and is as long as it can be.
 pub spec fn Hold.is_longest_coast(self, bound: [F64], coast: Int) -> Bool {
-  0 <= coast <= @model.max_sleep
+  limit = min(@model.max_sleep, @model.horizon)
+  0 <= coast <= limit
     and (every slots in 0..coast + 1 { @is_safe(bound, slots) })
-    and (coast == @model.max_sleep or not @is_safe(bound, coast + 1))
+    and (coast == limit or not @is_safe(bound, coast + 1))
 }
 
 pub spec fn is_within_tolerance(model: Loop, state: [F64]) -> Bool {
