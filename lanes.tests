@@ -1,3 +1,5 @@
+import random
+
 fn periods(max_sleeps: [Int]) -> List<Int>? {
   lanes = try assign(max_sleeps)
   lanes.map(lane => lane.period)
@@ -34,4 +36,24 @@ test "loops that need up to half the slots always fit" (draws: List<u8>) {
   if max_sleeps.is_empty() { return }
   lanes = assign(max_sleeps) else panic("{max_sleeps} didn't fit")
   for slot in 0..200 { expect lanes.count(lane => lane.has(slot)) <= 1 }
+}
+
+// Whether lanes with this base fit, by counting their slots in one run of the longest period.
+fn fits_with_base(max_sleeps: [Int], base: Int) -> Bool {
+  run = base * 64
+  needed = max_sleeps.sum(
+    sleep => [1, 2, 4, 8, 16, 32, 64].first_where(n => run / n <= sleep) else run + 1
+  )
+  needed <= run
+}
+
+test "loops fit exactly if they do with some base" (seed: u32) {
+  var rng = random.new(seed), max_sleeps = List<Int>()
+  shortest = 2 + rng.below(20)
+  for _ in 0..60 {
+    more = max_sleeps + [shortest + rng.below(40)]
+    fits = any base in 1..=61 { fits_with_base(more, base) }
+    expect (assign(more) is not none) == fits
+    if fits { max_sleeps = more }
+  }
 }
