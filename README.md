@@ -64,7 +64,7 @@ These hold for any loops and any order of calls. The claims are in [coast.stet](
 
 **Bookings**
 - No slot is booked for two loops. Turns come in order, and one loop's turn never changes another's booking or bound.
-- A loop's first turn, and each one after an update or a miss, is within its `max_sleep`.
+- A loop's first turn, and each one after an update or a miss, is within its `max_sleep`. If every `max_sleep` is at least the number of loops, the first turns are slots 1, 2, 3 and so on.
 - A booking is marked on time exactly if it's by its deadline. `at_risk()` lists just those that aren't, in order of id.
 - An update marks a loop as at risk only if no slot by its deadline was open, and it then gets the earliest one. So does a retry after a miss, whose deadline doesn't move.
 - Every unbooked slot is open if every `max_sleep` is at least the number of loops.
@@ -80,7 +80,7 @@ These hold for any loops and any order of calls. The claims are in [coast.stet](
 **Refusals and panics**
 - `update` accepts a measurement exactly if it's that loop's turn and slot, and the measurement has a finite number for each state and a finite command. `miss` accepts exactly the next turn.
 - `Link` refuses loops if a field of one is wrong, and a field that it names really is. It accepts loops whose fields are right, if there's at least one and every `max_sleep` is at least their number.
-- A call that's refused changes nothing.
+- A call that's refused changes nothing. `OutOfTurn` holds the turn that really is next, and a bad measurement's reason is true of it.
 - Every call ends, and none panics, with the exceptions below.
 
 ## Where the proofs stop
@@ -92,5 +92,4 @@ These hold for any loops and any order of calls. The claims are in [coast.stet](
 - That the error stays within tolerance up to the deadline. The deadline is compared with a search of every extreme disturbance. Simulated systems on a crowded, lossy link are also pushed as hard as their bounds allow, including bounds that have risen or faded.
 - That a free state which feeds into nothing doesn't hide another state's surprise, even if it overflows. Nor does it change a booking, until it would overflow.
 - How early a loop wants to wake so that it can stop in time, which is compared with simulated feedback. It's proved that no open slot lies between its booking and that time.
-- That loops which need up to half the slots are accepted, and which slots are kept free when some `max_sleep` is less than the number of loops.
-- Which of the three reasons a bad measurement is refused with.
+- That loops which need up to half the slots are accepted, and which slots are kept free and which go to first turns when some `max_sleep` is less than the number of loops.

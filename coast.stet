@@ -103,12 +103,22 @@ pub fn Link.new(loops: [Loop]) -> Link fails BadSetup {
     every member in result.controllers { member.held is none }
   }
 
+  claim (fails BadSetup.no_loops) == loops.is_empty()
+  claim if fails BadSetup.too_crowded {
+    every given in loops { given.is_valid() }
+  }
+
   claim if fails BadSetup.bad_loop(id, field) { id < loops.size and not loops[id].is_right(field) }
 
   // A link is never too crowded if each loop may sleep for as many slots as there are loops.
   claim if loops.size > 0
       and loops.all(given => given.flaw() is none and given.max_sleep >= loops.size) {
     succeeds
+  }
+
+  // No loop then waits for its first command while a slot goes idle.
+  claim if succeeds and loops.all(given => given.max_sleep >= loops.size) {
+    every id in 0..loops.size { result.booking(id).slot == id + 1 }
   }
 
   if loops.is_empty() { fail :no_loops }
@@ -177,6 +187,8 @@ pub fn Link.update(edit self, id: Int, slot: Int, state: [F64]) -> Reply
     fails OutOfTurn | BadMeasurement {
   claim never panics except [slot_after]
   claim (fails OutOfTurn) == not (old self).is_next(id, slot)
+  claim if fails OutOfTurn(next) { @is_next(next.id, next.slot) }
+  claim if fails BadMeasurement(why) { why.is_true_of(@model(id), state) }
   claim succeeds == ((old self).is_next(id, slot) and formulas.is_usable(@model(id), state))
   claim if fails { identical(self, old self) }
   claim if succeeds {
@@ -270,6 +282,7 @@ pub fn Link.update(edit self, id: Int, slot: Int, state: [F64]) -> Reply
 pub fn Link.miss(edit self, id: Int, slot: Int) -> Booking fails OutOfTurn {
   claim never panics except [slot_after]
   claim fails == not (old self).is_next(id, slot)
+  claim if fails OutOfTurn(next) { @is_next(next.id, next.slot) }
   claim if fails { identical(self, old self) }
   claim if succeeds {
     took_turn(old self, self, id, slot) and result == @booking(id)

@@ -52,6 +52,7 @@ pub fn Controller.measure(edit self, slot: Int, state: [F64]) -> Plan fails BadM
   require if @held is some(held) { held.last_turn < slot }
   proved require @is_near(slot)
   claim succeeds == formulas.is_usable(@model, state)
+  claim if fails BadMeasurement(why) { why.is_true_of(@model, state) }
   claim if succeeds { identical(result.command, formulas.command(@model, state)) }
   claim if fails { identical(self, old self) }
   claim identical(@model, old @model)
@@ -168,6 +169,16 @@ fn next_bound(faded: F64, least: F64, surprise: F64, headroom: F64) -> F64 {
 
   // An infinite bound would never fade.
   if next > F64.max_value() { F64.max_value() } else { next }
+}
+
+// Whether this is the first thing that's wrong with a measurement.
+pub spec fn BadMeasurement.is_true_of(self, model: Loop, state: [F64]) -> Bool {
+  has_size = state.size == model.a.size
+  match self {
+    :wrong_size => not has_size
+    :not_finite => has_size and not formulas.are_finite(state)
+    :too_large => has_size and formulas.are_finite(state) and not formulas.is_usable(model, state)
+  }
 }
 
 // Wherever the surprise was larger than the bound, the new bound covers it, as far as a float can.

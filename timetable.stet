@@ -35,11 +35,26 @@ pub fn Timetable.new(max_sleeps: [Int]) -> Timetable? {
       and every i, slot in made.slots { slot <= max_sleeps[i] }
   }
 
+  claim if is_roomy(max_sleeps) and result is some(made) {
+    every i, slot in made.slots { slot == i + 1 }
+  }
+
   needs_lanes = max_sleeps.any(sleep => sleep < max_sleeps.size)
   lanes = if needs_lanes { try pinwheel.assign(max_sleeps) } else { List<Lane>() }
 
   var slots = List.filled(max_sleeps.size, 0)
-  for id in 0..max_sleeps.size { slots[id] = choose(slots, lanes, max_sleeps, id, 0) }
+  for id in 0..max_sleeps.size {
+    invariant if lanes.is_empty() {
+      every i, slot in slots {
+        slot == if i < id { i + 1 } else { 0 }
+      }
+    }
+
+    first = choose(slots, lanes, max_sleeps, id, 0)
+    prove if lanes.is_empty() { not is_closed(slots, lanes, id, id + 1) }
+    prove if lanes.is_empty() and first <= id { slots[first - 1] == first }
+    slots[id] = first
+  }
 
   Timetable { now: 0, slots, max_sleeps, lanes }
 }

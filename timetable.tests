@@ -7,6 +7,13 @@ test "loops take their first turns in order" {
   expect made.slots == [1, 2, 3] and made.due() == 0
 }
 
+test "each first turn is the earliest that's open, with or without lanes" {
+  made = timetable(List.filled(40, 200) + [each(3, 200)])
+  for id, first in made.slots {
+    for slot in 1..first { expect not is_open(made.slots, made.lanes, id, slot) }
+  }
+}
+
 test "a loop gets the latest free slot by its deadline" {
   var shared = timetable([9, 9, 9])
   expect shared.book(0, 8) == 8
