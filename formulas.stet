@@ -154,7 +154,6 @@ pub proof fn safe_is_finite(hold: Hold, bound: [F64], slots: Int) {
   prove every i in 0..hold.model.a.size {
     hold.expected(slots)[i].is_finite() and are_finite(reaches(hold.model, i, slots))
   } by {
-    prove weigh(reaches(hold.model, i, slots), bound).is_finite()
     overflow_spreads(reaches(hold.model, i, slots), bound)
   }
 }

@@ -50,10 +50,7 @@ pub fn Timetable.new(max_sleeps: [Int]) -> Timetable? {
       }
     }
 
-    first = choose(slots, lanes, max_sleeps, id, 0)
-    prove if lanes.is_empty() { not is_closed(slots, lanes, id, id + 1) }
-    prove if lanes.is_empty() and first <= id { slots[first - 1] == first }
-    slots[id] = first
+    slots[id] = choose(slots, lanes, max_sleeps, id, 0)
   }
 
   Timetable { now: 0, slots, max_sleeps, lanes }
