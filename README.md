@@ -46,7 +46,7 @@ slot 202: tank 1 holds [-1.2] until 203
 | `booking(id)`, `at_risk()` | Return one loop's booking, or all those that are later than their deadlines. |
 | `disturbance_bound(id)` | Returns the bound that has been learned for each state. |
 
-End every turn, in order, with `update` or `miss`. A controller that gets no reply should hold its command and keep listening, since it doesn't yet know its next slot. [model.stet](model.stet) describes a Loop's fields, and [coast.stet](coast.stet) the replies and failures.
+End every turn, in order, with `update` or `miss`. A controller that gets no reply should hold its command and keep listening, since it doesn't yet know its next slot. Send it the reply again, because the deadline counts on the new command. [model.stet](model.stet) describes a Loop's fields, and [coast.stet](coast.stet) the replies and failures.
 
 [demo/main.stet](demo/main.stet) runs a pendulum, a cart, a tank and an oven through a storm. They stay within tolerance on 314 of the link's 6,000 slots.
 
@@ -57,7 +57,7 @@ End every turn, in order, with `update` or `miss`. A controller that gets no rep
 - **The booking** is the latest open slot by the deadline. It's earlier if the loop would by then be moving too fast for its feedback to stop it, as judged by the states that the feedback brings back to zero. If no slot by the deadline is open, the loop is at risk, and gets the earliest one.
 - **Maximums** are always kept. If any is less than the number of loops, some slots are kept free for that, and so aren't open to other loops. Otherwise every unbooked slot is open. `Link` accepts loops if every `max_sleep` is at least their number, or if the sum of `1 / max_sleep` is at most a half. It accepts many other sets too, and refuses the rest as `too_crowded`.
 
-A call's work grows with the slots that it predicts, so the lesser of `max_sleep` and `horizon` is also its limit. A silence doesn't add to that, since each miss does its own share. With four states, [bench/main.stet](bench/main.stet) measures about 40 µs an update for 20 loops that sleep for 100 slots, 1 ms for 1,000 loops, and 2 s for a sleep of a million slots. Setting up 1,000 loops takes up to a second, and that grows with the cube of their number.
+A call's work grows with the slots that it predicts, so the lesser of `max_sleep` and `horizon` is also its limit. A silence doesn't add to that, since each miss does its own share. With four states, [bench/main.stet](bench/main.stet) measures about 40 µs an update for 20 loops that sleep for 100 slots, 1 ms for 1,000 loops, and 2 s for a sleep of a million slots. Setting up 1,000 loops takes up to a second, and that grows with the cube of their number. Finding an open slot takes a step for each closed one, which only matters if maximums such as 2, 4, 8 and so on into the millions leave almost none open.
 
 ## What's proved
 These hold for any loops and any order of calls. The claims are in [coast.stet](coast.stet), and the formulas that they name are in [formulas.stet](formulas.stet).

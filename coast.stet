@@ -22,7 +22,9 @@ pub type BadMeasurement = controller.BadMeasurement
 pub data Booking {
   id: Size,
   slot: Int,
-  deadline: Int,  // The error is predicted to be within tolerance up to and including this slot.
+  // The error is predicted to be within tolerance from the last measurement up to and including
+  // this slot. If it was outside already, this is that measurement's slot, and before any it's 0.
+  deadline: Int,
   status: Status,
 }
 
