@@ -222,3 +222,16 @@ test "nor is one whose model also has the free speed of the wheel that it pushes
 
   expect_held_upright(with_wheel, each(0..4))
 }
+
+test "nor is one whose model has a steady load, which its feedback doesn't quite cancel" {
+  with_load = Loop {
+    ..pendulum(),
+    a: [[1.0005, 0.01, 0.0], [0.1, 1.0005, 0.01], [0.0, 0.0, 1.0]],
+    b: [[0.00005], [0.01], [0.0]],
+    gain: [[20.0, 6.0, 0.99]],
+    tolerance: [0.1, F64.infinity(), F64.infinity()],
+    disturbance: [0.0, 0.003, 0.0],
+  }
+
+  expect_held_upright(with_load, each(0..4))
+}
