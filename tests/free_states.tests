@@ -1,5 +1,6 @@
 // A free state that feeds into nothing, such as a wheel's angle, makes no difference to the real
-// system's other states. So adding one to a model mustn't weaken what's done for them.
+// system's other states. Nor does a load that's zero. So adding either to a model mustn't weaken
+// what's done for them.
 
 import coast { Link, Loop }
 import random { Rng }
@@ -43,16 +44,45 @@ test "a free state changes no other state's surprise or bound, after any silence
   }
 }
 
+// A loop and its state. One tolerance is loose, so that the others can swing and have to wake
+// early.
+fn swinging_loop(edit rng: Rng) -> (Loop, List<F64>) {
+  var model = samples.random_loop(edit rng, 3, 10)
+  model.tolerance[rng.below(model.a.size)] *= 10.0
+  state = model.tolerance.map(limit => limit * (rng.float() - 0.5))
+  (model, state)
+}
+
 test "a free state changes no booking, whether or not it settles" (seed: u32) {
   var rng = random.new(seed)
   growth = each(0.5, 1.0, -1.0, 1.01, 1e10)  // None of these overflows within the maximum.
   for _ in 0..10 {
-    // A loose tolerance on one state lets the others swing, so that some loops have to wake early.
-    var model = samples.random_loop(edit rng, 3, 10)
-    model.tolerance[rng.below(model.a.size)] *= 10.0
-    state = model.tolerance.map(limit => limit * (rng.float() - 0.5))
-
+    (model, state) = swinging_loop(edit rng)
     var plain = Link([model]), extended = Link([with_free_state(edit rng, model, growth)])
     expect extended.update(0, 1, state + [rng.float()]).next == plain.update(0, 1, state).next
+  }
+}
+
+// Adds a free state that never changes, and that pushes on the others.
+fn with_load(edit rng: Rng, model: Loop) -> Loop {
+  var more = Loop {
+    ..model,
+    tolerance: model.tolerance + [F64.infinity()],
+    disturbance: model.disturbance + [0.0],
+  }
+
+  for edit row in more.a { row.push(rng.float() - 0.5) }
+  for edit row in more.gain { row.push(rng.float() - 0.5) }
+  more.a.push(model.a.map(_ => 0.0) + [1.0])
+  more.b.push(model.gain.map(_ => 0.0))
+  more
+}
+
+test "a steady load changes no booking while it's zero" (seed: u32) {
+  var rng = random.new(seed)
+  for _ in 0..10 {
+    (model, state) = swinging_loop(edit rng)
+    var plain = Link([model]), loaded = Link([with_load(edit rng, model)])
+    expect loaded.update(0, 1, state + [0.0]).next == plain.update(0, 1, state).next
   }
 }
