@@ -54,7 +54,7 @@ End every turn, in order, with `update` or `miss`. A controller that gets no rep
 - **The model** is for one slot, with each state measured from its set point. If yours is `dx/dt = F x + G u` and a slot lasts a short time h, use `a = I + h F` and `b = h G`. A command takes effect in its measurement's slot, and isn't limited in size.
 - **The deadline** is the last slot up to which the worst disturbance within the bound leaves every state within tolerance. It's never more than `max_sleep` away, or than the loop's `horizon`, which is a million slots unless you change it.
 - **The surprise** is how far a measurement is from its forecast, as a steady disturbance per slot on each state. The new bound is the largest of twice the surprise, 95% of the old bound and zero. Change those by `headroom`, `memory` and `least_disturbance`. A bound only knows the past, so a sudden larger push can take a sleeping loop out of tolerance before anyone sees it.
-- **The booking** is the latest open slot by the deadline. It's earlier if the loop would by then be moving too fast for its feedback to stop it, as judged by the states that the feedback brings back to zero. If no slot by the deadline is open, the loop is at risk, and gets the earliest one.
+- **The booking** is the latest open slot by the deadline. It's earlier if the loop would by then be moving too fast for its feedback to stop it, as judged by the states that the feedback brings to rest. If no slot by the deadline is open, the loop is at risk, and gets the earliest one.
 - **Maximums** are always kept. If any is less than the number of loops, some slots are kept free for that, and so aren't open to other loops. Otherwise every unbooked slot is open. `Link` accepts loops if every `max_sleep` is at least their number, or if the sum of `1 / max_sleep` is at most a half. It accepts many other sets too, and refuses the rest as `too_crowded`.
 
 A call's work grows with the slots that it predicts, so the lesser of `max_sleep` and `horizon` is also its limit. A silence doesn't add to that, since each miss does its own share. With four states, [bench/main.stet](bench/main.stet) measures about 40 µs an update for 20 loops that sleep for 100 slots, 1 ms for 1,000 loops, and 2 s for a sleep of a million slots. Setting up 1,000 loops takes up to a second, and that grows with the cube of their number. Finding an open slot takes a step for each closed one, which only matters if maximums such as 2, 4, 8 and so on into the millions leave almost none open.
@@ -73,7 +73,7 @@ These hold for any loops and any order of calls. The claims are in [coast.stet](
 **Commands, deadlines and bounds**
 - The command is minus the gain times the measurement.
 - The deadline is the last slot, up to `max_sleep` and `horizon`, until which the formula for the worst disturbance stays finite and within tolerance. It uses the bound as it is after this measurement.
-- Every measurement but a loop's first has a surprise for each state whose own forecast hasn't overflowed. None has if the measurement is made by its deadline.
+- Every measurement but a loop's first has a surprise for each state whose own forecast hasn't overflowed. Up to the deadline, that's every state.
 - A state's surprise is its distance from the forecast, divided by how far a disturbance of 1 on that state could have moved it. The forecast starts from the loop's last update, however many turns were missed.
 - Each state's new bound is the largest of its surprise times `headroom`, its old bound times `memory` and its `least_disturbance`. So it covers any surprise that was larger than the old bound. It stops at the largest float, and nothing but that state's surprise changes it.
 
@@ -90,6 +90,6 @@ These hold for any loops and any order of calls. The claims are in [coast.stet](
 
 ## What's only tested
 - That the error stays within tolerance up to the deadline. The deadline is compared with a search of every extreme disturbance. Simulated systems on a crowded, lossy link are also pushed as hard as their bounds allow, including bounds that have risen or faded.
-- That a free state which feeds into nothing doesn't hide another state's surprise, even if it overflows. Nor does it change a booking, until it would overflow.
+- That a free state which feeds into nothing doesn't hide another state's surprise, even if it overflows. Nor does it change a booking until it would overflow, and nor does a steady load that's zero.
 - How early a loop wants to wake so that it can stop in time, which is compared with simulated feedback. It's proved that no open slot lies between its booking and that time.
 - That loops which need up to half the slots are accepted, and which slots are kept free and which go to first turns when some `max_sleep` is less than the number of loops.

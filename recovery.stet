@@ -25,7 +25,7 @@ pub fn swings(model: Loop) -> List<Swing> {
   for _ in 0..max_doublings {
     invariant matrix.is_shaped(power, model.a.size, model.a.size) and fit(found, model)
 
-    if power.all(row => has_settled(row)) { break }
+    if power.all(row => row.all(x => x.abs() < settled)) { return found }
     squared = matrix.product(power, power)
     for response in [power, matrix.product(squared, power)] {
       for i, weights in response {
@@ -37,10 +37,17 @@ pub fn swings(model: Loop) -> List<Swing> {
     power = squared
   }
 
-  found.filter(swing => has_settled(power[swing.state]))
+  // A steady load can leave a state at rest away from zero. Waiting as long again shows a state
+  // that drifts, and one slot more shows one that flips.
+  later = matrix.product(matrix.product(power, power), closed_loop(model))
+  found.filter(swing => is_at_rest(power[swing.state], later[swing.state]))
 }
 
-fn has_settled(weights: [F64]) -> Bool { weights.all(x => x.abs() < settled) }
+fn is_at_rest(weights: [F64], later: [F64]) -> Bool {
+  proved require weights.size == later.size
+
+  every j, weight in weights { (later[j] - weight).abs() < settled }
+}
 
 // What one slot does to the state if the command is fresh.
 fn closed_loop(model: Loop) -> Matrix {

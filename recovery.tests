@@ -20,6 +20,12 @@ test "a loop whose feedback doesn't settle isn't woken early" {
   expect swings(Loop { ..cart(), gain: [each([0.0, 0.0], [-1.0, 0.0], [1e300, 1e300])] }).is_empty()
 }
 
+test "a cart that feedback only slows down wakes while it can still glide to a stop" {
+  // It passes 1, 2, 3 and so on, and would glide 3.5 further.
+  damped = Loop { ..cart(), gain: [[0.0, 0.25]] }
+  expect sleep(damped, swings(damped), [0.0, 1.0], [0.0], [0.0, 0.0], 10) == 6
+}
+
 // The states that feedback in every slot takes a system through. Item k is the one after k slots.
 fn under_feedback(model: Loop, start: [F64]) -> List<List<F64>> {
   var states: List<List<F64>> = [copy start]
