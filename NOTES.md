@@ -1,23 +1,25 @@
 # Notes
 
 ## Open questions
-- **What if the maximum sleeps can't all be kept?** SPEC.md lets a deadline be missed if that's reported, but never a maximum. So such a set of loops is refused when the link is made, and the set is fixed from then on. So are some sets that need over half the slots, even where a fixed rota could keep them, such as maximums of 3, 5, 5 and 1,000.
-- **May a booking be moved to make room for a more urgent loop?** We say no, since a sleeping controller can't hear of the change. The urgent loop is reported as at risk, and gets the earliest open slot.
-- **What is "the error"?** We take it to be the state's distance from its set point, with a tolerance for each state, and not the drift since the last measurement.
-- **May a loop be woken before it needs to be, to limit the work of predicting?** We say yes. A loop is woken by its `horizon`, a million slots unless the caller changes it, since a stable loop with no practical maximum would otherwise be predicted for ever. The alternative is to refuse a large `max_sleep`.
-- **What if a reply is lost?** We leave it to the caller to send it again. The link takes every command to be applied in its slot, so a loop that still holds its old one can leave its tolerance while it's marked on time. The alternative is a call that reports the loss and works the deadline out again.
-- **Should a bound have a floor by default?** It has none, since only the caller knows a state's scale. With a bound of zero, rounding alone can break rule 5 for an unstable loop. With a = 1.3, b = 0.1, a gain of 3 and a state of 0.37, the loop is booked for 1,000 slots, and in exact arithmetic it passes a tolerance of 1 after 140. `least_disturbance` prevents that.
-- **How many loops must a link hold?** We assume about a thousand at most. README.md gives the times.
+- **When should a loop wake if its limited feedback can't hold it at all,** as under a load that's too great for the actuator? We say that it isn't woken early for the side of a tolerance that it's bound to cross, since that would take every slot without saving it. Its deadline still applies. The alternative is to wake it in every slot.
 
 ## Rules that must always hold
 1. No slot is booked for two loops.
 2. Each loop is booked by its predicted deadline, or is reported as at risk.
 3. No loop sleeps past its maximum, however busy the link is.
-4. A surprise larger than the disturbance bound raises that bound at once, before the next sleep is worked out.
-5. If the model is right and the disturbance stays within its bound, the error stays within tolerance up to the deadline.
-6. A call that's refused changes nothing.
+4. A surprise larger than the disturbance bound raises that bound at once, before the next sleep is worked out. Learning a load never hides one.
+5. If the model is right and the disturbance stays within its bound around the learned load, the error stays within tolerance up to the deadline, whether or not the command was cut.
+6. A call that's refused changes nothing, the load included.
+7. No command is ever outside its loop's limits.
 
 ## Other rules
+- Loops whose maximum sleeps can't all be kept are refused when the link is made, and the set is fixed from then on. So are some sets that need over half the slots, even where a fixed rota could keep them, such as maximums of 3, 5, 5 and 1,000.
+- A booking is never moved to make room for a more urgent loop, since a sleeping controller can't hear of the change. The urgent loop is reported as at risk, and gets the earliest open slot.
+- The error is the state's distance from its set point, with a tolerance for each state, and not the drift since the last measurement.
+- A loop is woken by its `horizon`, even if it could sleep for longer. A large `max_sleep` isn't refused.
+- The link takes every command to be applied in its slot. If a reply is lost, the caller has to send it again, and no call reports the loss.
+- A bound has no floor unless `least_disturbance` gives it one. With a bound of zero, rounding alone can break rule 5 for an unstable loop.
+- A link is meant for about a thousand loops at most. More aren't refused.
 - Every loop is reported as at risk until its first measurement, since nothing can be predicted for it.
 - An error that exactly equals its tolerance is within it.
 - A loop that's measured outside its tolerance is at risk, even if its command would bring it back in one slot.
@@ -27,3 +29,18 @@
 - A deadline comes before the forecast overflows, even if the state that overflows is free.
 - If a state's forecast has overflowed, as an unstable one's does after a long silence, its surprise is NaN and its bound stays as it was. The states that don't depend on it learn as usual. If every state's has overflowed, the reply has no surprise.
 - Sensor noise and errors in the model count as disturbance.
+
+### Limits
+- Each command is cut to its own range, which may be open on either side and needn't include zero. The reply says whether any was cut.
+- A measurement whose command overflows before the cut is refused.
+- Forecasts, deadlines and surprises use the command as it was sent.
+- A loop wakes while its limited feedback could still hold it. Sitting at a limit isn't in itself a reason to wake.
+- Limits are refused if their count is wrong, if one isn't a number, or if a range has no finite command in it.
+
+### Loads
+- Each state's load starts at zero, and stays there unless the loop has a learning time T. The forecast adds it in every slot.
+- At a measurement k slots after the last one, a load moves by its surprise times k / (k + T), toward the side on which the measurement fell. The surprise and the bound come from the old load. The command, the deadline and waking early use the new one.
+- A first measurement or a missed turn leaves the load alone. So does a state whose surprise is unknown, or whose load would overflow.
+- Before it's cut, the command gains the offset with which unlimited feedback in every slot would rest nearest the set point. That's by the sum of squares of each state's error over its tolerance, and a tie goes to the offset with the least sum of squares.
+- A load that's too great for the actuator is learned at its true size, and nothing else builds up.
+- T is refused if it's under 1, or if the loop's feedback doesn't settle every state at zero when there's no load.
