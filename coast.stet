@@ -15,6 +15,7 @@ import ./model
 import ./timetable { Timetable, slot_after }
 
 pub type Loop = model.Loop
+pub type Limit = model.Limit
 pub type Flaw = model.Flaw
 pub type BadMeasurement = controller.BadMeasurement
 
@@ -45,6 +46,7 @@ pub data Reply {
   // state whose forecast has overflowed, which can only happen after the deadline. It's none if
   // every state's has, and at a loop's first measurement.
   surprise: List<F64>?,
+  is_cut: Bool = false,  // Whether any command was cut to its limits.
 }
 
 pub type BadSetup = no_loops | bad_loop(Size, Flaw) | too_crowded
@@ -198,7 +200,14 @@ pub fn Link.update(edit self, id: Int, slot: Int, state: [F64]) -> Reply
   }
 
   claim if succeeds {
-    identical(result.command, formulas.command(@model(id), state))
+    wanted = formulas.feedback(@model(id), state)
+    identical(result.command, formulas.cut(@model(id), wanted))
+      and result.is_cut == not formulas.is_within_limits(@model(id), wanted)
+  }
+
+  // The actuator is never asked for something that it can't do.
+  claim if succeeds {
+    formulas.are_finite(result.command) and formulas.is_within_limits(@model(id), result.command)
   }
 
   // The deadline is the one that's predicted from this measurement, with the newest bound.
@@ -276,7 +285,7 @@ pub fn Link.update(edit self, id: Int, slot: Int, state: [F64]) -> Reply
   @outlooks[due] = outlook
   sleep = @controllers[due].sleep(state, plan.command, plan.coast else 0)
   _ = @timetable.book(due, slot_after(slot, sleep))
-  Reply { command: plan.command, next: @booking(due), surprise: plan.surprise }
+  Reply { command: plan.command, next: @booking(due), surprise: plan.surprise, is_cut: plan.is_cut }
 }
 
 // Ends a turn that brought no usable measurement, and books the earliest open slot for a retry. The

@@ -2,7 +2,7 @@
 
 import ./forecast { Forecast }
 import ./formulas { Hold }
-import ./model { Loop }
+import ./model { Loop, cut, feedback }
 import ./recovery { Swing }
 
 pub type Controller {
@@ -28,6 +28,7 @@ pub data Plan {
   command: List<F64>,
   coast: Int?,           // This is none if the error is outside its tolerance already.
   surprise: List<F64>?,  // This is none if there was no forecast to compare with.
+  is_cut: Bool = false,
 }
 
 pub table BadMeasurement | problem: Str {
@@ -53,7 +54,16 @@ pub fn Controller.measure(edit self, slot: Int, state: [F64]) -> Plan fails BadM
   proved require @is_near(slot)
   claim succeeds == formulas.is_usable(@model, state)
   claim if fails BadMeasurement(why) { why.is_true_of(@model, state) }
-  claim if succeeds { identical(result.command, formulas.command(@model, state)) }
+  claim if succeeds {
+    wanted = formulas.feedback(@model, state)
+    identical(result.command, formulas.cut(@model, wanted))
+      and result.is_cut == not formulas.is_within_limits(@model, wanted)
+  }
+
+  claim if succeeds {
+    formulas.are_finite(result.command) and formulas.is_within_limits(@model, result.command)
+  }
+
   claim if fails { identical(self, old self) }
   claim identical(@model, old @model)
   claim if succeeds and result.surprise is some(surprise) { answers(old @bound, surprise, @bound) }
@@ -83,15 +93,16 @@ pub fn Controller.measure(edit self, slot: Int, state: [F64]) -> Plan fails BadM
 
   if state.size != @bound.size { fail :wrong_size }
   if not state.all(x => x.is_finite()) { fail :not_finite }
-  command = @model.command(state)
+  var command = feedback(@model, state)
   if not command.all(u => u.is_finite()) { fail :too_large }
+  is_cut = cut(@model, edit command)
 
   @wait_until(slot)
   surprise = @surprise(slot, state)
   if surprise is some(sizes) { @bound = learn(@model, @bound, sizes) }
   @held = Held { slot, state, command, last_turn: slot, forecast: Forecast(@model, state, command) }
   proof formulas.is_safe_now(Hold { model: @model, state, command }, @bound)
-  Plan { coast: @coast(state, command), command, surprise }
+  Plan { coast: @coast(state, command), command, surprise, is_cut }
 }
 
 // Moves the forecast on to a turn. Doing so at each missed turn spreads out the work of a long

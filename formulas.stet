@@ -1,7 +1,7 @@
 // The formulas that the claims hold the code to. They're slow and plain, are never built, and call
 // none of the code that they judge. Their floats round as the code's do.
 
-import ./model { Loop }
+import ./model { Limit, Loop }
 
 // The sum of each weight times its value. A weight of zero leaves out even an infinite value.
 pub spec fn weigh(weights: [F64], values: [F64]) -> F64 {
@@ -12,8 +12,25 @@ pub spec fn weigh(weights: [F64], values: [F64]) -> F64 {
 }
 
 // Minus the gain times the state.
-pub spec fn command(model: Loop, state: [F64]) -> [F64] {
+pub spec fn feedback(model: Loop, state: [F64]) -> [F64] {
   model.gain.map(row => 0.0 - weigh(row, state))
+}
+
+// Each command, or the nearest one in its range.
+pub spec fn cut(model: Loop, wanted: [F64]) -> [F64] {
+  limits = model.limits else return wanted
+  range_list(0, wanted.size).map(i => nearest(limits.get(i) else Limit {}, wanted[i]))
+}
+
+spec fn nearest(limit: Limit, wanted: F64) -> F64 {
+  if wanted < limit.least { return limit.least }
+  if wanted > limit.greatest { limit.greatest } else { wanted }
+}
+
+pub spec fn is_within_limits(model: Loop, command: [F64]) -> Bool {
+  limits = model.limits else return true
+  limits.size == command.size
+    and every i, limit in limits { limit.least <= command[i] <= limit.greatest }
 }
 
 pub spec fn are_finite(numbers: [F64]) -> Bool {
@@ -29,9 +46,9 @@ pub spec fn are_sizes_or_unknown(numbers: [F64]) -> Bool {
   every x in numbers { x >= 0.0 or x.is_nan() }
 }
 
-// A finite number for each state, whose command doesn't overflow.
+// A finite number for each state, whose command doesn't overflow before it's cut.
 pub spec fn is_usable(model: Loop, state: [F64]) -> Bool {
-  state.size == model.a.size and are_finite(state) and are_finite(command(model, state))
+  state.size == model.a.size and are_finite(state) and are_finite(feedback(model, state))
 }
 
 // A command that's held from a measured state onward.

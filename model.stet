@@ -25,7 +25,12 @@ pub data Loop {
   // The most slots that an update predicts, which limits its work. A loop is woken by the end of
   // them, even if its max_sleep is longer.
   horizon: Int = 1_000_000,
+
+  limits: List<Limit>? = none,  // What the actuator can do, with a range for each command.
 }
+
+// The range that a command is cut to. A side that's left out is unlimited.
+pub data Limit { least: F64 = -F64.infinity(), greatest: F64 = F64.infinity() }
 
 // The field of a Loop that's wrong.
 pub table Flaw      | needs: Str {
@@ -39,6 +44,7 @@ pub table Flaw      | needs: Str {
   headroom          | "must be a finite number, 1 or more"
   memory            | "must be from 0 to 1"
   horizon           | "must be at least 1"
+  limits            | "must have a range of numbers for each command, with a finite one in it"
 }
 
 pub fn Loop.flaw(self) -> Flaw? {
@@ -60,6 +66,7 @@ pub fn Loop.flaw(self) -> Flaw? {
   if not (@headroom.is_finite() and @headroom >= 1.0) { return :headroom }
   if not 0.0 <= @memory <= 1.0 { return :memory }
   if @horizon < 1 { return :horizon }
+  if @limits is some(limits) and not are_limits(limits, commands) { return :limits }
   none
 }
 
@@ -80,12 +87,49 @@ fn is_floor(least: [F64], bound: [F64]) -> Bool {
   true
 }
 
+fn are_limits(limits: [Limit], commands: Size) -> Bool {
+  limits.size == commands and limits.all(limit => {
+    limit.least <= limit.greatest and (limit.least.is_finite() or limit.least != limit.greatest)
+  })
+}
+
+// Minus the gain times the state, cut to the limits.
 pub fn Loop.command(self, state: [F64]) -> List<F64> {
   require @gain.all(row => row.size == state.size)
-  claim identical(result, formulas.command(self, state))
+  require if @limits is some(limits) { limits.size == @gain.size }
+  claim identical(result, formulas.cut(self, formulas.feedback(self, state)))
+
+  var command = feedback(self, state)
+  _ = cut(self, edit command)
+  command
+}
+
+// This isn't a method, so that the package's users can't get a command that hasn't been cut.
+pub fn feedback(model: Loop, state: [F64]) -> List<F64> {
+  proved require model.gain.all(row => row.size == state.size)
+  claim identical(result, formulas.feedback(model, state))
 
   // Subtracting from zero keeps a zero command from being sent as -0.
-  @gain.map(row => 0.0 - matrix.dot(row, state))
+  model.gain.map(row => 0.0 - matrix.dot(row, state))
+}
+
+// Cuts each command to its range, and returns whether any was outside it.
+pub fn cut(model: Loop, edit command: List<F64>) -> Bool {
+  proved require if model.limits is some(limits) { limits.size == command.size }
+  claim identical(command, formulas.cut(model, old command))
+  claim if formulas.are_finite(old command) and model.is_valid() {
+    result == not formulas.is_within_limits(model, old command)
+  }
+
+  limits = model.limits else return false
+  is_cut = any i, limit in limits { limit.passed_by(command[i]) is not none }
+  command = List.filled_by(command.size, i => limits[i].passed_by(command[i]) else command[i])
+  is_cut
+}
+
+// The end of the range that a command is beyond, if there is one.
+fn Limit.passed_by(self, command: F64) -> F64? {
+  if command < @least { @least } else if command > @greatest { @greatest } else { none }
 }
 
 pub spec fn Loop.is_valid(self) -> Bool {
@@ -99,6 +143,7 @@ pub spec fn Loop.is_valid(self) -> Bool {
     and @is_right(:headroom)
     and @is_right(:memory)
     and @is_right(:horizon)
+    and @is_right(:limits)
 }
 
 // Whether a field has what its row in Flaw says that it needs.
@@ -120,6 +165,13 @@ pub spec fn Loop.is_right(self, field: Flaw) -> Bool {
     :headroom => @headroom.is_finite() and @headroom >= 1.0
     :memory => 0.0 <= @memory <= 1.0
     :horizon => @horizon >= 1
+    :limits => if @limits is some(limits) {
+      limits.size == commands and every limit in limits {
+        limit.least <= limit.greatest
+          and limit.least < F64.infinity()
+          and limit.greatest > -F64.infinity()
+      }
+    }
   }
 }
 

@@ -2,7 +2,7 @@
 // cart and mixer are exact in binary, so answers can be worked out by hand.
 
 import random { Rng }
-import ./model { Loop }
+import ./model { Limit, Loop }
 
 // A level that moves by the command in each slot.
 pub fn tank(max_sleep: Int = 100) -> Loop {
@@ -31,6 +31,23 @@ pub fn mixer() -> Loop {
     disturbance: [0.5, 1.0, 2.0],
     max_sleep: 100,
   }
+}
+
+// README.md's tank.
+pub fn slow_tank() -> Loop {
+  Loop {
+    a: [[1.0]],
+    b: [[0.01]],
+    gain: [[1.0]],
+    tolerance: [1.0],
+    disturbance: [0.004],
+    max_sleep: 200,
+  }
+}
+
+// Gives each of a loop's commands the same limits.
+pub fn limited(model: Loop, least: F64, greatest: F64) -> Loop {
+  Loop { ..model, limits: model.gain.map(_ => Limit { least, greatest }) }
 }
 
 // The real system that a Loop describes, moved on by one slot. It shares no code with the package.
@@ -87,4 +104,23 @@ pub fn with_random_learning(edit rng: Rng, model: Loop) -> Loop {
     headroom: 1.0 + rng.float(),
     memory: rng.float(),
   }
+}
+
+// Gives a loop limits about half the time. A range may be open on one side, or leave out zero.
+pub fn with_random_limits(edit rng: Rng, model: Loop) -> Loop {
+  if rng.chance(0.5) { return model }
+  var limits = List<Limit>()
+  for _ in model.gain {
+    ends = numbers(edit rng, 2, -0.4, 0.4).sorted_by(end => end)
+    least = if rng.chance(0.2) { -F64.infinity() } else { ends[0] }
+    limits.push(Limit { least, greatest: if rng.chance(0.2) { F64.infinity() } else { ends[1] } })
+  }
+
+  Loop { ..model, limits }
+}
+
+// For numbers that are the same but for rounding.
+pub fn expect_close(found: [F64], wanted: [F64]) {
+  expect found.size == wanted.size
+  for i, x in wanted { expect (found[i] - x).abs() <= 1e-9 * (1.0 + x.abs()) }
 }

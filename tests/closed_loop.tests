@@ -97,9 +97,12 @@ data Closest { risen: F64 = 0.0, faded: F64 = 0.0 }
 
 // After each measurement, a node meets a calm that lets its bound fade, a storm that raises it, or
 // the worst that its bound now allows. Only a storm may take it outside before its deadline.
-fn push_at_learned_bounds(seed: Int) -> Closest {
+fn push_at_learned_bounds(seed: Int, has_settings: Bool = false) -> Closest {
   var rng = random.new(seed), loops = List<Loop>(), closest = Closest {}
   for model in crowd(edit rng) { loops.push(samples.with_random_learning(edit rng, model)) }
+  if has_settings {
+    for edit model in loops { model = samples.with_random_limits(edit rng, model) }
+  }
 
   var link = Link(loops), nodes = nodes_of(link, loops)
   var pushes = loops.map(_ => List<List<F64>>()), is_stormy = loops.map(_ => false)
@@ -147,6 +150,10 @@ fn Closest.note(edit self, node: Node, bound: [F64]) {
 
 test "the worst pushes at a bound that has risen or faded stay within tolerance" (seed: u32) {
   _ = push_at_learned_bounds(seed)
+}
+
+test "so do the worst pushes on loops whose commands may be cut" (seed: u32) {
+  _ = push_at_learned_bounds(seed, has_settings: true)
 }
 
 test "those pushes come within a hundredth of the tolerance, at both kinds of bound" {

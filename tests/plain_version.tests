@@ -3,7 +3,7 @@
 
 import coast { Link, Loop }
 import random { Rng }
-import ../samples
+import ../samples { expect_close }
 
 // A loop as of its last measurement, whose slot is 0 if it has had none.
 data Plain {
@@ -12,6 +12,7 @@ data Plain {
   slot: Int = 0,
   state: List<F64> = [],
   command: List<F64> = [],
+  is_cut: Bool = false,
 }
 
 // Item k is the state k slots after the last measurement, if nothing disturbs it.
@@ -49,6 +50,12 @@ fn Plain.measure(edit self, slot: Int, state: [F64]) -> List<F64>? {
     for i, x in state { @command[k] -= row[i] * x }
   }
 
+  wanted = copy @command
+  for k, limit in @model.limits else [] {
+    @command[k] = wanted[k].clamp(limit.least, limit.greatest)
+  }
+
+  @is_cut = @command != wanted
   surprise
 }
 
@@ -65,12 +72,6 @@ fn Plain.deadline(self) -> Int {
   @slot + @model.max_sleep
 }
 
-// The two versions round differently.
-fn expect_close(found: [F64], wanted: [F64]) {
-  expect found.size == wanted.size
-  for i, x in wanted { expect (found[i] - x).abs() <= 1e-9 * (1.0 + x.abs()) }
-}
-
 // Some of the loops are calm enough to sleep for a long time.
 fn random_loops(edit rng: Rng) -> List<Loop> {
   var loops = List<Loop>()
@@ -80,6 +81,7 @@ fn random_loops(edit rng: Rng) -> List<Loop> {
       model.tolerance = model.tolerance.map(limit => 1000.0 * limit)
     }
 
+    model = samples.with_random_limits(edit rng, model)
     loops.push(samples.with_random_learning(edit rng, model))
   }
 
@@ -104,6 +106,7 @@ test "commands, surprises, bounds and deadlines match the plain version" (seed: 
     reply = link.update(turn.id, turn.slot, state)
     surprise = plain.measure(turn.slot, state)
     expect_close(reply.command, plain.command)
+    expect reply.is_cut == plain.is_cut
     expect_close(reply.surprise else [], surprise else [])
     expect_close(link.disturbance_bound(turn.id), plain.bound)
     expect reply.next.deadline == plain.deadline()
