@@ -57,6 +57,14 @@ pub fn add(edit vector: List<F64>, more: [F64]) {
   for i, x in more { vector[i] += x }
 }
 
+pub fn sum(left: Matrix, right: Matrix) -> Matrix {
+  proved require right.size > 0 and is_shaped(right, right.size, right[0].size)
+  proved require is_shaped(left, right.size, right[0].size)
+  claim is_shaped(result, right.size, right[0].size)
+
+  List.filled_by(right.size, i => List.filled_by(right[0].size, j => left[i][j] + right[i][j]))
+}
+
 pub fn product(left: Matrix, right: Matrix) -> Matrix {
   proved require right.size > 0 and is_shaped(right, right.size, right[0].size)
   proved require is_shaped(left, left.size, right.size)

@@ -2,6 +2,7 @@
 
 import ./formulas
 import ./matrix { Matrix }
+import ./settling
 
 // A feedback loop with n states and m commands. Time is counted in slots, and each state is
 // measured from its set point, so the state is also the error. In one slot, the state x becomes
@@ -27,6 +28,10 @@ pub data Loop {
   horizon: Int = 1_000_000,
 
   limits: List<Limit>? = none,  // What the actuator can do, with a range for each command.
+
+  // Set this to learn a steady load on each state, and cancel it. It's about how many slots the
+  // load is averaged over.
+  learning_time: Int? = none,
 }
 
 // The range that a command is cut to. A side that's left out is unlimited.
@@ -45,6 +50,7 @@ pub table Flaw      | needs: Str {
   memory            | "must be from 0 to 1"
   horizon           | "must be at least 1"
   limits            | "must have a range of numbers for each command, with a finite one in it"
+  learning_time     | "must be at least 1, and needs feedback that settles every state at zero"
 }
 
 pub fn Loop.flaw(self) -> Flaw? {
@@ -67,6 +73,10 @@ pub fn Loop.flaw(self) -> Flaw? {
   if not 0.0 <= @memory <= 1.0 { return :memory }
   if @horizon < 1 { return :horizon }
   if @limits is some(limits) and not are_limits(limits, commands) { return :limits }
+  if @learning_time is some(time) and (time < 1 or settling.rests(self) is none) {
+    return :learning_time
+  }
+
   none
 }
 
@@ -144,6 +154,20 @@ pub spec fn Loop.is_valid(self) -> Bool {
     and @is_right(:memory)
     and @is_right(:horizon)
     and @is_right(:limits)
+    and @is_right(:learning_time)
+}
+
+// This alone is judged by the code's own answer, which is only tested.
+spec fn Loop.has_settling_feedback(self) -> Bool {
+  @has_dynamics() and settling.rests(self) is not none
+}
+
+pub spec fn Loop.has_dynamics(self) -> Bool {
+  @a.size > 0
+    and @gain.size > 0
+    and matrix.is_shaped(@a, @a.size, @a.size)
+    and matrix.is_shaped(@b, @a.size, @gain.size)
+    and matrix.is_shaped(@gain, @gain.size, @a.size)
 }
 
 // Whether a field has what its row in Flaw says that it needs.
@@ -172,6 +196,7 @@ pub spec fn Loop.is_right(self, field: Flaw) -> Bool {
           and limit.greatest > -F64.infinity()
       }
     }
+    :learning_time => if @learning_time is some(time) { time >= 1 and @has_settling_feedback() }
   }
 }
 

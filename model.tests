@@ -50,3 +50,32 @@ test "each state's numbers are checked, and not just the first state's" {
   least[at] += 0.125
   expect Loop { ..mixer(), least_disturbance: least }.flaw() == :least_disturbance
 }
+
+test "a learning time is 1 or more" {
+  expect Loop { ..cart(), learning_time: each(1, 200, Int.max_value()) }.flaw() is none
+  expect Loop { ..cart(), learning_time: each(0, -1) }.flaw() == :learning_time
+}
+
+test "a loop can't learn if its feedback leaves a state where it is, flips it or makes it grow" {
+  gain = each(0.0, 2.0, -0.125, 1e300)
+  expect Loop { ..tank(), gain: [[gain]] }.flaw() is none
+  expect Loop { ..tank(), gain: [[gain]], learning_time: 200 }.flaw() == :learning_time
+}
+
+test "nor if it settles only some states, even if the others are free" {
+  gliding = Loop { ..cart(), gain: [[0.0, 0.25]], tolerance: [F64.infinity(), 1.0] }
+  expect Loop { ..each(gliding, mixer()), learning_time: 200 }.flaw() == :learning_time
+}
+
+test "a loop can learn if it settles slowly, or with no help from its gain" {
+  (a, gain) = each((1.0, 1e-9), (0.5, 0.0))
+  expect Loop { ..tank(), a: [[a]], gain: [[gain]], learning_time: 200 }.flaw() is none
+}
+
+// Rounding makes the powers of some of these die away, such as the one where c and s are a half.
+test "a cart with no feedback can't learn, whatever axes it's measured along" {
+  for (c, s) in List.filled_by(2500, i => (F64(i / 50) / 40.0, F64(i % 50) / 40.0)) {
+    a: Matrix = [[1.0 - c * s, c * c], [-s * s, 1.0 + c * s]]
+    expect Loop { ..cart(), a, gain: [[0.0, 0.0]], learning_time: 200 }.flaw() == :learning_time
+  }
+}

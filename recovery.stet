@@ -7,10 +7,7 @@
 import ./forecast { Forecast }
 import ./matrix { Matrix }
 import ./model { Loop }
-
-// Feedback is taken not to settle a state if it hasn't done so in 2^40 slots.
-const max_doublings = 40
-const settled = 1e-9
+import ./settling { closed_loop, max_doublings, settled }
 
 // Some time after feedback takes over at the state x, this state will be `weights` times x.
 pub data Swing { state: Size, weights: List<F64>, tolerance: F64 }
@@ -25,7 +22,7 @@ pub fn swings(model: Loop) -> List<Swing> {
   for _ in 0..max_doublings {
     invariant matrix.is_shaped(power, model.a.size, model.a.size) and fit(found, model)
 
-    if power.all(row => row.all(x => x.abs() < settled)) { return found }
+    if settling.has_died_away(power) { return found }
     squared = matrix.product(power, power)
     for response in [power, matrix.product(squared, power)] {
       for i, weights in response {
@@ -47,18 +44,6 @@ fn is_at_rest(weights: [F64], later: [F64]) -> Bool {
   proved require weights.size == later.size
 
   every j, weight in weights { (later[j] - weight).abs() < settled }
-}
-
-// What one slot does to the state if the command is fresh.
-fn closed_loop(model: Loop) -> Matrix {
-  proved require model.is_valid()
-  claim matrix.is_shaped(result, model.a.size, model.a.size)
-
-  feedback = matrix.product(model.b, model.gain)
-  List.filled_by(
-    model.a.size,
-    i => List.filled_by(model.a.size, j => model.a[i][j] - feedback[i][j]),
-  )
 }
 
 // Whether any state that's within tolerance could swing outside it.
