@@ -99,6 +99,7 @@ pub fn Link.new(loops: [Loop]) -> Link fails BadSetup {
       given.is_valid()
         and identical(result.model(id), given)
         and identical(result.disturbance_bound(id), given.disturbance)
+        and (every load in result.load(id) { load == 0.0 })
         and result.booking(id).status == :at_risk(:unmeasured)
     }
   }
@@ -176,7 +177,8 @@ pub fn Link.at_risk(self) -> List<Booking> {
   List.filled_by(@size(), id => @booking(id)).filter(booking => booking.status is not :on_time)
 }
 
-// How far the loop's disturbance is now thought to move each state in one slot, at most.
+// How far the loop's disturbance is now thought to move each state in one slot, at most, on top of
+// its load.
 pub fn Link.disturbance_bound(self, id: Size) -> [F64] {
   require id < @size()
   claim never panics
@@ -184,6 +186,18 @@ pub fn Link.disturbance_bound(self, id: Size) -> [F64] {
   claim every bound in result { bound.is_finite() and bound >= 0.0 }
 
   @controllers[id].bound
+}
+
+// How far the loop's steady load is now thought to move each state in one slot.
+pub fn Link.load(self, id: Size) -> [F64] {
+  require id < @size()
+  claim never panics
+  claim identical(result, @controllers[id].load)
+  claim every load in result {
+    load.is_finite() and (load == 0.0 or @model(id).learning_time is not none)
+  }
+
+  @controllers[id].load
 }
 
 // Takes the measurement that a loop made in its turn, and returns its command and its next turn.
@@ -210,14 +224,14 @@ pub fn Link.update(edit self, id: Int, slot: Int, state: [F64]) -> Reply
     formulas.are_finite(result.command) and formulas.is_within_limits(@model(id), result.command)
   }
 
-  // The deadline is the one that's predicted from this measurement, with the newest bound.
+  // The deadline is the one that's predicted from this measurement, with the newest bound and load.
   claim if succeeds {
     result.next.deadline == slot + (@controllers[id].coast(state, result.command) else 0)
   }
 
   // That's the last slot up to which the worst disturbance leaves the error within tolerance.
   claim if succeeds {
-    hold = Hold { model: @model(id), state, command: result.command }
+    hold = Hold { model: @model(id), state, command: result.command, load: @load(id) }
     if result.next.status is :at_risk(:out_of_tolerance) {
       result.next.deadline == slot and not hold.is_safe(@disturbance_bound(id), 0)
     } else {

@@ -8,12 +8,17 @@ import ./recovery { Swing }
 pub type Controller {
   pub readonly model: Loop,
   pub readonly bound: List<F64>,
+  pub readonly load: List<F64>,
   swings: List<Swing>,
   pub readonly held: Held? = none,
 }
   claim @model.is_valid() and @bound.size == @model.a.size and recovery.fit(@swings, @model)
   claim formulas.are_finite(@bound) and formulas.are_sizes(@bound)
-  claim if @held is some(held) { held.is_sound(@model) }
+  claim @load.size == @model.a.size and formulas.are_finite(@load)
+  claim if @model.learning_time is none {
+    every load in @load { load == 0.0 }
+  }
+  claim if @held is some(held) { held.is_sound(@model, @load) }
 
 // The last measurement, and the command that has been held since then.
 pub data Held {
@@ -44,12 +49,14 @@ BadMeasurement is Shown {
 pub fn Controller.new(take model: Loop) -> Controller {
   proved require model.is_valid()
   claim identical(result.model, model) and identical(result.bound, model.disturbance)
-  claim result.held is none
+  claim result.held is none and every load in result.load { load == 0.0 }
 
-  Controller { bound: model.disturbance, swings: recovery.swings(model), model }
+  load = List.filled(model.a.size, 0.0)
+  Controller { bound: model.disturbance, load, swings: recovery.swings(model), model }
 }
 
 pub fn Controller.measure(edit self, slot: Int, state: [F64]) -> Plan fails BadMeasurement {
+  require slot >= 0
   require if @held is some(held) { held.last_turn < slot }
   proved require @is_near(slot)
   claim succeeds == formulas.is_usable(@model, state)
@@ -83,7 +90,7 @@ pub fn Controller.measure(edit self, slot: Int, state: [F64]) -> Plan fails BadM
   // The coast comes from the bound as it is after this surprise.
   claim if succeeds { result.coast == @coast(state, result.command) }
   claim if succeeds {
-    hold = Hold { model: @model, state, command: result.command }
+    hold = Hold { model: @model, state, command: result.command, load: @load }
     if result.coast is some(slots) {
       hold.is_longest_coast(@bound, slots)
     } else {
@@ -93,6 +100,7 @@ pub fn Controller.measure(edit self, slot: Int, state: [F64]) -> Plan fails BadM
 
   if state.size != @bound.size { fail :wrong_size }
   if not state.all(x => x.is_finite()) { fail :not_finite }
+  load = @load_after(slot, state)
   var command = feedback(@model, state)
   if not command.all(u => u.is_finite()) { fail :too_large }
   is_cut = cut(@model, edit command)
@@ -100,8 +108,10 @@ pub fn Controller.measure(edit self, slot: Int, state: [F64]) -> Plan fails BadM
   @wait_until(slot)
   surprise = @surprise(slot, state)
   if surprise is some(sizes) { @bound = learn(@model, @bound, sizes) }
-  @held = Held { slot, state, command, last_turn: slot, forecast: Forecast(@model, state, command) }
-  proof formulas.is_safe_now(Hold { model: @model, state, command }, @bound)
+  ahead = Forecast(@model, state, command, load)
+  @load = load
+  @held = Held { slot, state, command, last_turn: slot, forecast: ahead }
+  proof formulas.is_safe_now(Hold { model: @model, state, command, load: @load }, @bound)
   Plan { coast: @coast(state, command), command, surprise, is_cut }
 }
 
@@ -114,7 +124,7 @@ pub fn Controller.wait_until(edit self, slot: Int) {
   claim if @held is some(held) { held.last_turn == slot }
 
   edit held = @held else return
-  spec hold = Hold { model: @model, state: held.state, command: held.command }
+  spec hold = held.hold(@model, @load)
   for now in held.last_turn..slot {
     invariant held.forecast.is_after(hold, now - held.slot)
 
@@ -125,17 +135,17 @@ pub fn Controller.wait_until(edit self, slot: Int) {
 }
 
 pub fn Controller.coast(self, state: [F64], command: [F64]) -> Int? {
-  proved require @model.fits(state, command)
+  proved require @model.fits(state, command, @load)
 
-  forecast.coast(@model, state, command, @bound)
+  forecast.coast(@model, state, command, @load, @bound)
 }
 
 // How many slots of a coast it's wise to use.
 pub fn Controller.sleep(self, state: [F64], command: [F64], coast: Int) -> Int {
   proved require coast >= 0
-  proved require @model.fits(state, command)
+  proved require @model.fits(state, command, @load)
 
-  recovery.sleep(@model, @swings, state, command, @bound, coast)
+  recovery.sleep(@model, @swings, state, command, @load, @bound, coast)
 }
 
 fn Controller.surprise(self, slot: Int, state: [F64]) -> List<F64>? {
@@ -149,9 +159,35 @@ fn Controller.surprise(self, slot: Int, state: [F64]) -> List<F64>? {
   claim if @can_compare_in(slot) { result is some(sizes) and formulas.are_sizes(sizes) }
 
   held = try @held
-  spec hold = Hold { model: @model, state: held.state, command: held.command }
+  spec hold = held.hold(@model, @load)
   proof formulas.finite_has_sizes(hold, slot - held.slot, state)
   held.forecast.surprise(state)
+}
+
+// The load that a measurement would leave. This works on a copy of the forecast, since the command
+// that follows from the load may still overflow and be refused.
+fn Controller.load_after(self, slot: Int, state: [F64]) -> List<F64> {
+  proved require if @held is some(held) { held.last_turn < slot }
+  proved require state.size == @model.a.size
+  claim identical(result, @next_load(slot, state))
+  claim result.size == state.size and formulas.are_finite(result)
+
+  time = @model.learning_time else return @load
+  held = @held else return @load
+  var ahead = copy held.forecast
+  for now in held.last_turn..slot {
+    invariant ahead.is_after(held.hold(@model, @load), now - held.slot)
+
+    ahead.advance(@model)
+  }
+
+  surprise = ahead.surprise(state) else return @load
+  slept = F64(slot - held.slot)
+  List.filled_by(state.size, i => {
+    step = surprise[i] * (slept / (slept + F64(time)))
+    moved = if state[i] < ahead.expected[i] { @load[i] - step } else { @load[i] + step }
+    if moved.is_finite() { moved } else { @load[i] }
+  })
 }
 
 // A bound rises at once, and falls only slowly.
@@ -207,16 +243,21 @@ pub spec fn Controller.is_holding(self, slot: Int, state: [F64], command: [F64])
 }
 
 // The forecast that's kept is the one that the formulas give for the last turn.
-pub spec fn Held.is_sound(self, model: Loop) -> Bool {
-  model.fits(@state, @command)
-    and @slot <= @last_turn
-    and @forecast.is_after(Hold { model, state: @state, command: @command }, @last_turn - @slot)
+pub spec fn Held.is_sound(self, model: Loop, load: [F64]) -> Bool {
+  model.fits(@state, @command, load)
+    and 0 <= @slot <= @last_turn
+    and @forecast.is_after(@hold(model, load), @last_turn - @slot)
 }
 
-// Whether two controllers have the same model, bound, last measurement and command.
+pub spec fn Held.hold(self, model: Loop, load: [F64]) -> Hold {
+  Hold { model, state: @state, command: @command, load }
+}
+
+// Whether two controllers have the same model, bound, load, last measurement and command.
 pub spec fn Controller.knows_as_much_as(self, other: Controller) -> Bool {
   identical(@model, other.model)
     and identical(@bound, other.bound)
+    and identical(@load, other.load)
     and identical(@swings, other.swings)
     and if other.held is some(held) {
       @is_holding(held.slot, held.state, held.command)
@@ -234,13 +275,19 @@ pub spec fn Controller.is_near(self, slot: Int) -> Bool {
 // Every measurement but the first has a surprise, unless every state's forecast has overflowed.
 pub spec fn Controller.is_surprise(self, slot: Int, state: [F64], surprise: List<F64>?) -> Bool {
   held = @held else return surprise is none
-  hold = Hold { model: @model, state: held.state, command: held.command }
+  hold = held.hold(@model, @load)
   wanted = hold.surprise(slot - held.slot, state)
   if every size in wanted { size.is_nan() } { return surprise is none }
   surprise is some(sizes) and identical(sizes, wanted)
 }
 
-// What a measurement does to the bound.
+// A first measurement leaves the load alone.
+pub spec fn Controller.next_load(self, slot: Int, state: [F64]) -> [F64] {
+  held = @held else return @load
+  held.hold(@model, @load).next_load(slot - held.slot, state)
+}
+
+// What a measurement does to the bound and the load. Both go by the forecast under the old load.
 pub spec fn learned(
   before: Controller,
   after: Controller,
@@ -249,6 +296,7 @@ pub spec fn learned(
   surprise: List<F64>?,
 ) -> Bool {
   before.is_surprise(slot, state, surprise)
+    and identical(after.load, before.next_load(slot, state))
     and if surprise is some(sizes) {
       formulas.is_learned(before.model, before.bound, sizes, after.bound)
     } else {
@@ -259,12 +307,12 @@ pub spec fn learned(
 // Whether there's a forecast for this slot, and all of it is finite.
 pub spec fn Controller.can_compare_in(self, slot: Int) -> Bool {
   held = @held else return false
-  Hold { model: @model, state: held.state, command: held.command }.is_finite(slot - held.slot)
+  held.hold(@model, @load).is_finite(slot - held.slot)
 }
 
 // Whether the forecast is finite in every slot from the last measurement up to this one.
 pub spec fn Controller.can_compare_until(self, slot: Int) -> Bool {
   held = @held else return true
-  hold = Hold { model: @model, state: held.state, command: held.command }
+  hold = held.hold(@model, @load)
   every slept in 1..slot - held.slot + 1 { hold.is_finite(slept) }
 }

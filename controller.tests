@@ -96,7 +96,7 @@ test "a sleep that ended outside the tolerance isn't allowed again" (seed: u32) 
   _ = controller.measure(slept, state)
   for i, x in state {
     if x.abs() > model.tolerance[i] {
-      expect forecast.coast(model, start, command, controller.bound) is some(coast)
+      expect forecast.coast(model, start, command, controller.load, controller.bound) is some(coast)
         and coast < slept
     }
   }

@@ -15,22 +15,22 @@ pub type Forecast {
   reach: Matrix,
   // echoes[j] is what has become of a push of 1 on state j in the first slot. It's a column of a^k.
   echoes: Matrix,
-  drive: List<F64>,  // What the command adds to the state in each slot.
+  drive: List<F64>,  // What the command and the load add to the state in each slot.
   scratch: List<F64> = [],
 }
   claim @drive.size == @expected.size
   claim matrix.is_shaped(@reach, @expected.size, @expected.size)
   claim matrix.is_shaped(@echoes, @expected.size, @expected.size)
 
-pub fn Forecast.new(model: Loop, state: [F64], command: [F64]) -> Forecast {
-  proved require model.fits(state, command)
-  claim result.is_after(Hold { model, state, command }, 0)
+pub fn Forecast.new(model: Loop, state: [F64], command: [F64], load: [F64]) -> Forecast {
+  proved require model.fits(state, command, load)
+  claim result.is_after(Hold { model, state, command, load }, 0)
 
   Forecast {
     expected: copy state,
     reach: matrix.zeros(state.size),
     echoes: matrix.identity(state.size),
-    drive: model.b.map(row => matrix.dot(row, command)),
+    drive: List.filled_by(state.size, i => matrix.dot(model.b[i], command) + load[i]),
   }
 }
 
@@ -80,10 +80,10 @@ fn Forecast.is_within(self, tolerance: [F64], bound: [F64]) -> Bool {
 
 // Returns how many slots the command can be held, up to the loop's maximum and its horizon, with
 // the error within tolerance in every one of them. Returns none if it's outside already.
-pub fn coast(model: Loop, state: [F64], command: [F64], bound: [F64]) -> Int? {
+pub fn coast(model: Loop, state: [F64], command: [F64], load: [F64], bound: [F64]) -> Int? {
   require model.max_sleep >= 0
-  proved require model.fits(state, command) and bound.size == state.size
-  spec hold = Hold { model, state, command }
+  proved require model.fits(state, command, load) and bound.size == state.size
+  spec hold = Hold { model, state, command, load }
 
   claim if result is some(slots) { 0 <= slots <= model.max_sleep }
   claim if result is some(slots) {
@@ -92,7 +92,7 @@ pub fn coast(model: Loop, state: [F64], command: [F64], bound: [F64]) -> Int? {
     not hold.is_safe(bound, 0)
   }
 
-  var forecast = Forecast(model, state, command)
+  var forecast = Forecast(model, state, command, load)
   proof judges_safety(forecast, hold, bound, 0)
   if not forecast.is_within(model.tolerance, bound) { return none }
 
@@ -135,7 +135,7 @@ pub spec fn Forecast.is_after(self, hold: Hold, slots: Int) -> Bool {
   size = hold.model.a.size
   @expected.size == size
     and identical(@expected, hold.expected(slots))
-    and identical(@drive, formulas.times(hold.model.b, hold.command))
+    and identical(@drive, hold.drive())
     and (every j in 0..size { identical(@echoes[j], formulas.echo(hold.model, j, slots)) })
     and every i in 0..size { identical(@reach[i], formulas.reaches(hold.model, i, slots)) }
 }

@@ -51,13 +51,16 @@ pub spec fn is_usable(model: Loop, state: [F64]) -> Bool {
   state.size == model.a.size and are_finite(state) and are_finite(feedback(model, state))
 }
 
-// A command that's held from a measured state onward.
-pub spec data Hold { model: Loop, state: [F64], command: [F64] }
+// A command that's held from a measured state onward, under a steady load.
+pub spec data Hold { model: Loop, state: [F64], command: [F64], load: [F64] }
 
-// The state after some slots of a x + b u, with no disturbance.
+// What the command and the load add to the state in each slot.
+pub spec fn Hold.drive(self) -> [F64] { plus(times(@model.b, @command), @load) }
+
+// The state after some slots of a x + b u + load, with no disturbance.
 pub spec fn Hold.expected(self, slots: Int) -> [F64] {
   if slots <= 0 { return @state }
-  plus(times(@model.a, @expected(slots - 1)), times(@model.b, @command))
+  plus(times(@model.a, @expected(slots - 1)), @drive())
 }
 
 // What a push of 1 on state j has become after some slots. It's column j of a power of a.
@@ -123,6 +126,18 @@ pub spec fn Hold.surprise(self, slots: Int, measured: [F64]) -> [F64] {
     } else {
       F64.nan()
     }
+  })
+}
+
+// After k slots, each load moves toward the measurement by its surprise times k / (k + T). It stays
+// as it was if that isn't a finite number, or if there's no T.
+pub spec fn Hold.next_load(self, slots: Int, measured: [F64]) -> [F64] {
+  time = @model.learning_time else return @load
+  range_list(0, measured.size).map(i => {
+    load = @load.get(i) else 0.0
+    step = (@surprise(slots, measured).get(i) else 0.0) * (F64(slots) / (F64(slots) + F64(time)))
+    moved = if measured[i] < (@expected(slots).get(i) else 0.0) { load - step } else { load + step }
+    if moved.is_finite() { moved } else { load }
   })
 }
 

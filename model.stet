@@ -7,9 +7,10 @@ import ./settling
 // A feedback loop with n states and m commands. Time is counted in slots, and each state is
 // measured from its set point, so the state is also the error. In one slot, the state x becomes
 //
-//     a x + b u + w
+//     a x + b u + load + w
 //
-// where u is the command that's being held, and w is an unknown disturbance.
+// where u is the command that's being held, and w is an unknown disturbance. The load is steady,
+// and is taken to be zero unless the loop has a learning time.
 pub data Loop {
   a: Matrix,               // n rows of n
   b: Matrix,               // n rows of m
@@ -205,6 +206,6 @@ spec fn is_grid(rows: Matrix, height: Int, width: Int) -> Bool {
 }
 
 // Whether the loop is valid, and these have a number for each of its states and commands.
-pub spec fn Loop.fits(self, state: [F64], command: [F64]) -> Bool {
-  @is_valid() and state.size == @a.size and command.size == @gain.size
+pub spec fn Loop.fits(self, state: [F64], command: [F64], load: [F64]) -> Bool {
+  @is_valid() and state.size == load.size == @a.size and command.size == @gain.size
 }

@@ -64,15 +64,18 @@ pub fn sleep(
   swings: [Swing],
   state: [F64],
   command: [F64],
+  load: [F64],
   bound: [F64],
   coast: Int,
 ) -> Int {
   require coast >= 0
-  proved require model.fits(state, command) and bound.size == state.size and fit(swings, model)
+  proved require model.fits(state, command, load)
+    and bound.size == state.size
+    and fit(swings, model)
   claim 0 <= result <= coast
 
   if swings.is_empty() { return coast }
-  var ahead = Forecast(model, state, command)
+  var ahead = Forecast(model, state, command, load)
   for slots in 0..coast {
     ahead.advance(model)
     spread = ahead.spread(bound)

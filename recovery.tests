@@ -3,17 +3,17 @@ import ./samples { cart, tank }
 
 test "a level can always be caught, so it uses its whole coast" {
   expect swings(tank()).is_empty()
-  expect sleep(tank(), [], [0.0], [0.0], [0.5], 16) == 16
+  expect sleep(tank(), [], [0.0], [0.0], [0.0], [0.5], 16) == 16
 }
 
 test "a cart wakes while it can still stop" {
   // It passes 2, 4, 6, 8 and 10. Feedback would stop it at 8.4 from 6, but only at 10.1 from 8.
-  expect sleep(cart(), swings(cart()), [0.0, 2.0], [0.0], [0.0, 0.0], 5) == 3
-  expect sleep(cart(), swings(cart()), [0.0, -2.0], [0.0], [0.0, 0.0], 5) == 3
+  expect sleep(cart(), swings(cart()), [0.0, 2.0], [0.0], [0.0, 0.0], [0.0, 0.0], 5) == 3
+  expect sleep(cart(), swings(cart()), [0.0, -2.0], [0.0], [0.0, 0.0], [0.0, 0.0], 5) == 3
 }
 
 test "a cart that can't stop any more wakes as soon as it can" {
-  expect sleep(cart(), swings(cart()), [0.0, 5.0], [0.0], [0.0, 0.0], 2) == 0
+  expect sleep(cart(), swings(cart()), [0.0, 5.0], [0.0], [0.0, 0.0], [0.0, 0.0], 2) == 0
 }
 
 test "a loop whose feedback doesn't settle isn't woken early" {
@@ -23,7 +23,7 @@ test "a loop whose feedback doesn't settle isn't woken early" {
 test "a cart that feedback only slows down wakes while it can still glide to a stop" {
   // It passes 1, 2, 3 and so on, and would glide 3.5 further.
   damped = Loop { ..cart(), gain: [[0.0, 0.25]] }
-  expect sleep(damped, swings(damped), [0.0, 1.0], [0.0], [0.0, 0.0], 10) == 6
+  expect sleep(damped, swings(damped), [0.0, 1.0], [0.0], [0.0, 0.0], [0.0, 0.0], 10) == 6
 }
 
 // The states that feedback in every slot takes a system through. Item k is the one after k slots.
@@ -65,14 +65,15 @@ test "a loop sleeps for as long as simulated feedback could still catch it" (see
     if under_feedback(model, start)[256].any(x => x.abs() > 1e-12) { continue }
 
     command = model.command(start)
-    coast = forecast.coast(model, start, command, model.disturbance) else 0
-    var ahead = Forecast(model, start, command), safe = 0
+    load = start.map(_ => 0.0)
+    coast = forecast.coast(model, start, command, load, model.disturbance) else 0
+    var ahead = Forecast(model, start, command, load), safe = 0
     while safe < coast {
       ahead.advance(model)
       if not can_be_caught(model, ahead.expected, ahead.spread(model.disturbance)) { break }
       safe += 1
     }
 
-    expect sleep(model, swings(model), start, command, model.disturbance, coast) == safe
+    expect sleep(model, swings(model), start, command, load, model.disturbance, coast) == safe
   }
 }

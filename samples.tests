@@ -124,3 +124,11 @@ pub fn expect_close(found: [F64], wanted: [F64]) {
   expect found.size == wanted.size
   for i, x in wanted { expect (found[i] - x).abs() <= 1e-9 * (1.0 + x.abs()) }
 }
+
+pub fn learning(model: Loop, learning_time: Int = 200) -> Loop { Loop { ..model, learning_time } }
+
+// Gives a loop a learning time, more often than not if it can have one.
+pub fn with_random_learning_time(edit rng: Rng, model: Loop) -> Loop {
+  learner = learning(model, 1 + rng.below(30))
+  if rng.chance(0.8) and learner.flaw() is none { learner } else { model }
+}

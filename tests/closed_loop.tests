@@ -78,12 +78,10 @@ test "no error leaves its tolerance without warning, under load and with lost tu
 
 // The pushes within the bound that take one state furthest from zero by the node's deadline. The
 // last in the list comes first.
-fn Node.worst_pushes(self, target: Int, bound: [F64]) -> List<List<F64>> {
+fn Node.worst_pushes(self, target: Int, load: [F64], bound: [F64]) -> List<List<F64>> {
   slots = @booking.deadline - @last_turn
   var calm = @state
-  for _ in 0..slots {
-    calm = samples.step(@model, calm, @command, bound.map(_ => 0.0))
-  }
+  for _ in 0..slots { calm = samples.step(@model, calm, @command, load) }
 
   side = if calm[target] < 0.0 { -1.0 } else { 1.0 }
   responses = List.filled_by(bound.size, j => samples.response(@model, j, slots))
@@ -96,12 +94,16 @@ fn Node.worst_pushes(self, target: Int, bound: [F64]) -> List<List<F64>> {
 data Closest { risen: F64 = 0.0, faded: F64 = 0.0 }
 
 // After each measurement, a node meets a calm that lets its bound fade, a storm that raises it, or
-// the worst that its bound now allows. Only a storm may take it outside before its deadline.
+// the worst that its bound now allows. Only a storm may take it outside before its deadline. All of
+// those are on top of the load that the link has learned.
 fn push_at_learned_bounds(seed: Int, has_settings: Bool = false) -> Closest {
   var rng = random.new(seed), loops = List<Loop>(), closest = Closest {}
   for model in crowd(edit rng) { loops.push(samples.with_random_learning(edit rng, model)) }
   if has_settings {
-    for edit model in loops { model = samples.with_random_limits(edit rng, model) }
+    for edit model in loops {
+      model = samples.with_random_limits(edit rng, model)
+      model = samples.with_random_learning_time(edit rng, model)
+    }
   }
 
   var link = Link(loops), nodes = nodes_of(link, loops)
@@ -121,7 +123,11 @@ fn push_at_learned_bounds(seed: Int, has_settings: Bool = false) -> Closest {
       pushes[turn.id] = if is_stormy[turn.id] {
         List.filled(3, node.model.disturbance.map(guess => 3.0 * guess))
       } else if rng.chance(0.5) {
-        node.worst_pushes(rng.below(node.state.size), link.disturbance_bound(turn.id))
+        node.worst_pushes(
+          rng.below(node.state.size),
+          link.load(turn.id),
+          link.disturbance_bound(turn.id),
+        )
       } else {
         []
       }
@@ -131,6 +137,7 @@ fn push_at_learned_bounds(seed: Int, has_settings: Bool = false) -> Closest {
       push = pushes[id].pop()
       node.state =
         samples.step(node.model, node.state, node.command, push else node.state.map(_ => 0.0))
+      for i, load in link.load(id) { node.state[i] += load }
       if is_stormy[id] or slot >= node.booking.deadline { continue }
       expect node.is_within_tolerance()
       if push is not none { closest.note(node, link.disturbance_bound(id)) }
@@ -152,7 +159,7 @@ test "the worst pushes at a bound that has risen or faded stay within tolerance"
   _ = push_at_learned_bounds(seed)
 }
 
-test "so do the worst pushes on loops whose commands may be cut" (seed: u32) {
+test "so do the worst pushes around a learned load, whether or not commands are cut" (seed: u32) {
   _ = push_at_learned_bounds(seed, has_settings: true)
 }
 

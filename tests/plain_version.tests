@@ -9,18 +9,17 @@ import ../samples { expect_close }
 data Plain {
   model: Loop,
   bound: List<F64>,
+  load: List<F64>,
   slot: Int = 0,
   state: List<F64> = [],
   command: List<F64> = [],
   is_cut: Bool = false,
 }
 
-// Item k is the state k slots after the last measurement, if nothing disturbs it.
+// Item k is the state k slots after the last measurement, if nothing but the load disturbs it.
 fn Plain.path(self, slots: Int) -> List<List<F64>> {
   var path: List<List<F64>> = [@state]
-  for k in 0..slots {
-    path.push(samples.step(@model, path[k], @command, @state.map(_ => 0.0)))
-  }
+  for k in 0..slots { path.push(samples.step(@model, path[k], @command, @load)) }
 
   path
 }
@@ -37,9 +36,14 @@ fn Plain.surprise(self, slot: Int, state: [F64]) -> List<F64> {
 fn Plain.measure(edit self, slot: Int, state: [F64]) -> List<F64>? {
   surprise = if @slot == 0 { none } else { @surprise(slot, state) }
   if surprise is some(sizes) {
+    slept = slot - @slot
+    expected = @path(slept)[slept]
     for i, size in sizes {
       @bound[i] = max(@model.headroom * size, @model.memory * @bound[i])
       if @model.least_disturbance is some(floors) { @bound[i] = max(@bound[i], floors[i]) }
+      if @model.learning_time is some(time) {
+        @load[i] += (state[i] - expected[i]).sign() * size * F64(slept) / F64(slept + time)
+      }
     }
   }
 
@@ -82,17 +86,19 @@ fn random_loops(edit rng: Rng) -> List<Loop> {
     }
 
     model = samples.with_random_limits(edit rng, model)
+    model = samples.with_random_learning_time(edit rng, model)
     loops.push(samples.with_random_learning(edit rng, model))
   }
 
   loops
 }
 
-test "commands, surprises, bounds and deadlines match the plain version" (seed: u32) {
+test "commands, surprises, bounds, loads and deadlines match the plain version" (seed: u32) {
   var rng = random.new(seed)
   loops = random_loops(edit rng)
-  var link = Link(loops), plains = loops.map(model => Plain { model, bound: model.disturbance })
-  var silent_until = 0
+  var plains =
+    loops.map(model => Plain { model, bound: model.disturbance, load: model.a.map(_ => 0.0) })
+  var link = Link(loops), silent_until = 0
   for _ in 0..120 {
     turn = link.next_turn()
     edit plain = plains[turn.id]
@@ -109,6 +115,7 @@ test "commands, surprises, bounds and deadlines match the plain version" (seed: 
     expect reply.is_cut == plain.is_cut
     expect_close(reply.surprise else [], surprise else [])
     expect_close(link.disturbance_bound(turn.id), plain.bound)
+    expect_close(link.load(turn.id), plain.load)
     expect reply.next.deadline == plain.deadline()
   }
 }

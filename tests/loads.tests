@@ -1,0 +1,72 @@
+// Loops that learn a steady load.
+
+import coast { Link, Loop }
+import ../samples { expect_close, learning, slow_tank, tank }
+
+// Measures zero in slot 1, which books the tanks here for slot 201.
+fn started(model: Loop) -> Link {
+  var link = Link([model])
+  expect link.update(0, 1, [0.0]).next.slot == 201
+  link
+}
+
+test "a load moves toward the measurement, and the bound covers the whole surprise" {
+  var link = started(learning(slow_tank()))
+  side = each(1.0, -1.0)
+  expect_close(link.update(0, 201, [side * 0.6]).surprise else [], [0.003])
+  expect_close(link.disturbance_bound(0), [0.006])
+  expect_close(link.load(0), [side * 0.0015])
+}
+
+test "a missed turn leaves the load alone, and counts toward the time that it's learned over" {
+  var link = started(learning(slow_tank()))
+  _ = link.miss(0, 201)
+  expect link.load(0) == [0.0]
+  expect_close(link.update(0, 202, [0.603]).surprise else [], [0.003])
+  expect_close(link.load(0), [0.003 * 201.0 / 401.0])
+}
+
+test "a first measurement leaves the load alone" {
+  var link = Link([learning(slow_tank())])
+  _ = link.update(0, 1, [0.6])
+  expect link.load(0) == [0.0]
+}
+
+test "a loop with no learning time has no load" {
+  var link = started(slow_tank())
+  _ = link.update(0, 201, [0.6])
+  expect link.load(0) == [0.0]
+}
+
+test "the longest learning time is no trouble" {
+  var link = started(learning(slow_tank(), Int.max_value()))
+  _ = link.update(0, 201, [0.6])
+  expect 0.0 < link.load(0)[0] < 1e-19
+}
+
+test "a load that would overflow stays as it was" {
+  var link = Link([learning(tank(), 1)])
+  _ = link.update(0, 1, [-F64.max_value()])
+  expect link.update(0, 2, [F64.max_value()]).surprise == [F64.infinity()]
+  expect link.load(0) == [0.0] and link.disturbance_bound(0) == [F64.max_value()]
+}
+
+test "a state whose surprise is unknown keeps its load, while the others learn" {
+  model = Loop {
+    a: [[1.0, 0.0], [0.0, 2.0]],
+    b: [[1.0, 0.0], [0.0, 1.0]],
+    gain: [[0.125, 0.0], [0.0, 1.5]],
+    tolerance: [8.0, 8.0],
+    disturbance: [0.5, 0.5],
+    max_sleep: 1,
+    learning_time: 1,
+  }
+
+  var link = Link([model])
+  _ = link.update(0, 1, [0.0, 0.0])
+  _ = link.update(0, 2, [0.0, 1.0])
+  expect link.load(0) == [0.0, 0.5]
+  for slot in 3..2049 { _ = link.miss(0, slot) }
+  expect link.update(0, 2049, [2047.0, 0.0]).surprise is some(sizes) and sizes[1].is_nan()
+  expect link.load(0) == [2047.0 / 2048.0, 0.5]
+}
