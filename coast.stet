@@ -206,15 +206,15 @@ pub fn Link.update(edit self, id: Int, slot: Int, state: [F64]) -> Reply
   claim never panics except [slot_after]
   claim (fails OutOfTurn) == not (old self).is_next(id, slot)
   claim if fails OutOfTurn(next) { @is_next(next.id, next.slot) }
-  claim if fails BadMeasurement(why) { why.is_true_of(@model(id), state) }
-  claim succeeds == ((old self).is_next(id, slot) and formulas.is_usable(@model(id), state))
+  claim if fails BadMeasurement(why) { @controllers[id].is_first_fault(why, slot, state) }
+  claim succeeds == ((old self).is_next(id, slot) and (old @controllers)[id].can_use(slot, state))
   claim if fails { identical(self, old self) }
   claim if succeeds {
     took_turn(old self, self, id, slot) and result.next == @booking(id)
   }
 
   claim if succeeds {
-    wanted = formulas.feedback(@model(id), state)
+    wanted = @controllers[id].uncut_command(@load(id), state)
     identical(result.command, formulas.cut(@model(id), wanted))
       and result.is_cut == not formulas.is_within_limits(@model(id), wanted)
   }

@@ -1,7 +1,9 @@
 // One loop's side of an update: it learns from the measurement, and then plans the next coast.
 
+import ./balance { Balance }
 import ./forecast { Forecast }
 import ./formulas { Hold }
+import ./matrix
 import ./model { Loop, cut, feedback }
 import ./recovery { Swing }
 
@@ -9,12 +11,15 @@ pub type Controller {
   pub readonly model: Loop,
   pub readonly bound: List<F64>,
   pub readonly load: List<F64>,
+  pub readonly balance: Balance?,
   swings: List<Swing>,
   pub readonly held: Held? = none,
 }
   claim @model.is_valid() and @bound.size == @model.a.size and recovery.fit(@swings, @model)
   claim formulas.are_finite(@bound) and formulas.are_sizes(@bound)
   claim @load.size == @model.a.size and formulas.are_finite(@load)
+  claim (@balance is none) == (@model.learning_time is none)
+  claim if @balance is some(known) { known.fits(@model) }
   claim if @model.learning_time is none {
     every load in @load { load == 0.0 }
   }
@@ -52,17 +57,23 @@ pub fn Controller.new(take model: Loop) -> Controller {
   claim result.held is none and every load in result.load { load == 0.0 }
 
   load = List.filled(model.a.size, 0.0)
-  Controller { bound: model.disturbance, load, swings: recovery.swings(model), model }
+  Controller {
+    bound: model.disturbance,
+    load,
+    balance: Balance(model),
+    swings: recovery.swings(model),
+    model,
+  }
 }
 
 pub fn Controller.measure(edit self, slot: Int, state: [F64]) -> Plan fails BadMeasurement {
   require slot >= 0
   require if @held is some(held) { held.last_turn < slot }
   proved require @is_near(slot)
-  claim succeeds == formulas.is_usable(@model, state)
-  claim if fails BadMeasurement(why) { why.is_true_of(@model, state) }
+  claim succeeds == (old self).can_use(slot, state)
+  claim if fails BadMeasurement(why) { @is_first_fault(why, slot, state) }
   claim if succeeds {
-    wanted = formulas.feedback(@model, state)
+    wanted = @uncut_command(@load, state)
     identical(result.command, formulas.cut(@model, wanted))
       and result.is_cut == not formulas.is_within_limits(@model, wanted)
   }
@@ -72,7 +83,7 @@ pub fn Controller.measure(edit self, slot: Int, state: [F64]) -> Plan fails BadM
   }
 
   claim if fails { identical(self, old self) }
-  claim identical(@model, old @model)
+  claim identical(@model, old @model) and identical(@balance, old @balance)
   claim if succeeds and result.surprise is some(surprise) { answers(old @bound, surprise, @bound) }
 
   claim if succeeds { learned(old self, self, slot, state, result.surprise) }
@@ -102,6 +113,7 @@ pub fn Controller.measure(edit self, slot: Int, state: [F64]) -> Plan fails BadM
   if not state.all(x => x.is_finite()) { fail :not_finite }
   load = @load_after(slot, state)
   var command = feedback(@model, state)
+  if @balance is some(known) { matrix.add(edit command, known.offset(load)) }
   if not command.all(u => u.is_finite()) { fail :too_large }
   is_cut = cut(@model, edit command)
 
@@ -219,13 +231,25 @@ fn next_bound(faded: F64, least: F64, surprise: F64, headroom: F64) -> F64 {
 }
 
 // Whether this is the first thing that's wrong with a measurement.
-pub spec fn BadMeasurement.is_true_of(self, model: Loop, state: [F64]) -> Bool {
-  has_size = state.size == model.a.size
-  match self {
+pub spec fn Controller.is_first_fault(self, why: BadMeasurement, slot: Int, state: [F64]) -> Bool {
+  has_size = state.size == @model.a.size
+  match why {
     :wrong_size => not has_size
     :not_finite => has_size and not formulas.are_finite(state)
-    :too_large => has_size and formulas.are_finite(state) and not formulas.is_usable(model, state)
+    :too_large => has_size and formulas.are_finite(state) and not @can_use(slot, state)
   }
+}
+
+pub spec fn Controller.uncut_command(self, load: [F64], state: [F64]) -> [F64] {
+  known = @balance else return formulas.feedback(@model, state)
+  formulas.offset_feedback(@model, known.offsets, load, state)
+}
+
+// A finite number for each state, whose command doesn't overflow before it's cut.
+pub spec fn Controller.can_use(self, slot: Int, state: [F64]) -> Bool {
+  state.size == @model.a.size
+    and formulas.are_finite(state)
+    and formulas.are_finite(@uncut_command(@next_load(slot, state), state))
 }
 
 // Wherever the surprise was larger than the bound, the new bound covers it, as far as a float can.
@@ -258,6 +282,7 @@ pub spec fn Controller.knows_as_much_as(self, other: Controller) -> Bool {
   identical(@model, other.model)
     and identical(@bound, other.bound)
     and identical(@load, other.load)
+    and identical(@balance, other.balance)
     and identical(@swings, other.swings)
     and if other.held is some(held) {
       @is_holding(held.slot, held.state, held.command)

@@ -16,6 +16,11 @@ pub spec fn feedback(model: Loop, state: [F64]) -> [F64] {
   model.gain.map(row => 0.0 - weigh(row, state))
 }
 
+// The same, plus an offset for the load.
+pub spec fn offset_feedback(model: Loop, offsets: [List<F64>], load: [F64], state: [F64]) -> [F64] {
+  plus(feedback(model, state), offsets.map(row => weigh(load, row)))
+}
+
 // Each command, or the nearest one in its range.
 pub spec fn cut(model: Loop, wanted: [F64]) -> [F64] {
   limits = model.limits else return wanted
@@ -44,11 +49,6 @@ pub spec fn are_sizes(numbers: [F64]) -> Bool {
 // A surprise has NaN for a state whose size isn't known.
 pub spec fn are_sizes_or_unknown(numbers: [F64]) -> Bool {
   every x in numbers { x >= 0.0 or x.is_nan() }
-}
-
-// A finite number for each state, whose command doesn't overflow before it's cut.
-pub spec fn is_usable(model: Loop, state: [F64]) -> Bool {
-  state.size == model.a.size and are_finite(state) and are_finite(feedback(model, state))
 }
 
 // A command that's held from a measured state onward, under a steady load.

@@ -29,6 +29,10 @@ pub fn build(rows: Size, columns: Size, item: pure fn(Size, Size) -> F64) -> Mat
   List.filled_by(rows, i => List.filled_by(columns, j => item(i, j)))
 }
 
+pub fn map(matrix: Matrix, change: pure fn(F64) -> F64) -> Matrix {
+  matrix.map(row => row.map(x => change(x)))
+}
+
 pub fn zeros(size: Size) -> Matrix { List.filled(size, List.filled(size, 0.0)) }
 
 pub fn identity(size: Size) -> Matrix {

@@ -104,7 +104,7 @@ fn are_limits(limits: [Limit], commands: Size) -> Bool {
   })
 }
 
-// Minus the gain times the state, cut to the limits.
+// Minus the gain times the state, cut to the limits. A link's command also allows for the load.
 pub fn Loop.command(self, state: [F64]) -> List<F64> {
   require @gain.all(row => row.size == state.size)
   require if @limits is some(limits) { limits.size == @gain.size }

@@ -1,7 +1,7 @@
 // Loops that learn a steady load.
 
-import coast { Link, Loop }
-import ../samples { expect_close, learning, slow_tank, tank }
+import coast { BadMeasurement, Link, Loop }
+import ../samples { expect_close, learning, limited, slow_tank, tank }
 
 // Measures zero in slot 1, which books the tanks here for slot 201.
 fn started(model: Loop) -> Link {
@@ -16,6 +16,35 @@ test "a load moves toward the measurement, and the bound covers the whole surpri
   expect_close(link.update(0, 201, [side * 0.6]).surprise else [], [0.003])
   expect_close(link.disturbance_bound(0), [0.006])
   expect_close(link.load(0), [side * 0.0015])
+}
+
+test "the command and the deadline use the new load, and two pumps share the work" {
+  two_pumps = Loop { ..slow_tank(), b: [[0.01, 0.01]], gain: [[0.5], [0.5]] }
+  var link = started(learning(each(slow_tank(), two_pumps)))
+  reply = link.update(0, 201, [0.6])
+  expect_close(reply.command, if reply.command.size == 1 { [-0.75] } else { [-0.375, -0.375] })
+  expect not reply.is_cut and reply.next.deadline == 334
+  expect_close((reply.surprise else []) + link.disturbance_bound(0) + link.load(0), [
+    0.003, 0.006, 0.0015,
+  ])
+}
+
+test "the offset is added before the cut, and the cut isn't mistaken for a load" {
+  var link = started(learning(limited(slow_tank(), -0.3, 0.3)))
+  reply = link.update(0, 201, [0.6])
+  expect reply.command == [-0.3] and reply.is_cut and reply.next.deadline == 289
+
+  level = 0.6 - 0.0015 * F64(reply.next.slot - 201)
+  expect_close(link.update(0, reply.next.slot, [level]).surprise else [], [0.0])
+  expect_close(link.load(0), [0.0015])
+}
+
+test "a measurement whose offset overflows is refused, and leaves nothing behind" {
+  var link = started(learning(limited(Loop { ..slow_tank(), b: [[1e-6]] }, -1.0, 1.0)))
+  var untouched = copy link
+  expect link.update(0, 201, [1e306]) fails BadMeasurement.too_large
+  expect link.load(0) == [0.0] and link.disturbance_bound(0) == [0.004]
+  expect link.update(0, 201, [0.6]) == untouched.update(0, 201, [0.6])
 }
 
 test "a missed turn leaves the load alone, and counts toward the time that it's learned over" {

@@ -49,7 +49,7 @@ fn Plain.measure(edit self, slot: Int, state: [F64]) -> List<F64>? {
 
   @slot = slot
   @state = state
-  @command = @model.gain.map(_ => 0.0)
+  @command = samples.best_offset(@model, @load)
   for k, row in @model.gain {
     for i, x in state { @command[k] -= row[i] * x }
   }
