@@ -1,6 +1,7 @@
 // Loops that learn a steady load.
 
 import coast { BadMeasurement, Link, Loop }
+import ./machine { Machine }
 import ../samples { expect_close, learning, limited, slow_tank, tank }
 
 // Measures zero in slot 1, which books the tanks here for slot 201.
@@ -98,4 +99,39 @@ test "a state whose surprise is unknown keeps its load, while the others learn" 
   for slot in 3..2049 { _ = link.miss(0, slot) }
   expect link.update(0, 2049, [2047.0, 0.0]).surprise is some(sizes) and sizes[1].is_nan()
   expect link.load(0) == [2047.0 / 2048.0, 0.5]
+}
+
+test "a loaded tank is held at its set point on few turns" {
+  var machine = Machine(learning(slow_tank()), each(0..5))
+  _ = machine.run_until(2000, [0.012], [0.004])
+  tally = machine.run_until(20_000, [0.012], [0.004])
+  expect tally.outside == 0 and tally.turns <= 120
+  expect (tally.levels.sum() / 18_000.0).abs() <= 0.02
+}
+
+test "a free tank is filled to make up for a leak in the one that it drains into" {
+  var machine = Machine(Loop {
+    a: [[0.98, 0.0], [0.02, 0.99]],
+    b: [[0.02], [0.0]],
+    gain: [[0.2, 0.2]],
+    tolerance: [F64.infinity(), 1.0],
+    disturbance: [0.002, 0.004],
+    max_sleep: 200,
+    learning_time: 200,
+  })
+
+  _ = machine.run_until(20_000, [0.0, -0.02], [])
+  for i, wanted in [0.0, -0.02] { expect machine.link.load(0)[i].is_near(wanted, 0.001) }
+  for i, wanted in [1.0, 0.0] { expect machine.state[i].is_near(wanted, 0.001) }
+}
+
+test "a load that's too great for the pump is learned at its true size, and nothing builds up" {
+  var machine = Machine(learning(limited(slow_tank(), -1.0, 1.0)))
+  _ = machine.run_until(3000, [0.012], [])
+  expect machine.link.load(0)[0].is_near(0.012, 0.0001)
+  expect machine.reply is some(reply) and reply.command == [-1.0] and reply.is_cut
+  expect machine.link.booking(0).status == :at_risk(:out_of_tolerance)
+
+  _ = machine.run_until(3749, [0.0], [])
+  expect machine.run_until(6000, [0.0], []).outside == 0
 }
