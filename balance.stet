@@ -13,6 +13,7 @@ const rounding = 1e-13
 
 pub data Balance {
   offsets: Matrix,  // offsets[k][j] is what a load of 1 on state j adds to command k.
+  rests: Matrix,    // rests[i][j] is where that load and its offset leave state i.
 }
 
 // Returns none for a loop that doesn't learn its load.
@@ -26,7 +27,8 @@ pub fn Balance.new(model: Loop) -> Balance? {
   by_offset = matrix.product(by_load, model.b)
   noise = noise_of(model, by_load, by_offset)
   best = least_squares.pseudo_inverse(weighted(model, by_offset), weighted(model, noise))
-  Balance { offsets: matrix.map(matrix.product(best, weighted(model, by_load)), x => -x) }
+  offsets = matrix.map(matrix.product(best, weighted(model, by_load)), x => -x)
+  Balance { offsets, rests: matrix.sum(by_load, matrix.product(by_offset, offsets)) }
 }
 
 // A load of zero gets an offset of zero, even if any other would get one that overflows.
@@ -34,6 +36,13 @@ pub fn Balance.offset(self, load: [F64]) -> List<F64> {
   proved require matrix.is_shaped(@offsets, @offsets.size, load.size)
 
   @offsets.map(row => matrix.dot(load, row))
+}
+
+// Where unlimited feedback would come to rest under a load, with its offset.
+pub fn Balance.rest(self, load: [F64]) -> List<F64> {
+  proved require matrix.is_shaped(@rests, load.size, load.size)
+
+  @rests.map(row => matrix.dot(load, row))
 }
 
 // Divides each state's row by its tolerance. Only the ratios matter, so the tightest counts as 1,
@@ -81,4 +90,5 @@ fn gross_product(left: Matrix, right: Matrix) -> Matrix {
 
 pub spec fn Balance.fits(self, model: Loop) -> Bool {
   matrix.is_shaped(@offsets, model.gain.size, model.a.size)
+    and matrix.is_shaped(@rests, model.a.size, model.a.size)
 }

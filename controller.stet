@@ -157,7 +157,9 @@ pub fn Controller.sleep(self, state: [F64], command: [F64], coast: Int) -> Int {
   proved require coast >= 0
   proved require @model.fits(state, command, @load)
 
-  recovery.sleep(@model, @swings, state, command, @load, @bound, coast)
+  known = @balance else return recovery.sleep(@model, @swings, state, command, @load, @bound, coast)
+  swings = recovery.under_load(@model, @swings, known.rest(@load))
+  recovery.sleep(@model, swings, state, command, @load, @bound, coast)
 }
 
 fn Controller.surprise(self, slot: Int, state: [F64]) -> List<F64>? {

@@ -9,8 +9,9 @@ import ./matrix { Matrix }
 import ./model { Loop }
 import ./settling { closed_loop, max_doublings, settled }
 
-// Some time after feedback takes over at the state x, this state will be `weights` times x.
-pub data Swing { state: Size, weights: List<F64>, tolerance: F64 }
+// Some time after feedback takes over at the state x, this state will be `weights` times x, plus
+// what a load has shifted it by.
+pub data Swing { state: Size, weights: List<F64>, tolerance: F64, shift: F64 = 0.0 }
 
 // Samples the swings after 1, 2, 3, 4, 6, 8, 12 and so on slots of feedback. A state that the
 // feedback doesn't settle has none, since waking early would use up slots without saving it.
@@ -27,7 +28,9 @@ pub fn swings(model: Loop) -> List<Swing> {
     for response in [power, matrix.product(squared, power)] {
       for i, weights in response {
         swing = Swing { state: i, weights, tolerance: model.tolerance[i] }
-        if swing.can_cross(model.tolerance) { found.push(swing) }
+
+        // A swing that can't cross its tolerance now may do so under a load.
+        if model.learning_time is not none or swing.can_cross(model.tolerance) { found.push(swing) }
       }
     }
 
@@ -40,6 +43,17 @@ pub fn swings(model: Loop) -> List<Swing> {
   found.filter(swing => is_at_rest(power[swing.state], later[swing.state]))
 }
 
+// The swings that matter under a load, which has them end at `rest` and not at zero.
+pub fn under_load(model: Loop, swings: [Swing], rest: [F64]) -> List<Swing> {
+  proved require model.is_valid() and fit(swings, model) and rest.size == model.a.size
+  claim fit(result, model)
+
+  swings.filter_map(swing => {
+    shifted = Swing { ..swing, shift: rest[swing.state] - matrix.dot(swing.weights, rest) }
+    if shifted.can_cross(model.tolerance) { shifted } else { none }
+  })
+}
+
 fn is_at_rest(weights: [F64], later: [F64]) -> Bool {
   proved require weights.size == later.size
 
@@ -50,7 +64,7 @@ fn is_at_rest(weights: [F64], later: [F64]) -> Bool {
 fn Swing.can_cross(self, tolerances: [F64]) -> Bool {
   proved require @weights.size == tolerances.size
 
-  var furthest = 0.0
+  var furthest = @shift.abs()
   for j, weight in @weights {
     if weight != 0.0 { furthest += weight.abs() * tolerances[j] }
   }
@@ -88,7 +102,7 @@ pub fn sleep(
 fn Swing.is_safe(self, expected: [F64], spread: [F64]) -> Bool {
   proved require @weights.size == expected.size == spread.size
 
-  var furthest = matrix.dot(@weights, expected).abs()
+  var furthest = (matrix.dot(@weights, expected) + @shift).abs()
   for j, weight in @weights { furthest += weight.abs() * spread[j] }
   furthest <= @tolerance
 }

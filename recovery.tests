@@ -1,4 +1,5 @@
 import random
+import ./balance { Balance }
 import ./samples { cart, tank }
 
 test "a level can always be caught, so it uses its whole coast" {
@@ -27,23 +28,26 @@ test "a cart that feedback only slows down wakes while it can still glide to a s
 }
 
 // The states that feedback in every slot takes a system through. Item k is the one after k slots.
-fn under_feedback(model: Loop, start: [F64]) -> List<List<F64>> {
+fn under_feedback(model: Loop, start: [F64], load: [F64]) -> List<List<F64>> {
+  offset = samples.best_offset(model, load)
   var states: List<List<F64>> = [copy start]
   for k in 0..256 {
-    states.push(samples.step(model, states[k], model.command(states[k]), start.map(_ => 0.0)))
+    var command = model.command(states[k])
+    for i, more in offset { command[i] += more }
+    states.push(samples.step(model, states[k], command, load))
   }
 
   states
 }
 
 // Whether feedback would hold the system from every corner of a box, at the times that are sampled.
-fn can_be_caught(model: Loop, center: [F64], spread: [F64]) -> Bool {
+fn can_be_caught(model: Loop, center: [F64], spread: [F64], load: [F64]) -> Bool {
   for signs in 0..1 << center.size {
     corner = List.filled_by(center.size, i => {
       center[i] + if (signs >> i) & 1 == 1 { spread[i] } else { -spread[i] }
     })
 
-    states = under_feedback(model, corner)
+    states = under_feedback(model, corner, load)
     for later in [1, 2, 3, 4, 6, 8, 12, 16, 24, 32, 48, 64, 96, 128, 192] {
       for i, x in states[later] {
         if x.abs() > model.tolerance[i] { return false }
@@ -56,24 +60,32 @@ fn can_be_caught(model: Loop, center: [F64], spread: [F64]) -> Bool {
 
 test "a loop sleeps for as long as simulated feedback could still catch it" (seed: u32) {
   var rng = random.new(seed)
+  is_loaded = each(false, true)
   for _ in 0..10 {
     var model = samples.random_loop(edit rng, 3, 10)
     model.tolerance[rng.below(model.a.size)] *= 10.0
     start = model.tolerance.map(limit => limit * (rng.float() - 0.5))
 
     // The simulation is too short to judge feedback that settles slowly, or not at all.
-    if under_feedback(model, start)[256].any(x => x.abs() > 1e-12) { continue }
+    var load = start.map(_ => 0.0)
+    if under_feedback(model, start, load)[256].any(x => x.abs() > 1e-12) { continue }
+
+    var found = swings(model)
+    if is_loaded {
+      model = samples.learning(model)
+      load = samples.numbers(edit rng, start.size, -0.3, 0.3)
+      found = under_load(model, swings(model), Balance(model)?.rest(load) else [])
+    }
 
     command = model.command(start)
-    load = start.map(_ => 0.0)
     coast = forecast.coast(model, start, command, load, model.disturbance) else 0
     var ahead = Forecast(model, start, command, load), safe = 0
     while safe < coast {
       ahead.advance(model)
-      if not can_be_caught(model, ahead.expected, ahead.spread(model.disturbance)) { break }
+      if not can_be_caught(model, ahead.expected, ahead.spread(model.disturbance), load) { break }
       safe += 1
     }
 
-    expect sleep(model, swings(model), start, command, load, model.disturbance, coast) == safe
+    expect sleep(model, found, start, command, load, model.disturbance, coast) == safe
   }
 }
