@@ -133,14 +133,15 @@ pub fn cut(model: Loop, edit command: List<F64>) -> Bool {
   }
 
   limits = model.limits else return false
-  is_cut = any i, limit in limits { limit.passed_by(command[i]) is not none }
-  command = List.filled_by(command.size, i => limits[i].passed_by(command[i]) else command[i])
+  is_cut = any i, limit in limits { end_passed(limit, command[i]) is not none }
+  command = List.filled_by(command.size, i => end_passed(limits[i], command[i]) else command[i])
   is_cut
 }
 
 // The end of the range that a command is beyond, if there is one.
-fn Limit.passed_by(self, command: F64) -> F64? {
-  if command < @least { @least } else if command > @greatest { @greatest } else { none }
+pub fn end_passed(limit: Limit, command: F64) -> F64? {
+  if command < limit.least { return limit.least }
+  if command > limit.greatest { limit.greatest } else { none }
 }
 
 pub spec fn Loop.is_valid(self) -> Bool {

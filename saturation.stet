@@ -1,0 +1,149 @@
+// Simulates feedback in every slot, with each command cut to its limits.
+//
+// A weak actuator can take millions of slots to bring a state back. But while the same commands
+// stay at the same limits, the system is linear, and a power of one matrix leaps over many slots.
+// So the leaps grow with the time that has passed, and shrink again to find where a limit is met or
+// left.
+
+import ./matrix { Matrix }
+import ./model { Limit, Loop, end_passed }
+
+// With this many leaps of each length, a leap is about a tenth of the time that has passed.
+const leaps_per_length = 8
+
+// A run ends here if its commands keep going on and off their limits.
+const max_leaps = 2000
+
+// Each state here has a 1 on its end, so that a matrix can add the load and the offset.
+pub type Simulation {
+  unforced: Matrix,  // What a slot does to the state if the command is zero.
+  b: Matrix,
+  wants: Matrix,  // The commands before they're cut.
+  limits: List<Limit>,
+  phases: List<Phase> = [],  // Those that have been met so far.
+}
+  claim @unforced.size > 0 and matrix.is_shaped(@unforced, @unforced.size, @unforced.size)
+  claim @limits.size > 0 and matrix.is_shaped(@b, @unforced.size, @limits.size)
+  claim matrix.is_shaped(@wants, @limits.size, @unforced.size)
+  claim every phase in @phases {
+    phase.stuck.size == @limits.size and phase.fits(@unforced.size)
+  }
+
+type Phase {
+  stuck: List<F64?>,    // The limit that each command is at, if any.
+  leaps: List<Matrix>,  // Item k is what 2^k slots do to the state.
+}
+
+// Where each state went in a run. Overflow can make a state NaN, and that's left out.
+pub data Path { spans: List<Span>, is_cut: Bool = false }
+
+pub data Span { lowest: F64, highest: F64, last: F64 }
+
+pub fn Simulation.new(model: Loop, limits: [Limit], load: [F64], offset: [F64]) -> Simulation {
+  proved require model.has_dynamics() and load.size == model.a.size
+  proved require limits.size == offset.size == model.gain.size
+  claim result.states() == load.size
+
+  (states, commands) = (load.size, offset.size)
+  Simulation {
+    unforced: matrix.build(states + 1, states + 1, (i, j) => {
+      if i == states {
+        return if j == states { 1.0 } else { 0.0 }
+      }
+
+      if j == states { load[i] } else { model.a[i][j] }
+    }),
+    b: matrix.build(states + 1, commands, (i, k) => if i == states { 0.0 } else { model.b[i][k] }),
+    wants: matrix.build(commands, states + 1, (k, j) => if j == states {
+      offset[k]
+    } else {
+      -model.gain[k][j]
+    }),
+    limits,
+  }
+}
+
+// Runs from a state until it stops changing, or the leaps would be 2^doublings slots long.
+pub fn Simulation.run(edit self, start: [F64], doublings: Size) -> Path {
+  proved require start.size == @states()
+  claim @states() == (old self).states() and result.spans.size == start.size
+
+  var path = Path { spans: start.map(x => Span { lowest: x, highest: x, last: x }) }
+  var state = start + [1.0], next = List<F64>(), level: Size = 0, streak = 0
+  var phase = @find_phase(state)
+  for _ in 0..max_leaps {
+    if level >= doublings { break }
+    if @phases[phase].stuck.any(limit => limit is not none) { path.is_cut = true }
+    @phases[phase].leap(level, state, edit next)
+    if next == state { break }
+
+    if not @is_in(@phases[phase], next) {
+      streak = 0
+      if level > 0 {
+        level -= 1
+        continue
+      }
+
+      phase = @find_phase(next)
+    }
+
+    swap(edit state, edit next)
+    for i, edit span in path.spans { span.reach(state[i]) }
+    streak += 1
+    if streak >= leaps_per_length { (level, streak) = (level + 1, 0) }
+  }
+
+  path
+}
+
+fn Simulation.is_in(self, phase: Phase, state: [F64]) -> Bool {
+  proved require state.size == @unforced.size and phase.stuck.size == @limits.size
+
+  every k, limit in @limits {
+    end_passed(limit, matrix.dot(@wants[k], state)) == phase.stuck[k]
+  }
+}
+
+// Returns the place in `phases` of the one that a state is in, and adds it if it's new.
+fn Simulation.find_phase(edit self, state: [F64]) -> Size {
+  proved require state.size == @unforced.size
+  claim result < @phases.size and @unforced.size == (old @unforced).size
+
+  stuck = List.filled_by(@limits.size, k => end_passed(@limits[k], matrix.dot(@wants[k], state)))
+  if @phases.find_where(phase => phase.stuck == stuck) is some(known) { return known }
+
+  commands = matrix.build(stuck.size, state.size, (k, j) => {
+    limit = stuck[k] else return @wants[k][j]
+    if j == state.size - 1 { limit } else { 0.0 }
+  })
+
+  @phases.push(Phase { stuck, leaps: [matrix.sum(@unforced, matrix.product(@b, commands))] })
+  @phases.size - 1
+}
+
+// Sets `next` to the state 2^level slots on, if this phase lasts that long.
+fn Phase.leap(edit self, level: Size, state: [F64], edit next: List<F64>) {
+  proved require state.size > 0 and @fits(state.size)
+  claim @fits(state.size) and @stuck.size == (old @stuck).size and next.size == state.size
+
+  for known in @leaps.size - 1..level {
+    invariant @fits(state.size) and @leaps.size > known
+
+    @leaps.push(matrix.product(@leaps[known], @leaps[known]))
+  }
+
+  next.clear()
+  for row in @leaps[level] { next.push(matrix.dot(row, state)) }
+}
+
+fn Span.reach(edit self, x: F64) {
+  if x < @lowest { @lowest = x }
+  if x > @highest { @highest = x }
+  if not x.is_nan() { @last = x }
+}
+
+pub spec fn Simulation.states(self) -> Int { @unforced.size - 1 }
+
+spec fn Phase.fits(self, size: Int) -> Bool {
+  @leaps.size > 0 and every leap in @leaps { matrix.is_shaped(leap, size, size) }
+}
