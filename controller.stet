@@ -3,6 +3,7 @@
 import ./balance { Balance }
 import ./forecast { Forecast }
 import ./formulas { Hold }
+import ./limited { Aim, Watch }
 import ./matrix
 import ./model { Loop, cut, feedback }
 import ./recovery { Swing }
@@ -13,6 +14,7 @@ pub type Controller {
   pub readonly load: List<F64>,
   pub readonly balance: Balance?,
   swings: List<Swing>,
+  watch: Watch?,
   pub readonly held: Held? = none,
 }
   claim @model.is_valid() and @bound.size == @model.a.size and recovery.fit(@swings, @model)
@@ -20,6 +22,7 @@ pub type Controller {
   claim @load.size == @model.a.size and formulas.are_finite(@load)
   claim (@balance is none) == (@model.learning_time is none)
   claim if @balance is some(known) { known.fits(@model) }
+  claim if @watch is some(watch) { watch.fits(@model) }
   claim if @model.learning_time is none {
     every load in @load { load == 0.0 }
   }
@@ -62,6 +65,7 @@ pub fn Controller.new(take model: Loop) -> Controller {
     load,
     balance: Balance(model),
     swings: recovery.swings(model),
+    watch: Watch(model),
     model,
   }
 }
@@ -157,9 +161,20 @@ pub fn Controller.sleep(self, state: [F64], command: [F64], coast: Int) -> Int {
   proved require coast >= 0
   proved require @model.fits(state, command, @load)
 
-  known = @balance else return recovery.sleep(@model, @swings, state, command, @load, @bound, coast)
-  swings = recovery.under_load(@model, @swings, known.rest(@load))
-  recovery.sleep(@model, swings, state, command, @load, @bound, coast)
+  if @balance is none and @watch is none {
+    return recovery.sleep(@model, @swings, state, command, @load, @bound, coast)
+  }
+
+  aim = Aim {
+    load: @load,
+    offset: @balance?.offset(@load) else List.filled(command.size, 0.0),
+    rest: @balance?.rest(@load) else List.filled(state.size, 0.0),
+  }
+
+  swings = recovery.under_load(@model, @swings, aim.rest)
+  unlimited = recovery.sleep(@model, swings, state, command, @load, @bound, coast)
+  watch = @watch else return unlimited
+  watch.sleep(@model, aim, Forecast(@model, state, command, @load), @bound, coast, unlimited)
 }
 
 fn Controller.surprise(self, slot: Int, state: [F64]) -> List<F64>? {
@@ -286,6 +301,7 @@ pub spec fn Controller.knows_as_much_as(self, other: Controller) -> Bool {
     and identical(@load, other.load)
     and identical(@balance, other.balance)
     and identical(@swings, other.swings)
+    and identical(@watch, other.watch)
     and if other.held is some(held) {
       @is_holding(held.slot, held.state, held.command)
     } else {

@@ -7,7 +7,7 @@
 import ./forecast { Forecast }
 import ./matrix { Matrix }
 import ./model { Loop }
-import ./settling { closed_loop, max_doublings, settled }
+import ./settling { closed_loop, max_doublings }
 
 // Some time after feedback takes over at the state x, this state will be `weights` times x, plus
 // what a load has shifted it by.
@@ -37,10 +37,8 @@ pub fn swings(model: Loop) -> List<Swing> {
     power = squared
   }
 
-  // A steady load can leave a state at rest away from zero. Waiting as long again shows a state
-  // that drifts, and one slot more shows one that flips.
-  later = matrix.product(matrix.product(power, power), closed_loop(model))
-  found.filter(swing => is_at_rest(power[swing.state], later[swing.state]))
+  at_rest = settling.are_at_rest(model, power)
+  found.filter(swing => at_rest[swing.state])
 }
 
 // The swings that matter under a load, which has them end at `rest` and not at zero.
@@ -52,12 +50,6 @@ pub fn under_load(model: Loop, swings: [Swing], rest: [F64]) -> List<Swing> {
     shifted = Swing { ..swing, shift: rest[swing.state] - matrix.dot(swing.weights, rest) }
     if shifted.can_cross(model.tolerance) { shifted } else { none }
   })
-}
-
-fn is_at_rest(weights: [F64], later: [F64]) -> Bool {
-  proved require weights.size == later.size
-
-  every j, weight in weights { (later[j] - weight).abs() < settled }
 }
 
 // Whether any state that's within tolerance could swing outside it.

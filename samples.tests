@@ -45,6 +45,18 @@ pub fn slow_tank() -> Loop {
   }
 }
 
+// An angle, and its speed, which is free.
+pub fn pendulum() -> Loop {
+  Loop {
+    a: [[1.0005, 0.01], [0.1, 1.0005]],
+    b: [[0.00005], [0.01]],
+    gain: [[20.0, 6.0]],
+    tolerance: [0.1, F64.infinity()],
+    disturbance: [0.0, 0.003],
+    max_sleep: 1000,
+  }
+}
+
 // Gives each of a loop's commands the same limits.
 pub fn limited(model: Loop, least: F64, greatest: F64) -> Loop {
   Loop { ..model, limits: model.gain.map(_ => Limit { least, greatest }) }

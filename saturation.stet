@@ -14,13 +14,16 @@ const leaps_per_length = 8
 // A run ends here if its commands keep going on and off their limits.
 const max_leaps = 2000
 
+// There can be three phases for each command, multiplied together, so only this many are kept.
+const max_phases = 256
+
 // Each state here has a 1 on its end, so that a matrix can add the load and the offset.
 pub type Simulation {
   unforced: Matrix,  // What a slot does to the state if the command is zero.
   b: Matrix,
   wants: Matrix,  // The commands before they're cut.
   limits: List<Limit>,
-  phases: List<Phase> = [],  // Those that have been met so far.
+  phases: List<Phase> = [],  // Those that have been met lately.
 }
   claim @unforced.size > 0 and matrix.is_shaped(@unforced, @unforced.size, @unforced.size)
   claim @limits.size > 0 and matrix.is_shaped(@b, @unforced.size, @limits.size)
@@ -111,6 +114,7 @@ fn Simulation.find_phase(edit self, state: [F64]) -> Size {
 
   stuck = List.filled_by(@limits.size, k => end_passed(@limits[k], matrix.dot(@wants[k], state)))
   if @phases.find_where(phase => phase.stuck == stuck) is some(known) { return known }
+  if @phases.size >= max_phases { @phases.clear() }
 
   commands = matrix.build(stuck.size, state.size, (k, j) => {
     limit = stuck[k] else return @wants[k][j]

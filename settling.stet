@@ -5,7 +5,7 @@ import ./model { Loop }
 
 // Feedback is taken not to settle a state if it hasn't done so in 2^40 slots.
 pub const max_doublings = 40
-pub const settled = 1e-9
+const settled = 1e-9
 
 // What one slot does to the state if the command is fresh.
 pub fn closed_loop(model: Loop) -> Matrix {
@@ -21,6 +21,19 @@ pub fn closed_loop(model: Loop) -> Matrix {
 
 // Whether a power of the closed loop leaves nothing of any state.
 pub fn has_died_away(power: Matrix) -> Bool { power.all(row => row.all(x => x.abs() < settled)) }
+
+// Whether each state is at rest after the last of the closed loop's powers.
+pub fn are_at_rest(model: Loop, power: Matrix) -> List<Bool> {
+  proved require model.has_dynamics() and matrix.is_shaped(power, model.a.size, model.a.size)
+  claim result.size == model.a.size
+
+  // A steady load can leave a state at rest away from zero. Waiting as long again shows a state
+  // that drifts, and one slot more shows one that flips.
+  later = matrix.product(matrix.product(power, power), closed_loop(model))
+  List.filled_by(power.size, i => every j, weight in power[i] {
+    (later[i][j] - weight).abs() < settled
+  })
+}
 
 // Item [i][j] is where state i comes to rest under a load of 1 on state j. That's the sum of the
 // closed loop's powers. Returns none unless feedback settles every state at zero without a load.

@@ -2,7 +2,7 @@
 
 import coast { Booking, Link, Loop }
 import random { Rng }
-import ../samples
+import ../samples { pendulum }
 
 // A system and what its controller has last been told.
 data Node {
@@ -192,18 +192,6 @@ test "a bound that's learned from a poor guess keeps nearly every slot within to
 
   expect outside <= 5 * 10_000 / 100
   expect turns <= 10_000 / 4
-}
-
-// An angle, and its speed, which is free.
-fn pendulum() -> Loop {
-  Loop {
-    a: [[1.0005, 0.01], [0.1, 1.0005]],
-    b: [[0.00005], [0.01]],
-    gain: [[20.0, 6.0]],
-    tolerance: [0.1, F64.infinity()],
-    disturbance: [0.0, 0.003],
-    max_sleep: 1000,
-  }
 }
 
 // Pushes on the second state, and expects the loop to be on time and within tolerance throughout.

@@ -1,0 +1,120 @@
+// These judge a loop's first booking by a simulation of every slot, from every corner.
+
+import random
+import ./coast { Booking, Link }
+import ./samples { cart, learning, limited, slow_tank, tank }
+
+fn first_booking(model: Loop, state: [F64]) -> Booking {
+  var link = Link([model])
+  link.update(0, 1, state).next
+}
+
+// The largest error that limited feedback allows after a sleep, as a share of its tolerance.
+fn worst_error(model: Loop, start: [F64], sleep: Int) -> F64 {
+  calm = start.map(_ => 0.0)
+  var ahead = Forecast(model, start, model.command(start), calm), worst = 0.0
+  for _ in 0..sleep { ahead.advance(model) }
+  spread = ahead.spread(model.disturbance)
+  for signs in 0..1 << start.size {
+    var state = List.filled_by(start.size, i => {
+      ahead.expected[i] + if (signs >> i) & 1 == 1 { spread[i] } else { -spread[i] }
+    })
+
+    for _ in 0..300 {
+      for i, x in state { worst = max(worst, x.abs() / model.tolerance[i]) }
+      state = samples.step(model, state, model.command(state), calm)
+    }
+  }
+
+  worst
+}
+
+test "a cart with weak brakes wakes at the last slot from which they can stop it" (seed: u32) {
+  var rng = random.new(seed)
+  model = Loop {
+    ..limited(cart(), -0.002 - 0.01 * rng.float(), 0.002 + 0.01 * rng.float()),
+    disturbance: [0.01 * rng.float(), 0.002 * rng.float()],
+  }
+
+  start = [10.0 * (rng.float() - 0.5), 0.4 * (rng.float() - 0.5)]
+  sleep = first_booking(model, start).slot - 1
+  expect sleep == 1 or worst_error(model, start, sleep) <= 1.01
+  expect sleep == 100 or worst_error(model, start, sleep + 1) > 1.0
+}
+
+test "any loop that feedback settles can still be held in the slot that it's booked for" (
+  seed: u32,
+) {
+  var rng = random.new(seed), model = samples.random_loop(edit rng, 3, 10)
+  while learning(model).flaw() is not none { model = samples.random_loop(edit rng, 3, 10) }
+  model = limited(model, -0.3 * rng.float(), 0.3 * rng.float())
+  model.tolerance[rng.below(model.a.size)] *= 10.0
+  start = model.tolerance.map(limit => limit * (rng.float() - 0.5))
+  sleep = first_booking(model, start).slot - 1
+
+  // The times that are sampled can miss the top of a swing.
+  expect sleep == 1 or worst_error(model, start, sleep) <= 1.1
+}
+
+test "an unstable level wakes well before its point of no return, however quick its feedback" {
+  // The pump can't bring it back from 4. A push of 0.25 a slot takes it to 1.8 in 5 slots, to 2.3
+  // in 6, and to 7.5 in 13.
+  model = Loop { ..tank(), a: [[1.125]], gain: [[each(0.25, 1.125)]], disturbance: [0.25] }
+  expect first_booking(model, [0.0]).slot == 1 + 13
+  expect first_booking(limited(model, -0.5, 0.5), [0.0]).slot == 1 + 5
+}
+
+test "a level that its pump can only hold, or can't even hold, uses its whole coast" {
+  (least, greatest) = each((-0.1, 0.1), (0.0, 2.0), (0.5, 0.5), (0.1, 2.0), (-2.0, -1e-9))
+  booking = first_booking(limited(slow_tank(), least, greatest), [each(-0.51, 0.0, 0.51)])
+  expect booking.slot == booking.deadline
+}
+
+test "a drift that's almost too slow to see doesn't wake a level much earlier" {
+  booking = first_booking(limited(slow_tank(), 0.5.powi(each(20..60)), 2.0), [0.9])
+  expect booking.slot >= booking.deadline - 1
+}
+
+test "nor is a level woken for a load in its model that's too great for the pump" {
+  model = Loop {
+    ..slow_tank(),
+    a: [[1.0, 1.0], [0.0, 1.0]],
+    b: [[0.01], [0.0]],
+    gain: [[1.0, 100.0]],
+    tolerance: [1.0, F64.infinity()],
+    disturbance: [0.004, 0.0],
+  }
+
+  booking = first_booking(limited(model, -1.0, 1.0), [0.0, 0.012])
+  expect booking.slot == booking.deadline > 100
+}
+
+test "a level that's lost doesn't stop a cart in the same loop from waking early" {
+  alone = limited(cart(), -0.25, 0.25)
+  both = Loop {
+    ..cart(),
+    a: [[1.0, 1.0, 0.0], [0.0, 1.0, 0.0], [0.0, 0.0, each(1.0, 2.0)]],
+    b: [[0.5, 0.0], [1.0, 0.0], [0.0, 1.0]],
+    gain: [[0.0625, 0.25, 0.0], [0.0, 0.0, 1.5]],
+    tolerance: cart().tolerance + [8.0],
+    disturbance: cart().disturbance + [0.0],
+    limits: (alone.limits else []) + [Limit { least: 0.01 }],
+  }
+
+  wanted = first_booking(alone, [0.0, 0.0])
+  expect wanted.slot < first_booking(cart(), [0.0, 0.0]).slot
+  expect first_booking(both, [0.0, 0.0, 0.0]) == wanted
+}
+
+test "limits that are never reached change no reply" (seed: u32) {
+  var rng = random.new(seed), model = samples.random_loop(edit rng, 3, 10)
+  model.tolerance[rng.below(model.a.size)] *= 10.0
+  model = samples.with_random_learning_time(edit rng, model)
+  most = if model.learning_time is none { F64.infinity() } else { 1e12 }
+  var plain = Link([model]), wide = Link([limited(model, -most, most)])
+  for _ in 0..3 {
+    state = model.tolerance.map(limit => limit * (rng.float() - 0.5))
+    slot = plain.next_turn().slot
+    expect wide.update(0, slot, state) == plain.update(0, slot, state)
+  }
+}
