@@ -35,7 +35,7 @@ pub data Aim { load: List<F64>, offset: List<F64>, rest: List<F64> }
 // The values that a state has to stay between.
 data Range { low: F64, high: F64 }
 
-// Returns none for a loop without limits.
+// Returns none for a loop without limits, or with no state that waking could save.
 pub fn Watch.new(model: Loop) -> Watch? {
   proved require model.is_valid()
   claim if result is some(made) { made.fits(model) }
@@ -52,6 +52,7 @@ pub fn Watch.new(model: Loop) -> Watch? {
   at_rest = settling.are_at_rest(model, power)
   tolerance =
     List.filled_by(size, i => if at_rest[i] { model.tolerance[i] } else { F64.infinity() })
+  if not tolerance.any(most => most.is_finite()) { return none }
   Watch {
     limits,
     corners: corners(model, tolerance),
