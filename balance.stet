@@ -53,9 +53,9 @@ fn weighted(model: Loop, rows: Matrix) -> Matrix {
   claim matrix.is_shaped(result, rows.size, rows[0].size)
 
   tightest = model.tolerance.min_by(limit => limit) else never
-  matrix.build(rows.size, rows[0].size, (i, j) => {
+  List.filled_by(rows.size, i => List.filled_by(rows[0].size, j => {
     if model.tolerance[i].is_finite() { rows[i][j] * (tightest / model.tolerance[i]) } else { 0.0 }
-  })
+  }))
 }
 
 // How far off each offset's effect may be. A cart's speed rests at zero under any offset, but
@@ -68,14 +68,15 @@ fn noise_of(model: Loop, by_load: Matrix, by_offset: Matrix) -> Matrix {
   proved require matrix.is_shaped(by_offset, model.a.size, model.gain.size)
   claim matrix.is_shaped(result, model.a.size, model.gain.size)
 
-  kept = matrix.product(settling.closed_loop(model), by_offset)
-  drifts = gross_product(model.a, by_offset)
+  next = matrix.sum(matrix.product(settling.closed_loop(model), by_offset), model.b)
+  imbalances = matrix.sum(next, matrix.map(by_offset, x => -x))
   pulls = gross_product(model.b, gross_product(model.gain, by_offset))
-  errors = matrix.build(model.a.size, model.gain.size, (i, k) => {
-    imbalance = kept[i][k] + model.b[i][k] - by_offset[i][k]
-    4.0 * imbalance.abs() + rounding * (drifts[i][k] + pulls[i][k] + model.b[i][k].abs())
-  })
-
+  terms = matrix.sum(
+    matrix.sum(gross_product(model.a, by_offset), pulls),
+    matrix.map(model.b, x => x.abs()),
+  )
+  errors =
+    matrix.sum(matrix.map(imbalances, x => 4.0 * x.abs()), matrix.map(terms, x => rounding * x))
   gross_product(by_load, errors)
 }
 

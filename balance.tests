@@ -73,9 +73,9 @@ test "the offset is the best one, in any units and however a pump is split" (see
   shares = [0.6, 0.8]
   changed = Loop {
     ..model,
-    a: matrix.build(states, states, (i, j) => model.a[i][j] * units[i] / units[j]),
-    b: matrix.build(states, 2 * commands, (i, k) => model.b[i][k / 2] * units[i] * shares[k % 2]),
-    gain: matrix.build(
+    a: samples.grid(states, states, (i, j) => model.a[i][j] * units[i] / units[j]),
+    b: samples.grid(states, 2 * commands, (i, k) => model.b[i][k / 2] * units[i] * shares[k % 2]),
+    gain: samples.grid(
       2 * commands,
       states,
       (k, j) => model.gain[k / 2][j] / units[j] * shares[k % 2],

@@ -219,6 +219,12 @@ pub fn Link.update(edit self, id: Int, slot: Int, state: [F64]) -> Reply
       and result.is_cut == not formulas.is_within_limits(@model(id), wanted)
   }
 
+  // The offset is always the same multiple of the load, so nothing builds up while a command is
+  // cut.
+  claim if succeeds {
+    identical(@controllers[id].balance, (old @controllers)[id].balance)
+  }
+
   // The actuator is never asked for something that it can't do.
   claim if succeeds {
     formulas.are_finite(result.command) and formulas.is_within_limits(@model(id), result.command)

@@ -128,7 +128,13 @@ pub fn Controller.measure(edit self, slot: Int, state: [F64]) -> Plan fails BadM
   @load = load
   @held = Held { slot, state, command, last_turn: slot, forecast: ahead }
   proof formulas.is_safe_now(Hold { model: @model, state, command, load: @load }, @bound)
-  Plan { coast: @coast(state, command), command, surprise, is_cut }
+  coast = @coast(state, command)
+  spec hold = Hold { model: @model, state, command, load: @load }
+  prove every slept in 1..(coast else 0) + 1 { hold.is_finite(slept) } by {
+    formulas.safe_is_finite(hold, @bound, slept)
+  }
+
+  Plan { coast, command, surprise, is_cut }
 }
 
 // Moves the forecast on to a turn. Doing so at each missed turn spreads out the work of a long

@@ -17,29 +17,27 @@ pub fn pseudo_inverse(given: Matrix, noise: Matrix) -> Matrix {
   proved require matrix.is_shaped(noise, given.size, given[0].size)
   claim matrix.is_shaped(result, given[0].size, given.size)
 
-  (height, width) = (given.size, given[0].size)
-  var left = given, doubt = noise, columns = Matrix(), pivots = List<F64>(), rows = Matrix()
+  height = given.size
+  width = given[0].size
+  var left = copy given, doubt = copy noise
+  var columns = Matrix(), pivots = List<F64>(), rows = Matrix()
   for _ in 0..min(height, width) {
     invariant matrix.is_shaped(left, height, width) and matrix.is_shaped(doubt, height, width)
     invariant matrix.is_shaped(columns, pivots.size, height)
     invariant matrix.is_shaped(rows, pivots.size, width)
 
-    clean = matrix.build(height, width, (i, j) => if left[i][j].abs() <= doubt[i][j] {
-      0.0
-    } else {
-      left[i][j]
-    })
-
-    (top, side) = find_largest(clean) else break
-    pivot = clean[top][side]
-    column = clean.map(each => each[side] / pivot)
-    row = clean[top].map(x => x / pivot)
-    left = matrix.build(height, width, (i, j) => clean[i][j] - column[i] * clean[top][j])
-    doubt = matrix.build(height, width, (i, j) => {
+    drop_noise(edit left, doubt, width)
+    (top, side) = find_largest(left) else break
+    pivot = left[top][side]
+    column = List.filled_by(height, i => left[i][side] / pivot)
+    row = left[top].map(x => x / pivot)
+    left =
+      List.filled_by(height, i => List.filled_by(width, j => left[i][j] - column[i] * left[top][j]))
+    doubt = List.filled_by(height, i => List.filled_by(width, j => {
       own = max(doubt[i][j], row[j].abs() * doubt[i][side])
       taken = max(doubt[top][j], row[j].abs() * doubt[top][side])
       max(own, column[i].abs() * taken)
-    })
+    }))
 
     columns.push(column)
     pivots.push(pivot)
@@ -47,11 +45,23 @@ pub fn pseudo_inverse(given: Matrix, noise: Matrix) -> Matrix {
   }
 
   (by_row, by_column) = (duals(rows, width), duals(columns, height))
-  matrix.build(width, height, (j, i) => {
+  List.filled_by(width, j => List.filled_by(height, i => {
     var sum = 0.0
     for k, pivot in pivots { sum += by_row[k][j] * by_column[k][i] / pivot }
     sum
-  })
+  }))
+}
+
+fn drop_noise(edit rows: Matrix, noise: Matrix, width: Size) {
+  proved require matrix.is_shaped(rows, noise.size, width)
+    and matrix.is_shaped(noise, noise.size, width)
+  claim matrix.is_shaped(rows, noise.size, width)
+
+  for i, edit row in rows {
+    for j, edit x in row {
+      if x.abs() <= noise[i][j] { x = 0.0 }
+    }
+  }
 }
 
 // The row and column of the number that's furthest from zero, if any isn't zero.
@@ -83,7 +93,7 @@ fn duals(vectors: Matrix, size: Size) -> Matrix {
       List.filled_by(size, i => vector[i] - matrix.dot(shares, vectors[..count].map(v => v[i])))
     squares = matrix.dot(fresh, fresh)
     dual = fresh.map(x => x / squares)
-    found = matrix.build(count, size, (k, i) => found[k][i] - shares[k] * dual[i])
+    found = List.filled_by(count, k => List.filled_by(size, i => found[k][i] - shares[k] * dual[i]))
     found.push(dual)
   }
 

@@ -41,7 +41,7 @@ fn whole_numbers(edit rng: Rng, height: Size, width: Size) -> Matrix {
 fn expect_same(found: Matrix, wanted: Matrix) { expect_close(found.join([]), wanted.join([])) }
 
 fn expect_symmetric(rows: Matrix) {
-  expect_same(rows, matrix.build(rows.size, rows.size, (i, j) => rows[j][i]))
+  expect_same(rows, samples.grid(rows.size, rows.size, (i, j) => rows[j][i]))
 }
 
 // Only the pseudo-inverse meets all four.

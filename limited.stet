@@ -57,7 +57,11 @@ pub fn Watch.new(model: Loop) -> Watch? {
     limits,
     corners: corners(model, tolerance),
     tolerance,
-    ends: matrix.build(size, size, (i, j) => if at_rest[i] { power[i][j] } else { 0.0 }),
+    ends: List.filled_by(size, i => List.filled_by(size, j => if at_rest[i] {
+      power[i][j]
+    } else {
+      0.0
+    })),
   }
 }
 

@@ -25,11 +25,7 @@ pub fn dot(left: [F64], right: [F64]) -> F64 {
   sum
 }
 
-pub fn build(rows: Size, columns: Size, item: pure fn(Size, Size) -> F64) -> Matrix {
-  List.filled_by(rows, i => List.filled_by(columns, j => item(i, j)))
-}
-
-pub fn map(matrix: Matrix, change: pure fn(F64) -> F64) -> Matrix {
+pub fn map(matrix: Matrix, change: fn(F64) -> F64) -> Matrix {
   matrix.map(row => row.map(x => change(x)))
 }
 
@@ -70,7 +66,7 @@ pub fn sum(left: Matrix, right: Matrix) -> Matrix {
   proved require is_shaped(left, right.size, right[0].size)
   claim is_shaped(result, right.size, right[0].size)
 
-  build(right.size, right[0].size, (i, j) => left[i][j] + right[i][j])
+  List.filled_by(right.size, i => List.filled_by(right[0].size, j => left[i][j] + right[i][j]))
 }
 
 pub fn product(left: Matrix, right: Matrix) -> Matrix {

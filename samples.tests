@@ -204,3 +204,7 @@ fn split(model: Loop, error: [F64], direction: [F64]) -> (F64, List<F64>) {
 fn overlap(model: Loop, left: [F64], right: [F64]) -> F64 {
   List.filled_by(left.size, i => left[i] * right[i] / model.tolerance[i].powi(2)).sum()
 }
+
+pub fn grid(rows: Size, columns: Size, item: fn(Int, Int) -> F64) -> List<List<F64>> {
+  List.filled_by(rows, i => List.filled_by(columns, j => item(i, j)))
+}

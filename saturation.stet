@@ -49,19 +49,23 @@ pub fn Simulation.new(model: Loop, limits: [Limit], load: [F64], offset: [F64]) 
 
   (states, commands) = (load.size, offset.size)
   Simulation {
-    unforced: matrix.build(states + 1, states + 1, (i, j) => {
+    unforced: List.filled_by(states + 1, i => List.filled_by(states + 1, j => {
       if i == states {
         return if j == states { 1.0 } else { 0.0 }
       }
 
       if j == states { load[i] } else { model.a[i][j] }
-    }),
-    b: matrix.build(states + 1, commands, (i, k) => if i == states { 0.0 } else { model.b[i][k] }),
-    wants: matrix.build(commands, states + 1, (k, j) => if j == states {
+    })),
+    b: List.filled_by(states + 1, i => List.filled_by(commands, k => if i == states {
+      0.0
+    } else {
+      model.b[i][k]
+    })),
+    wants: List.filled_by(commands, k => List.filled_by(states + 1, j => if j == states {
       offset[k]
     } else {
       -model.gain[k][j]
-    }),
+    })),
     limits,
   }
 }
@@ -116,10 +120,10 @@ fn Simulation.find_phase(edit self, state: [F64]) -> Size {
   if @phases.find_where(phase => phase.stuck == stuck) is some(known) { return known }
   if @phases.size >= max_phases { @phases.clear() }
 
-  commands = matrix.build(stuck.size, state.size, (k, j) => {
+  commands = List.filled_by(stuck.size, k => List.filled_by(state.size, j => {
     limit = stuck[k] else return @wants[k][j]
     if j == state.size - 1 { limit } else { 0.0 }
-  })
+  }))
 
   @phases.push(Phase { stuck, leaps: [matrix.sum(@unforced, matrix.product(@b, commands))] })
   @phases.size - 1
