@@ -205,3 +205,25 @@ test "any numbers at all are refused or booked" (n: [F64; 10], measured: List<(F
     expect link.disturbance_bound(0).all(bound => bound.is_finite() and bound >= 0.0)
   }
 }
+
+test "so are any limits and learning time" (n: [F64; 6], time: Int?, measured: List<(F64, F64)>) {
+  (least, greatest) = (min(n[0], n[1]), max(n[0], n[1]))
+  model = Loop {
+    ..cart(),
+    b: [[0.5 * n[2]], [n[2]]],
+    gain: [[0.0625 / n[2], 0.25 / n[2]]],
+    tolerance: [n[3].abs(), n[4].abs()],
+    disturbance: [0.0, n[5].abs()],
+    max_sleep: 20,
+    limits: [Limit { least, greatest }],
+    learning_time: time,
+  }
+
+  var link = Link([model]) catch :bad_loop(_, _) { return }
+  for (x, y) in measured {
+    slot = link.next_turn().slot
+    reply = link.update(0, slot, [x, y]) catch BadMeasurement(_) { continue }
+    expect reply.command[0].is_finite() and least <= reply.command[0] <= greatest
+    expect slot < reply.next.slot <= slot + 20 and link.load(0).all(load => load.is_finite())
+  }
+}

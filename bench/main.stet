@@ -1,6 +1,6 @@
 // Times a link's setup and its updates.
 
-import coast { Link, Loop }
+import coast { Limit, Link, Loop }
 
 // Four states, which can coast for the whole maximum if they start at zero.
 fn calm(max_sleep: Int) -> Loop {
@@ -30,6 +30,16 @@ fn time(name: Str, loops: [Loop], error: F64, updates: Int) {
 fn main() {
   time("20 loops that sleep for 100 slots", List.filled(20, calm(100)), 0.0, 100_000)
   time("1 loop that sleeps for a million slots", [calm(1_000_000)], 0.0, 5)
+  learner = Loop { ..calm(100), learning_time: 200 }
+  time("20 loops that learn", List.filled(20, learner), 0.0, 100_000)
+  limited = Loop { ..learner, limits: [Limit { least: -0.001, greatest: 0.001 }] }
+  time("20 loops that learn, with limits", List.filled(20, limited), 0.0, 1000)
+  time(
+    "1 such loop that sleeps for a million slots",
+    [Loop { ..limited, max_sleep: 1_000_000 }],
+    0.0,
+    5,
+  )
   for count in [100, 1000] {
     crowd = List.filled(count, calm(count * 2))
     time("{count} calm loops", crowd, 0.0, 2 * count)

@@ -63,6 +63,15 @@ test "a free state changes no booking, whether or not it settles" (seed: u32) {
   }
 }
 
+test "nor does it if the loop has limits" (seed: u32) {
+  var rng = random.new(seed)
+  growth = each(0.5, 1.0, 1e10)
+  (unlimited, state) = swinging_loop(edit rng)
+  model = samples.limited(unlimited, 0.1 - 0.4 * rng.float(), 0.1 + 0.2 * rng.float())
+  var plain = Link([model]), extended = Link([with_free_state(edit rng, model, growth)])
+  expect extended.update(0, 1, state + [rng.float()]).next == plain.update(0, 1, state).next
+}
+
 // Adds a free state that never changes, and that pushes on the others.
 fn with_load(edit rng: Rng, model: Loop) -> Loop {
   var more = Loop {
