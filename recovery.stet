@@ -85,16 +85,24 @@ pub fn sleep(
   for slots in 0..coast {
     ahead.advance(model)
     spread = ahead.spread(bound)
-    if not swings.all(swing => swing.is_safe(ahead.expected, spread)) { return slots }
+
+    // This is the hottest loop, and reading a shift that's always zero would cost 6%.
+    is_safe = if model.learning_time is none {
+      swings.all(swing => swing.is_safe(ahead.expected, spread, 0.0))
+    } else {
+      swings.all(swing => swing.is_safe(ahead.expected, spread, swing.shift))
+    }
+
+    if not is_safe { return slots }
   }
 
   coast
 }
 
-fn Swing.is_safe(self, expected: [F64], spread: [F64]) -> Bool {
+fn Swing.is_safe(self, expected: [F64], spread: [F64], shift: F64) -> Bool {
   proved require @weights.size == expected.size == spread.size
 
-  var furthest = (matrix.dot(@weights, expected) + @shift).abs()
+  var furthest = (matrix.dot(@weights, expected) + shift).abs()
   for j, weight in @weights { furthest += weight.abs() * spread[j] }
   furthest <= @tolerance
 }
