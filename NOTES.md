@@ -29,18 +29,10 @@
 - A deadline comes before the forecast overflows, even if the state that overflows is free.
 - If a state's forecast has overflowed, as an unstable one's does after a long silence, its surprise is NaN and its bound stays as it was. The states that don't depend on it learn as usual. If every state's has overflowed, the reply has no surprise.
 - Sensor noise and errors in the model count as disturbance.
-
-### Limits
-- Each command is cut to its own range, which may be open on either side and needn't include zero. The reply says whether any was cut.
-- A measurement whose command overflows before the cut is refused.
-- Forecasts, deadlines and surprises use the command as it was sent.
-- A loop wakes while its limited feedback could still hold it. Sitting at a limit isn't in itself a reason to wake.
-- Limits are refused if their count is wrong, if one isn't a number, or if a range has no finite command in it.
-
-### Loads
-- Each state's load starts at zero, and stays there unless the loop has a learning time T. The forecast adds it in every slot.
-- At a measurement k slots after the last one, a load moves by its surprise times k / (k + T), toward the side on which the measurement fell. The surprise and the bound come from the old load. The command, the deadline and waking early use the new one.
-- A first measurement or a missed turn leaves the load alone. So does a state whose surprise is unknown, or whose load would overflow.
-- Before it's cut, the command gains the offset with which unlimited feedback in every slot would rest nearest the set point. That's by the sum of squares of each state's error over its tolerance, and a tie goes to the offset with the least sum of squares.
-- A load that's too great for the actuator is learned at its true size, and nothing else builds up.
-- T is refused if it's under 1, or if the loop's feedback doesn't settle every state at zero when there's no load.
+- Limits are refused if their count is wrong, if one isn't a number, or if a range has no finite command in it. A command that just equals a limit isn't cut.
+- `Loop.command` is cut to the limits too. It has no offset, since only a link knows the load.
+- A learning time is refused if it's under 1. Feedback counts as settling if it leaves under a billionth of each state within 2^39 slots.
+- A measurement is refused if its command overflows before the cut, even if only its offset does.
+- The surprise and the bound come from the old load. The command, the deadline and waking early use the new one.
+- Offsets whose effects differ only by rounding are a tie, and an effect that's only rounding counts as none.
+- A loop that would rest outside its tolerance even with the best offset and no limits is woken as soon as it can be.

@@ -1,7 +1,7 @@
 # coast
 Battery-powered controllers on a shared link can't afford to report at a fixed fast rate. This package tells each feedback loop how long it may coast, and shares the link's slots among the loops.
 
-Give each loop a small linear model, a feedback gain and a tolerance. After each measurement you get a command to hold and a booked slot for the next update. The sleep is predicted from a disturbance bound that's learned from past surprises, and a loop that can't be fitted in is flagged. The package reads no clock and sends nothing.
+Give each loop a small linear model, a feedback gain and a tolerance. After each measurement you get a command to hold and a booked slot for the next update. The sleep is predicted from a disturbance bound that's learned from past surprises, and a loop that can't be fitted in is flagged. A loop can also have limits on its commands, and can learn a steady load and cancel it. The package reads no clock and sends nothing.
 
 ## Using it
 Add this folder to your program with `stet add DIR control/coast`.
@@ -41,55 +41,113 @@ slot 202: tank 1 holds [-1.2] until 203
 |-|-|
 | `Link(loops)` | Checks the loops and books their first turns, from slot 1. A loop's id is its place in the list. |
 | `next_turn()` | Returns the earliest booking: an id, a slot, a deadline and a status. |
-| `update(id, slot, state)` | Takes that turn's measurement. Returns the command, the next booking and the surprise. |
+| `update(id, slot, state)` | Takes that turn's measurement. Returns the command, whether it was cut, the next booking and the surprise. |
 | `miss(id, slot)` | Ends a turn that brought no usable measurement, and books a retry. |
 | `booking(id)`, `at_risk()` | Return one loop's booking, or all those that are later than their deadlines. |
-| `disturbance_bound(id)` | Returns the bound that has been learned for each state. |
+| `disturbance_bound(id)`, `load(id)` | Return the bound, or the steady load, that has been learned for each state. |
 
 End every turn, in order, with `update` or `miss`. A controller that gets no reply should hold its command and keep listening, since it doesn't yet know its next slot. Send it the reply again, because the deadline counts on the new command. [model.stet](model.stet) describes a Loop's fields, and [coast.stet](coast.stet) the replies and failures.
 
 [demo/main.stet](demo/main.stet) runs a pendulum, a cart, a tank and an oven through a storm. They stay within tolerance on 314 of the link's 6,000 slots.
 
+## Loads and limits
+A loop has two optional settings, which work alone or together.
+- **`limits`** has a range for each command. Leave out `least` or `greatest` for a side that's unlimited. The range needn't include zero. Each command is cut to its range, `reply.is_cut` says whether any was, and the forecast uses the command as it was sent.
+- **`learning_time`**, or T, has the loop learn a steady load on each state. The forecast adds the load in every slot, so the bound covers only the disturbance around it. The command gains an offset that cancels it, before the cut.
+
+```stet
+import control/coast { Limit, Link, Loop }
+
+fn main() {
+  tank = Loop {
+    a: [[1.0]],
+    b: [[0.01]],
+    gain: [[1.0]],
+    tolerance: [1.0],
+    disturbance: [0.004],
+    max_sleep: 200,
+    limits: [Limit { least: -0.7, greatest: 0.7 }],
+    learning_time: 200,
+  }
+
+  var link = Link([tank]), level = 0.0
+  for _ in 0..7 {
+    slot = link.next_turn().slot
+    reply = link.update(0, slot, [level])
+    (command, load) = (reply.command[0], link.load(0)[0])
+    note = if reply.is_cut { " (cut)" } else { "" }
+    Console.print("slot {slot}: load {load.to_fixed(4)}, command {command.to_fixed(2)}{note}")
+
+    // The real tank gains 0.003 in every slot, which the link hasn't been told.
+    level += (0.003 + 0.01 * command) * F64(reply.next.slot - slot)
+  }
+}
+```
+```text
+slot 1: load 0.0000, command 0.00
+slot 201: load 0.0015, command -0.70 (cut)
+slot 340: load 0.0021, command -0.26
+slot 510: load 0.0025, command -0.37
+slot 679: load 0.0027, command -0.27
+slot 873: load 0.0029, command -0.34
+slot 1067: load 0.0029, command -0.27
+```
+
+Without limits, and under a steady 0.012 a slot with random pushes of up to 0.004, this tank takes 19,801 of 20,000 slots if it doesn't learn, and is almost always outside its tolerance. With T = 200 it's held at its set point from slot 2,000 on, at about one turn in 200 slots.
+
+**Choosing T.** A measurement k slots after the last one moves the load by its surprise times k / (k + T). So the load is an average over about the last T slots, or the last sleep if that's longer, and a new one takes a few times that to learn. Start with T near the loop's usual sleep, which closes half of the gap at each turn. Raise it if noise makes the load wander. Lower it if the load changes faster than it's learned.
+
+**What they can't do**
+- **Some loops can't learn.** The feedback has to settle every state at zero when there's no load, and free states count. So `Link` refuses a T for a tank with no gain, for a cart whose feedback only slows it, and for a model with a wheel that spins on or a load of its own as a state.
+- **A load that stops suddenly is a surprise like any other.** The loop sleeps on, holding a command that cancels a load that's gone, and may leave its tolerance before anyone sees it. So may one whose load starts suddenly. Set `least_disturbance` to the size of such a change if you have to ride it out.
+- **A loop that sleeps through over half of its own swing learns poorly.** A spring that's pushed one way is on its way back by then, so the measurement says little about the load, and can point the wrong way. Keep `max_sleep` under half of the period.
+- **Not every load can be cancelled.** The offset is the one with which unlimited feedback in every slot would rest nearest the set point, by the sum of squares of each state's error over its tolerance. Free states don't count, and a tie goes to the offset with the least sum of squares. It takes no account of the limits, so one pump doesn't get a larger offset because another is cut.
+- **A load that's too great for the actuator** takes the loop out of tolerance, and that's reported. It's still learned at its true size, and nothing else builds up meanwhile.
+
 ## How it decides
-- **The model** is for one slot, with each state measured from its set point. If yours is `dx/dt = F x + G u` and a slot lasts a short time h, use `a = I + h F` and `b = h G`. A command takes effect in its measurement's slot, and isn't limited in size.
-- **The deadline** is the last slot up to which the worst disturbance within the bound leaves every state within tolerance. It's never more than `max_sleep` away, or than the loop's `horizon`, which is a million slots unless you change it.
+- **The model** is for one slot, with each state measured from its set point. If yours is `dx/dt = F x + G u` and a slot lasts a short time h, use `a = I + h F` and `b = h G`. A command takes effect in its measurement's slot, and can be any size unless the loop has `limits`.
+- **The deadline** is the last slot up to which the worst disturbance within the bound, on top of the load, leaves every state within tolerance. It's never more than `max_sleep` away, or than the loop's `horizon`, which is a million slots unless you change it.
 - **The surprise** is how far a measurement is from its forecast, as a steady disturbance per slot on each state. The new bound is the largest of twice the surprise, 95% of the old bound and zero. Change those by `headroom`, `memory` and `least_disturbance`. A bound only knows the past, so a sudden larger push can take a sleeping loop out of tolerance before anyone sees it.
 - **The booking** is the latest open slot by the deadline. It's earlier if the loop would by then be moving too fast for its feedback to stop it, as judged by the states that the feedback brings to rest. If no slot by the deadline is open, the loop is at risk, and gets the earliest one.
+- **With limits,** it's the limited feedback that has to be able to stop it. Sitting at a limit is no reason to wake, and nor is a drift that the actuator could never hold. An unstable loop wakes sooner, while it would be short of its point of no return even with twice the disturbance.
 - **Maximums** are always kept. If any is less than the number of loops, some slots are kept free for that, and so aren't open to other loops. Otherwise every unbooked slot is open. `Link` accepts loops if every `max_sleep` is at least their number, or if the sum of `1 / max_sleep` is at most a half. It accepts many other sets too, and refuses the rest as `too_crowded`.
 
-A call's work grows with the slots that it predicts, so the lesser of `max_sleep` and `horizon` is also its limit. A silence doesn't add to that, since each miss does its own share. With four states, [bench/main.stet](bench/main.stet) measures about 40 µs an update for 20 loops that sleep for 100 slots, 1 ms for 1,000 loops, and 2 s for a sleep of a million slots. Setting up 1,000 loops takes up to a second, and that grows with the cube of their number. Finding an open slot takes a step for each closed one, which only matters if maximums such as 2, 4, 8 and so on into the millions leave almost none open.
+A call's work grows with the slots that it predicts, so the lesser of `max_sleep` and `horizon` is also its limit. A silence doesn't add to that, since each miss does its own share. With four states, [bench/main.stet](bench/main.stet) measures about 40 µs an update for 20 loops that sleep for 100 slots, 1 ms for 1,000 loops, and 2 s for a sleep of a million slots. Learning adds about a third to that. Limits cost more, since the feedback has to be simulated from many states: about 0.1 ms an update for one or two states, 1 ms for four, 30 ms for ten and seconds for twenty with twenty commands. Feedback that keeps going on and off its limits can take 30 times as long. Setting up 1,000 loops takes up to a second, and that grows with the cube of their number. Finding an open slot takes a step for each closed one, which only matters if maximums such as 2, 4, 8 and so on into the millions leave almost none open.
 
 ## What's proved
 These hold for any loops and any order of calls. The claims are in [coast.stet](coast.stet), and the formulas that they name are in [formulas.stet](formulas.stet).
 
 **Bookings**
-- No slot is booked for two loops. Turns come in order, and one loop's turn never changes another's booking or bound.
+- No slot is booked for two loops. Turns come in order, and one loop's turn never changes another's booking, bound or load.
 - A loop's first turn, and each one after an update or a miss, is within its `max_sleep`. If every `max_sleep` is at least the number of loops, the first turns are slots 1, 2, 3 and so on.
 - A booking is marked on time exactly if it's by its deadline. `at_risk()` lists just those that aren't, in order of id.
 - An update marks a loop as at risk only if no slot by its deadline was open, and it then gets the earliest one. So does a retry after a miss, whose deadline doesn't move.
 - Every unbooked slot is open if every `max_sleep` is at least the number of loops.
 - A loop is marked `out_of_tolerance` by an update exactly if its measurement is outside its tolerance.
 
-**Commands, deadlines and bounds**
-- The command is minus the gain times the measurement.
-- The deadline is the last slot, up to `max_sleep` and `horizon`, until which the formula for the worst disturbance stays finite and within tolerance. It uses the bound as it is after this measurement.
+**Commands, deadlines, bounds and loads**
+- An update's command is always finite and within its loop's limits.
+- It's minus the gain times the measurement, cut to the limits, and `is_cut` is true exactly if that changed it. If the loop learns, a fixed matrix times the new load is added before the cut. That this is the best offset is only tested.
+- The deadline is the last slot, up to `max_sleep` and `horizon`, until which the formula for the worst disturbance stays finite and within tolerance. It uses the command as it was sent, and the bound and the load as they are after this measurement.
 - Every measurement but a loop's first has a surprise for each state whose own forecast hasn't overflowed. Up to the deadline, that's every state.
-- A state's surprise is its distance from the forecast, divided by how far a disturbance of 1 on that state could have moved it. The forecast starts from the loop's last update, however many turns were missed.
-- Each state's new bound is the largest of its surprise times `headroom`, its old bound times `memory` and its `least_disturbance`. So it covers any surprise that was larger than the old bound. It stops at the largest float, and nothing but that state's surprise changes it.
+- A state's surprise is its distance from the forecast, divided by how far a disturbance of 1 on that state could have moved it. The forecast starts from the loop's last update, however many turns were missed, with the command that was sent and the load that was known then.
+- Each state's new bound is the largest of its surprise times `headroom`, its old bound times `memory` and its `least_disturbance`. So it covers any surprise that was larger than the old bound. It stops at the largest float, and nothing but that state's surprise changes it. That holds whether or not the loop learns a load.
+- Each load starts at zero, and stays there without a T. With one, it moves toward the measurement by its surprise times k / (k + T). A first measurement or a missed turn leaves it alone, and so does a surprise that's unknown or would make it overflow.
 
 **Refusals and panics**
-- `update` accepts a measurement exactly if it's that loop's turn and slot, and the measurement has a finite number for each state and a finite command. `miss` accepts exactly the next turn.
-- `Link` refuses loops if a field of one is wrong, and a field that it names really is. It accepts loops whose fields are right, if there's at least one and every `max_sleep` is at least their number.
-- A call that's refused changes nothing. `OutOfTurn` holds the turn that really is next, and a bad measurement's reason is true of it.
+- `update` accepts a measurement exactly if it's that loop's turn and slot, and the measurement has a finite number for each state and a command that's finite before it's cut. `miss` accepts exactly the next turn.
+- `Link` refuses loops if a field of one is wrong, and a field that it names really is. It accepts loops whose fields are right, if there's at least one and every `max_sleep` is at least their number. Judging whether feedback settles, as a T needs, is only tested.
+- A call that's refused changes nothing, the load included. `OutOfTurn` holds the turn that really is next, and a bad measurement's reason is true of it.
 - Every call ends, and none panics, with the exceptions below.
 
 ## Where the proofs stop
 - The formulas are worked out in floats, just as the code is. It's proved that the code follows them, and only tested that they describe a real system. They can be off by a rounding error, which an unstable model magnifies like any other disturbance, so don't let such a loop's bound fade to zero.
-- Three things are checked at run time, and panic: an id that's not in the link, given to `booking` or `disturbance_bound`; a state of the wrong size, given straight to `Loop.command`; and a slot number past the largest Int.
+- Three things are checked at run time, and panic: an id that's not in the link, given to `booking`, `disturbance_bound` or `load`; a state or limits of the wrong size, given straight to `Loop.command`; and a slot number past the largest Int.
 - Nothing is proved about time or memory. What's proved is that no deadline is past the `horizon`, and that no call has more than `max_sleep` slots of the past to predict.
 
 ## What's only tested
-- That the error stays within tolerance up to the deadline. The deadline is compared with a search of every extreme disturbance. Simulated systems on a crowded, lossy link are also pushed as hard as their bounds allow, including bounds that have risen or faded.
+- That the error stays within tolerance up to the deadline. The deadline is compared with a search of every extreme disturbance. Simulated systems on a crowded, lossy link are also pushed as hard as their bounds allow, including bounds that have risen or faded, around learned loads and with commands that are cut.
+- That the offset is the best one, in any units and with ties. That the load comes to match a real one, and that simulated tanks and pendulums are held under loads and limits.
 - That a free state which feeds into nothing doesn't hide another state's surprise, even if it overflows. Nor does it change a booking until it would overflow, and nor does a steady load that's zero.
-- How early a loop wants to wake so that it can stop in time, which is compared with simulated feedback. It's proved that no open slot lies between its booking and that time.
+- How early a loop wants to wake so that it can stop in time, which is compared with simulated feedback. With limits it's judged from a sample of slots, states and times, so it can miss the top of a swing, or a runaway that takes very many swings to grow. It's proved that no open slot lies between its booking and that time.
 - That loops which need up to half the slots are accepted, and which slots are kept free and which go to first turns when some `max_sleep` is less than the number of loops.
