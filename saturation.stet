@@ -134,11 +134,7 @@ fn Phase.leap(edit self, level: Size, state: [F64], edit next: List<F64>) {
   proved require state.size > 0 and @fits(state.size)
   claim @fits(state.size) and @stuck.size == (old @stuck).size and next.size == state.size
 
-  for known in @leaps.size - 1..level {
-    invariant @fits(state.size) and @leaps.size > known
-
-    @leaps.push(matrix.product(@leaps[known], @leaps[known]))
-  }
+  for known in @leaps.size - 1..level { @leaps.push(matrix.product(@leaps[known], @leaps[known])) }
 
   next.clear()
   for row in @leaps[level] { next.push(matrix.dot(row, state)) }
