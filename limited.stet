@@ -57,11 +57,7 @@ pub fn Watch.new(model: Loop) -> Watch? {
     limits,
     corners: corners(model, tolerance),
     tolerance,
-    ends: List.filled_by(size, i => List.filled_by(size, j => if at_rest[i] {
-      power[i][j]
-    } else {
-      0.0
-    })),
+    ends: List.filled_by(size, i => if at_rest[i] { power[i] } else { List.filled(size, 0.0) }),
   }
 }
 
@@ -130,10 +126,9 @@ pub fn Watch.sleep(
     var later = copy ahead
     for _ in safe..slots { later.advance(model) }
     spread = later.spread(bound)
+    wide = spread.map(x => x * margin)
     is_held = @can_hold(edit simulation, ranges, later.expected, spread) else (slots <= unlimited)
-    if is_held
-        and (@can_hold(edit simulation, far, later.expected, spread.map(x => x * margin))
-          else true) {
+    if is_held and (@can_hold(edit simulation, far, later.expected, wide) else true) {
       (ahead, safe) = (later, slots)
     } else {
       most = slots - 1
