@@ -1,16 +1,19 @@
 # Notes
 
 ## Open questions
-- **When should a loop wake if its limited feedback can't hold it at all,** as under a load that's too great for the actuator? We say that it isn't woken early for the side of a tolerance that it's bound to cross, since that would take every slot without saving it. Its deadline still applies. The alternative is to wake it in every slot.
+- **Should a silent loop's wait stop doubling at its `horizon`?** The ticket gives the waits no end. They have to stop at `max_sleep`, by rule 3. We stop them at the `horizon` too, since a loop has always been woken by then, and that's what limits a call's work when `max_sleep` is huge. The price is that a dead loop with a short horizon is retried that often. The alternative is to stop only at `max_sleep`.
 
 ## Rules that must always hold
 1. No slot is booked for two loops.
 2. Each loop is booked by its predicted deadline, or is reported as at risk.
-3. No loop sleeps past its maximum, however busy the link is.
+3. No loop sleeps past its maximum, however busy the link is, and however long the loop has been silent.
 4. A surprise larger than the disturbance bound raises that bound at once, before the next sleep is worked out. Learning a load never hides one.
 5. If the model is right and the disturbance stays within its bound around the learned load, the error stays within tolerance up to the deadline, whether or not the command was cut.
 6. A call that's refused changes nothing, the load included.
 7. No command is ever outside its loop's limits.
+8. A loop that's backing off is always reported as at risk, for a missed turn.
+9. Backing off never changes another loop's booking, or the silent loop's bound or load.
+10. No loop backs off before its fourth overdue miss in a row. Until then, a retry gets the earliest open slot.
 
 ## Other rules
 - Loops whose maximum sleeps can't all be kept are refused when the link is made, and the set is fixed from then on. So are some sets that need over half the slots, even where a fixed rota could keep them, such as maximums of 3, 5, 5 and 1,000.
@@ -25,6 +28,8 @@
 - A loop that's measured outside its tolerance is at risk, even if its command would bring it back in one slot.
 - A missed turn counts as waking, so the maximum sleep starts again from it. The deadline doesn't move, so the retry is usually at risk.
 - A loop that stays silent is retried for as long as the link runs. It holds one booking at a time, like any other.
+- A miss is overdue if it's in the slot of the loop's deadline or later, or if the loop has never been measured. Only those are counted, and any accepted measurement starts the count afresh. A refused one doesn't.
+- After its fourth overdue miss, a loop aims to wait 2 slots from the miss, and twice as long after each further one, up to the lesser of its `max_sleep` and `horizon`. It gets the latest open slot by then, or failing that the earliest.
 - Slots go to whoever asks first. No loop has priority.
 - A deadline comes before the forecast overflows, even if the state that overflows is free.
 - If a state's forecast has overflowed, as an unstable one's does after a long silence, its surprise is NaN and its bound stays as it was. The states that don't depend on it learn as usual. If every state's has overflowed, the reply has no surprise.
@@ -36,3 +41,4 @@
 - The surprise and the bound come from the old load. The command, the deadline and waking early use the new one.
 - Offsets whose effects differ only by rounding are a tie, and an effect that's only rounding counts as none.
 - A loop that would rest outside its tolerance even with the best offset and no limits is woken as soon as it can be.
+- A loop isn't woken early for the side of a tolerance that its limited feedback can't hold at all, as under too great a load, since that would take every slot without saving it. Its deadline still applies.
