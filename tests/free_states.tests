@@ -22,10 +22,10 @@ fn with_free_state(edit rng: Rng, model: Loop, growth: F64) -> Loop {
   more
 }
 
-// Misses a lone loop's turns up to a slot, and returns the surprise of a measurement there.
-fn measure_at(edit link: Link, slot: Int, state: [F64]) -> List<F64>? {
-  while link.next_turn().slot < slot { _ = link.miss(0, link.next_turn().slot) }
-  link.update(0, slot, state).surprise
+// Misses a lone loop's turns before a slot, and returns the slot of its next.
+fn stay_silent(edit link: Link, until: Int) -> Int {
+  while link.next_turn().slot < until { _ = link.miss(0, link.next_turn().slot) }
+  link.next_turn().slot
 }
 
 test "a free state changes no other state's surprise or bound, after any silence" (seed: u32) {
@@ -33,12 +33,17 @@ test "a free state changes no other state's surprise or bound, after any silence
   model = samples.random_loop(edit rng, 3, 10)
   size = model.a.size
   growth = each(0.5, 1.0, -2.0, 1e10, -1e100, 1e300)
-  var plain = Link([model]), extended = Link([with_free_state(edit rng, model, growth)])
+
+  // The plain loop has a turn in every slot, so it can be measured whenever the other is.
+  var plain = Link([Loop { ..model, max_sleep: 1 }])
+  var extended = Link([with_free_state(edit rng, model, growth)])
   for _ in 0..10 {
-    slot = max(plain.next_turn().slot, extended.next_turn().slot) + rng.below(40)
+    until = extended.next_turn().slot + rng.below(50)
+    slot = stay_silent(edit extended, until)
+    expect stay_silent(edit plain, slot) == slot
     state = samples.numbers(edit rng, size, -2.0, 2.0)
-    wanted = measure_at(edit plain, slot, state) else []
-    found = measure_at(edit extended, slot, state + [rng.float()]) else []
+    wanted = plain.update(0, slot, state).surprise else []
+    found = extended.update(0, slot, state + [rng.float()]).surprise else []
     expect found.first_items(size) == wanted
     expect extended.disturbance_bound(0)[..size] == plain.disturbance_bound(0)
   }
