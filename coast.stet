@@ -12,6 +12,7 @@ must terminate
 import ./controller { Controller }
 import ./formulas { Hold }
 import ./model
+import ./retry
 import ./timetable { Timetable, slot_after }
 
 pub type Loop = model.Loop
@@ -83,8 +84,9 @@ pub type Link { controllers: List<Controller>, outlooks: List<Outlook>, timetabl
     }
   }
 
-// A loop's deadline, and what to blame if its booking is later than that.
-type Outlook { deadline: Int, blame: Risk }
+// A loop's deadline, what to blame if its booking is later than that, and how many turns it has
+// missed in the deadline's slot or later. Each accepted measurement brings a new one.
+type Outlook { deadline: Int, blame: Risk, overdue_misses: Int = 0 }
 
 pub fn Link.new(loops: [Loop]) -> Link fails BadSetup {
   claim never panics except [slot_after]
@@ -148,7 +150,7 @@ pub fn Link.booking(self, id: Size) -> Booking {
   claim (result.status is :on_time) == (result.slot <= result.deadline)
 
   slot = @timetable.slots[id]
-  Outlook { deadline, blame } = @outlooks[id]
+  Outlook { deadline, blame, overdue_misses: _ } = @outlooks[id]
   Booking { id, slot, deadline, status: if slot <= deadline { :on_time } else { :at_risk(blame) } }
 }
 
@@ -308,8 +310,11 @@ pub fn Link.update(edit self, id: Int, slot: Int, state: [F64]) -> Reply
   Reply { command: plan.command, next: @booking(due), surprise: plan.surprise, is_cut: plan.is_cut }
 }
 
-// Ends a turn that brought no usable measurement, and books the earliest open slot for a retry. The
-// loop is taken to be still holding its last command, so its deadline stays as it was.
+// Ends a turn that brought no usable measurement, and books a retry. The loop is taken to be still
+// holding its last command, so its deadline stays as it was.
+//
+// The retry is in the earliest open slot, until the loop's fourth miss in its deadline's slot or
+// later. It then aims to wait 2 slots, then 4 and so on, up to its max_sleep and its horizon.
 pub fn Link.miss(edit self, id: Int, slot: Int) -> Booking fails OutOfTurn {
   claim never panics except [slot_after]
   claim fails == not (old self).is_next(id, slot)
@@ -321,8 +326,11 @@ pub fn Link.miss(edit self, id: Int, slot: Int) -> Booking fails OutOfTurn {
 
   claim if succeeds { result.deadline == (old self).booking(id).deadline }
 
-  // The retry gets the earliest open slot, however far off its deadline is.
-  claim if succeeds { (old @timetable).is_full_until(id, result.slot) }
+  // Until the loop backs off, a retry gets the earliest open slot, however far off its deadline is.
+  claim if succeeds and @outlooks[id].overdue_misses <= 3 {
+    (old @timetable).is_full_until(id, result.slot)
+  }
+
   claim if succeeds and result.status is :at_risk(why) { why is :missed }
 
   // Nothing is learned or forgotten, so the next surprise is still measured from the last update.
@@ -333,8 +341,12 @@ pub fn Link.miss(edit self, id: Int, slot: Int) -> Booking fails OutOfTurn {
 
   due = @check_turn(id, slot)
   @controllers[due].wait_until(slot)
-  @outlooks[due].blame = :missed
-  _ = @timetable.book(due, slot)
+  edit outlook = @outlooks[due]
+  outlook.blame = :missed
+  if slot >= outlook.deadline { outlook.overdue_misses += 1 }
+  given = @controllers[due].model
+  wait = retry.wait(outlook.overdue_misses, min(given.max_sleep, given.horizon))
+  _ = @timetable.book(due, slot_after(slot, wait))
   @booking(due)
 }
 

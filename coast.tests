@@ -82,9 +82,9 @@ test "a free state that grows without limit doesn't hide another state's surpris
 test "a missed turn doesn't hide a surprise, though another state's forecast overflows" {
   var link = Link([tank_and_runaway()])
   _ = link.update(0, 1, [0.0, 0.0])
-  misses = each(1, 1025)
-  for slot in 1024..1024 + misses { _ = link.miss(0, slot) }
-  reply = link.update(0, 1024 + misses, [F64(1023 + misses), 0.0])
+  slot = each(1025, 2049)
+  while link.next_turn().slot < slot { _ = link.miss(0, link.next_turn().slot) }
+  reply = link.update(0, slot, [F64(slot - 1), 0.0])
   expect reply.surprise is some(sizes) and sizes[0] == 1.0 and sizes[1].is_nan()
   expect link.disturbance_bound(0) == [2.0, 0.001]
 }
@@ -143,7 +143,7 @@ test "a surprise is spread over the whole time since the last measurement" {
   var link = Link([tank()])
   _ = link.update(0, 1, [0.0])
   for slot in 17..21 { _ = link.miss(0, slot) }
-  expect link.update(0, 21, [5.0]).surprise == [0.25]
+  expect link.update(0, 22, [5.25]).surprise == [0.25]
 }
 
 test "a fast loop can share the link with more slow ones than its maximum has slots" {

@@ -114,7 +114,7 @@ fn choose(slots: [Int], lanes: [Lane], max_sleeps: [Int], id: Size, target: Int)
   slot
 }
 
-// Every slot that a link passes costs it some work, so no real one gets through 2^63 of them.
+// No real link runs out, since even a wait that doubles is about as long as the silence before it.
 pub fn slot_after(slot: Int, wait: Int) -> Int {
   claim result == slot + wait
 

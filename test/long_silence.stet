@@ -16,14 +16,14 @@ fn main() -> u8 {
   var link = Link([cart])
   _ = link.update(0, 1, [0.1, 0.0])
   start = Clock.monotonic()
-  for _ in 0..1_000_000 { _ = link.miss(0, link.next_turn().slot) }
+  while link.next_turn().slot < 1_000_000 { _ = link.miss(0, link.next_turn().slot) }
   misses = Clock.monotonic() - start
 
   // The best of three leaves out any time that the machine gave to something else.
   update = min(time_update(link), min(time_update(link), time_update(link)))
-  Console.print("A million misses took {misses}, and the update after them took {update}.")
+  Console.print("A million silent slots took {misses}, and the update after them took {update}.")
 
-  // It should cost about as much as a few hundred misses, on a machine of any speed.
+  // It should cost about as much as a few of the 10,000 misses, on a machine of any speed.
   if update < misses / 10 { 0 } else { 1 }
 }
 

@@ -1,0 +1,11 @@
+// How long a loop that has stopped answering waits for its next retry.
+
+// A lost packet or two deserves a prompt retry, so this many overdue misses get one.
+const prompt_retries = 3
+
+// The slots to wait after this many overdue misses in a row. It's never more than `longest`.
+pub fn wait(overdue_misses: Int, longest: Int) -> Int {
+  if overdue_misses <= prompt_retries { return 1 }
+  doubled = 2.checked_pow(overdue_misses - prompt_retries) else return longest
+  min(doubled, longest)
+}
