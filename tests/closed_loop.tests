@@ -76,6 +76,38 @@ test "no error leaves its tolerance without warning, under load and with lost tu
   }
 }
 
+test "loops that die and come back are flagged, and keep every maximum on a busy link" (seed: u32) {
+  var rng = random.new(seed)
+  loops = crowd(edit rng)
+  var link = Link(loops), nodes = nodes_of(link, loops), dead_until = loops.map(_ => 0)
+  for slot in 1..=400 {
+    turn = link.next_turn()
+    if rng.chance(0.02) { dead_until[turn.id] = slot + rng.below(300) }
+    is_lost = slot < dead_until[turn.id]
+    take_turn(edit link, edit nodes, slot, is_lost)
+    if is_lost and turn.slot == slot >= turn.deadline {
+      expect nodes[turn.id].booking.status == :at_risk(:missed)
+    }
+  }
+}
+
+test "one dead pendulum among ten leaves the radio to rest, and the others upright" {
+  loops = List.filled(10, pendulum())
+  var rng = random.new(each(0..4)), link = Link(loops), nodes = nodes_of(link, loops), misses = 0
+  for slot in 1..=5000 {
+    is_lost = nodes[0].booking.slot == slot
+    if is_lost { misses += 1 }
+    take_turn(edit link, edit nodes, slot, is_lost)
+    for edit node in nodes[1..] {
+      node.state = samples.step(node.model, node.state, node.command, [0.0, 0.002 * rng.float()])
+      expect node.is_within_tolerance()
+    }
+  }
+
+  // It takes 13 misses to reach the longest wait, which is 1,000 slots.
+  expect misses == 16
+}
+
 // The pushes within the bound that take one state furthest from zero by the node's deadline. The
 // last in the list comes first.
 fn Node.worst_pushes(self, target: Int, load: [F64], bound: [F64]) -> List<List<F64>> {

@@ -14,6 +14,7 @@ data Plain {
   state: List<F64> = [],
   command: List<F64> = [],
   is_cut: Bool = false,
+  overdue_misses: Int = 0,
 }
 
 // Item k is the state k slots after the last measurement, if nothing but the load disturbs it.
@@ -48,6 +49,7 @@ fn Plain.measure(edit self, slot: Int, state: [F64]) -> List<F64>? {
   }
 
   @slot = slot
+  @overdue_misses = 0
   @state = state
   @command = samples.best_offset(@model, @load)
   for k, row in @model.gain {
@@ -76,6 +78,22 @@ fn Plain.deadline(self) -> Int {
   @slot + @model.max_sleep
 }
 
+// Returns the slot of the retry, on a link where every slot that isn't booked is open.
+fn Plain.miss(edit self, slot: Int, deadline: Int, booked: [Int]) -> Int {
+  if @slot == 0 or slot >= deadline {
+    @overdue_misses += 1
+    var wait = 1
+    for _ in 4..=@overdue_misses { wait = min(2 * wait, @model.max_sleep) }
+    for open in reverse slot + 1..slot + wait + 1 {
+      if @overdue_misses >= 4 and not booked.has(open) { return open }
+    }
+  }
+
+  var earliest = slot + 1
+  while booked.has(earliest) { earliest += 1 }
+  earliest
+}
+
 // Some of the loops are calm enough to sleep for a long time.
 fn random_loops(edit rng: Rng) -> List<Loop> {
   var loops = List<Loop>()
@@ -93,7 +111,9 @@ fn random_loops(edit rng: Rng) -> List<Loop> {
   loops
 }
 
-test "commands, surprises, bounds, loads and deadlines match the plain version" (seed: u32) {
+test "commands, surprises, bounds, loads, deadlines and retries match the plain version" (
+  seed: u32,
+) {
   var rng = random.new(seed)
   loops = random_loops(edit rng)
   var plains =
@@ -104,7 +124,10 @@ test "commands, surprises, bounds, loads and deadlines match the plain version" 
     edit plain = plains[turn.id]
     if rng.chance(0.02) { silent_until = turn.slot + rng.below(80) }
     if turn.slot < silent_until {
-      expect link.miss(turn.id, turn.slot).deadline == turn.deadline
+      booked = List.filled_by(loops.size, id => link.booking(id).slot)
+      retry = link.miss(turn.id, turn.slot)
+      expect retry.deadline == turn.deadline
+      expect retry.slot == plain.miss(turn.slot, turn.deadline, booked)
       continue
     }
 
