@@ -83,6 +83,12 @@ pub type Link { controllers: List<Controller>, outlooks: List<Outlook>, timetabl
       member.can_compare_until(@outlooks[id].deadline)
     }
   }
+  claim every outlook in @outlooks { 0 <= outlook.overdue_misses <= @timetable.now }
+  claim every outlook in @outlooks {
+    if outlook.overdue_misses > 0 {
+      outlook.blame is :missed and outlook.deadline <= @timetable.now
+    }
+  }
 
 // A loop's deadline, what to blame if its booking is later than that, and how many turns it has
 // missed in the deadline's slot or later. Each accepted measurement brings a new one.
@@ -103,6 +109,8 @@ pub fn Link.new(loops: [Loop]) -> Link fails BadSetup {
         and identical(result.disturbance_bound(id), given.disturbance)
         and (every load in result.load(id) { load == 0.0 })
         and result.booking(id).status == :at_risk(:unmeasured)
+        and result.booking(id).deadline == 0
+        and result.overdue_misses(id) == 0
     }
   }
 
@@ -215,6 +223,8 @@ pub fn Link.update(edit self, id: Int, slot: Int, state: [F64]) -> Reply
     took_turn(old self, self, id, slot) and result.next == @booking(id)
   }
 
+  claim if succeeds { @overdue_misses(id) == 0 }
+
   claim if succeeds {
     wanted = @controllers[id].uncut_command(@load(id), state)
     identical(result.command, formulas.cut(@model(id), wanted))
@@ -325,10 +335,26 @@ pub fn Link.miss(edit self, id: Int, slot: Int) -> Booking fails OutOfTurn {
   }
 
   claim if succeeds { result.deadline == (old self).booking(id).deadline }
+  claim if succeeds {
+    is_overdue = slot >= result.deadline or @controllers[id].held is none
+    @overdue_misses(id) == (old self).overdue_misses(id) + if is_overdue { 1 } else { 0 }
+  }
 
   // Until the loop backs off, a retry gets the earliest open slot, however far off its deadline is.
-  claim if succeeds and @outlooks[id].overdue_misses <= 3 {
+  claim if succeeds and (@overdue_misses(id) <= 3 or slot < result.deadline) {
     (old @timetable).is_full_until(id, result.slot)
+  }
+
+  // It gets the latest open slot by the one that it aims for, or failing that the earliest.
+  claim if succeeds {
+    aim = slot + min(retry.aim(@overdue_misses(id)), min(@max_sleep(id), @model(id).horizon))
+    (old @timetable).is_full_between(id, result.slot, aim)
+      and (result.slot <= aim or (old @timetable).is_full_until(id, result.slot))
+  }
+
+  // A loop is never passed over for an open slot without being reported.
+  claim if succeeds {
+    result.status is :at_risk(:missed) or (old @timetable).is_full_until(id, result.slot)
   }
 
   claim if succeeds and result.status is :at_risk(why) { why is :missed }
@@ -362,6 +388,14 @@ pub proof fn no_slot_is_shared(link: Link, one: Size, other: Size) {
   claim link.booking(one).slot != link.booking(other).slot
 }
 
+// A loop that's backing off is reported as at risk for a missed turn, for as long as that lasts.
+pub proof fn backing_off_is_reported(link: Link, id: Size) {
+  require id < link.size(), link.overdue_misses(id) > 0
+  claim link.booking(id).status == :at_risk(:missed) and link.at_risk().has(link.booking(id))
+}
+
+pub spec fn Link.overdue_misses(self, id: Int) -> Int { @outlooks[id].overdue_misses }
+
 pub spec fn Link.model(self, id: Int) -> Loop { @controllers[id].model }
 
 pub spec fn Link.max_sleep(self, id: Int) -> Int { @controllers[id].model.max_sleep }
@@ -377,10 +411,11 @@ pub spec fn took_turn(before: Link, after: Link, id: Int, slot: Int) -> Bool {
     // The loop doesn't sleep past its maximum, and no loop's description changes.
     and slot < after.booking(id).slot <= slot + before.max_sleep(id)
     and (every other in 0..before.size() { identical(after.model(other), before.model(other)) })
-    // The others keep their bookings. None of those is this slot, an earlier one or the new one.
+    // The others keep their bookings and counts. None has this slot, an earlier one or the new one.
     and every other in 0..before.size() {
       other == id
         or (after.booking(other) == before.booking(other)
+          and after.overdue_misses(other) == before.overdue_misses(other)
           and after.booking(other).slot > slot
           and after.booking(other).slot != after.booking(id).slot)
     }
