@@ -28,8 +28,7 @@
 - A loop that's measured outside its tolerance is at risk, even if its command would bring it back in one slot.
 - A missed turn counts as waking, so the maximum sleep starts again from it. The deadline doesn't move, so the retry is usually at risk.
 - A loop that stays silent is retried for as long as the link runs. It holds one booking at a time, like any other.
-- A miss is overdue if it's in the slot of the loop's deadline or later, or if the loop has never been measured. Only those are counted, and any accepted measurement starts the count afresh. A refused one doesn't.
-- After its fourth overdue miss, a loop aims to wait 2 slots from the miss, and twice as long after each further one, up to the lesser of its `max_sleep` and `horizon`. It gets the latest open slot by then, or failing that the earliest.
+- A refused measurement neither adds to a loop's count of overdue misses nor starts it afresh.
 - Slots go to whoever asks first. No loop has priority.
 - A deadline comes before the forecast overflows, even if the state that overflows is free.
 - If a state's forecast has overflowed, as an unstable one's does after a long silence, its surprise is NaN and its bound stays as it was. The states that don't depend on it learn as usual. If every state's has overflowed, the reply has no surprise.

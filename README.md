@@ -42,13 +42,26 @@ slot 202: tank 1 holds [-1.2] until 203
 | `Link(loops)` | Checks the loops and books their first turns, from slot 1. A loop's id is its place in the list. |
 | `next_turn()` | Returns the earliest booking: an id, a slot, a deadline and a status. |
 | `update(id, slot, state)` | Takes that turn's measurement. Returns the command, whether it was cut, the next booking and the surprise. |
-| `miss(id, slot)` | Ends a turn that brought no usable measurement, and books a retry. |
+| `miss(id, slot)` | Ends a turn that brought no usable measurement, and books a retry. A loop that stays silent is retried less and less often. |
 | `booking(id)`, `at_risk()` | Return one loop's booking, or all those that are later than their deadlines. |
 | `disturbance_bound(id)`, `load(id)` | Return the bound, or the steady load, that has been learned for each state. |
 
 End every turn, in order, with `update` or `miss`. A controller that gets no reply should hold its command and keep listening, since it doesn't yet know its next slot. Send it the reply again, because the deadline counts on the new command. [model.stet](model.stet) describes a Loop's fields, and [coast.stet](coast.stet) the replies and failures.
 
 [demo/main.stet](demo/main.stet) runs a pendulum, a cart, a tank and an oven through a storm. They stay within tolerance on 314 of the link's 6,000 slots.
+
+## When a loop stops answering
+A lost packet or two gets a prompt retry, but a dead controller mustn't keep the gateway's radio busy. So every loop backs off. A miss is *overdue* if it's in the slot of the loop's deadline or later, or if the loop has never been measured. The link counts each loop's overdue misses since its last accepted measurement.
+
+| Miss | Its retry |
+|-|-|
+| One that isn't overdue, which isn't counted | The earliest open slot |
+| The first three that are | The earliest open slot |
+| The fourth, fifth, sixth and so on | Aims for 2, 4, 8 and so on slots after the miss, up to the lesser of `max_sleep` and `horizon` |
+
+A retry gets the latest open slot by the one it aims for, or the earliest open slot if there's none. So if the tank above is alone and never answers, its turns are slots 1, 2, 3, 4, 6, 10, 18, 34, 66, 130 and 258, and then every 200th. Its deadline doesn't move, and it's reported as at risk for a missed turn all the while. Any accepted measurement starts the count afresh, even one that's outside tolerance.
+
+**The price is that a controller which comes back isn't heard until its next retry.** That can be about as long again as it has been overdue, and it gets no new command meanwhile. Lower its `max_sleep` if that's too long.
 
 ## Loads and limits
 A loop has two optional settings, which work alone or together.
@@ -112,7 +125,7 @@ Without limits, and under a steady 0.012 a slot with random pushes of up to 0.00
 - **With limits,** it's the limited feedback that has to be able to stop it. Sitting at a limit is no reason to wake, and nor is a drift that the actuator could never hold. An unstable loop wakes sooner, while it would be short of its point of no return even with twice the disturbance.
 - **Maximums** are always kept. If any is less than the number of loops, some slots are kept free for that, and so aren't open to other loops. Otherwise every unbooked slot is open. `Link` accepts loops if every `max_sleep` is at least their number, or if the sum of `1 / max_sleep` is at most a half. It accepts many other sets too, and refuses the rest as `too_crowded`.
 
-A call's work grows with the slots that it predicts, so the lesser of `max_sleep` and `horizon` is also its limit. A silence doesn't add to that, since each miss does its own share. With four states, [bench/main.stet](bench/main.stet) measures about 40 µs an update for 20 loops that sleep for 100 slots, 1 ms for 1,000 loops, and 2 s for a sleep of a million slots. Learning adds about a third to that. Limits cost more, since the feedback has to be simulated from many states: about 0.1 ms an update for one or two states, 1 ms for four, 30 ms for ten and seconds for twenty with twenty commands. Feedback that keeps going on and off its limits can take 30 times as long. Setting up 1,000 loops takes up to a second, and that grows with the cube of their number. Finding an open slot takes a step for each closed one, which only matters if maximums such as 2, 4, 8 and so on into the millions leave almost none open.
+A call's work grows with the slots that it predicts, so the lesser of `max_sleep` and `horizon` is also its limit. A silence doesn't add to that, since each miss does its own share, which is the sleep or the wait before it. With four states, [bench/main.stet](bench/main.stet) measures about 40 µs an update for 20 loops that sleep for 100 slots, 1 ms for 1,000 loops, and 2 s for a sleep of a million slots. Learning adds about a third to that. Limits cost more, since the feedback has to be simulated from many states: about 0.1 ms an update for one or two states, 1 ms for four, 30 ms for ten and seconds for twenty with twenty commands. Feedback that keeps going on and off its limits can take 30 times as long. Setting up 1,000 loops takes up to a second, and that grows with the cube of their number. Finding an open slot takes a step for each closed one, which only matters if maximums such as 2, 4, 8 and so on into the millions leave almost none open.
 
 ## What's proved
 These hold for any loops and any order of calls. The claims are in [coast.stet](coast.stet), and the formulas that they name are in [formulas.stet](formulas.stet).
@@ -121,9 +134,15 @@ These hold for any loops and any order of calls. The claims are in [coast.stet](
 - No slot is booked for two loops. Turns come in order, and one loop's turn never changes another's booking, bound or load.
 - A loop's first turn, and each one after an update or a miss, is within its `max_sleep`. If every `max_sleep` is at least the number of loops, the first turns are slots 1, 2, 3 and so on.
 - A booking is marked on time exactly if it's by its deadline. `at_risk()` lists just those that aren't, in order of id.
-- An update marks a loop as at risk only if no slot by its deadline was open, and it then gets the earliest one. So does a retry after a miss, whose deadline doesn't move.
+- An update marks a loop as at risk only if no slot by its deadline was open, and it then gets the earliest one.
 - Every unbooked slot is open if every `max_sleep` is at least the number of loops.
 - A loop is marked `out_of_tolerance` by an update exactly if its measurement is outside its tolerance.
+
+**Missed turns**
+- A miss never moves the loop's deadline, or changes its bound or load.
+- A loop's count starts at zero, goes up by one at each overdue miss, and goes back to zero at an accepted measurement. Nothing else changes it.
+- A retry gets the earliest open slot if the miss wasn't overdue, or the count is three or less. Otherwise it gets the latest open slot within the wait in the table above, or failing that the earliest.
+- From its first overdue miss until its next accepted measurement, a loop is marked `missed` and is listed by `at_risk()`.
 
 **Commands, deadlines, bounds and loads**
 - An update's command is always finite and within its loop's limits.
@@ -142,11 +161,12 @@ These hold for any loops and any order of calls. The claims are in [coast.stet](
 
 ## Where the proofs stop
 - The formulas are worked out in floats, just as the code is. It's proved that the code follows them, and only tested that they describe a real system. They can be off by a rounding error, which an unstable model magnifies like any other disturbance, so don't let such a loop's bound fade to zero.
-- Three things are checked at run time, and panic: an id that's not in the link, given to `booking`, `disturbance_bound` or `load`; a state or limits of the wrong size, given straight to `Loop.command`; and a slot number past the largest Int.
+- Three things are checked at run time, and panic: an id that's not in the link, given to `booking`, `disturbance_bound` or `load`; a state or limits of the wrong size, given straight to `Loop.command`; and a slot number past the largest Int. A silent loop's waits reach that in 65 overdue misses if both its `max_sleep` and its `horizon` are the largest Int, though no real link would last until then.
 - Nothing is proved about time or memory. What's proved is that no deadline is past the `horizon`, and that no call has more than `max_sleep` slots of the past to predict.
 
 ## What's only tested
 - That the error stays within tolerance up to the deadline. The deadline is compared with a search of every extreme disturbance. Simulated systems on a crowded, lossy link are also pushed as hard as their bounds allow, including bounds that have risen or faded, around learned loads and with commands that are cut.
+- That a dead pendulum among ten takes 16 of 5,000 slots, while the others stay upright.
 - That the offset is the best one, in any units and with ties. That the load comes to match a real one, and that simulated tanks and pendulums are held under loads and limits.
 - That a free state which feeds into nothing doesn't hide another state's surprise, even if it overflows. Nor does it change a booking until it would overflow, and nor does a steady load that's zero.
 - How early a loop wants to wake so that it can stop in time, which is compared with simulated feedback. With limits it's judged from a sample of slots, states and times, so it can miss the top of a swing, or a runaway that takes very many swings to grow. It's proved that no open slot lies between its booking and that time.
