@@ -128,46 +128,48 @@ Without limits, and under a steady 0.012 a slot with random pushes of up to 0.00
 A call's work grows with the slots that it predicts, so the lesser of `max_sleep` and `horizon` is also its limit. A silence doesn't add to that, since each miss does its own share, which is the sleep or the wait before it. With four states, [bench/main.stet](bench/main.stet) measures about 40 µs an update for 20 loops that sleep for 100 slots, 1 ms for 1,000 loops, and 2 s for a sleep of a million slots. Learning adds about a third to that. Limits cost more, since the feedback has to be simulated from many states: about 0.1 ms an update for one or two states, 1 ms for four, 30 ms for ten and seconds for twenty with twenty commands. Feedback that keeps going on and off its limits can take 30 times as long. Setting up 1,000 loops takes up to a second, and that grows with the cube of their number. Finding an open slot takes a step for each closed one, which only matters if maximums such as 2, 4, 8 and so on into the millions leave almost none open.
 
 ## What's proved
-These hold for any loops and any order of calls. The claims are in [coast.stet](coast.stet), and the formulas that they name are in [formulas.stet](formulas.stet).
+These hold for any loops and any order of calls. They say that the link follows its rules. That the rules keep a real system within tolerance, or save any battery, is [only tested](#whats-only-tested). The main claims are in [coast.stet](coast.stet), and the formulas that they name are in [formulas.stet](formulas.stet).
 
 **Bookings**
 - No slot is booked for two loops. Turns come in order, and one loop's turn never changes another's booking, bound or load.
 - A loop's first turn, and each one after an update or a miss, is within its `max_sleep`. If every `max_sleep` is at least the number of loops, the first turns are slots 1, 2, 3 and so on.
 - A booking is marked on time exactly if it's by its deadline. `at_risk()` lists just those that aren't, in order of id.
-- An update marks a loop as at risk only if no slot by its deadline was open, and it then gets the earliest one.
-- Every unbooked slot is open if every `max_sleep` is at least the number of loops.
+- An update marks a loop as at risk only if no slot by its deadline was open. The loop then gets the earliest open slot.
+- A slot is *open* unless it's booked, or kept free for another loop's maximum. None is kept free if every `max_sleep` is at least the number of loops.
 - A loop is marked `out_of_tolerance` by an update exactly if its measurement is outside its tolerance.
 
 **Missed turns**
 - A miss never moves the loop's deadline, or changes its bound or load.
-- A loop's count starts at zero, goes up by one at each overdue miss, and goes back to zero at an accepted measurement. Nothing else changes it.
-- A retry gets the earliest open slot if the miss wasn't overdue, or the count is three or less. Otherwise it gets the latest open slot within the wait in the table above, or failing that the earliest.
+- A loop's count of [overdue misses](#when-a-loop-stops-answering) starts at zero, goes up by one at each, and goes back to zero at an accepted measurement. Nothing else changes it.
+- A retry gets the earliest open slot until the fourth overdue miss. From then on it gets the latest open slot within its wait, or the earliest if there's none. The wait starts at 2 slots and doubles, up to the lesser of `max_sleep` and `horizon`.
 - From its first overdue miss until its next accepted measurement, a loop is marked `missed` and is listed by `at_risk()`.
 
 **Commands, deadlines, bounds and loads**
 - An update's command is always finite and within its loop's limits.
-- It's minus the gain times the measurement, cut to the limits, and `is_cut` is true exactly if that changed it. If the loop learns, a fixed matrix times the new load is added before the cut. That this is the best offset is only tested.
+- The command is minus the gain times the measurement, plus an offset if the loop learns a load, and is then cut to the limits. `is_cut` is true exactly if the cut changed it.
+- The offset is a fixed matrix times the newest load. That it cancels the load is only tested.
 - The deadline is the last slot, up to `max_sleep` and `horizon`, until which the formula for the worst disturbance stays finite and within tolerance. It uses the command as it was sent, and the bound and the load as they are after this measurement.
 - Every measurement but a loop's first has a surprise for each state whose own forecast hasn't overflowed. Up to the deadline, that's every state.
 - A state's surprise is its distance from the forecast, divided by how far a disturbance of 1 on that state could have moved it. The forecast starts from the loop's last update, however many turns were missed, with the command that was sent and the load that was known then.
-- Each state's new bound is the largest of its surprise times `headroom`, its old bound times `memory` and its `least_disturbance`. So it covers any surprise that was larger than the old bound. It stops at the largest float, and nothing but that state's surprise changes it. That holds whether or not the loop learns a load.
-- Each load starts at zero, and stays there without a T. With one, it moves toward the measurement by its surprise times k / (k + T). A first measurement or a missed turn leaves it alone, and so does a surprise that's unknown or would make it overflow.
+- A surprise that's larger than its state's bound raises that bound at once, even if the loop learns a load. The new bound is the largest of the surprise times `headroom`, the old bound times `memory` and the `least_disturbance`, up to the largest float. A state with no surprise keeps its bound.
+- Each load starts at zero, and stays there without a `learning_time`. With a `learning_time` of T, a measurement k slots after the last moves it toward that measurement by the surprise times k / (k + T). It stays as it was if there's no surprise, or if it would overflow. That these steps lead to the real load isn't proved, and for some loops they don't.
 
 **Refusals and panics**
 - `update` accepts a measurement exactly if it's that loop's turn and slot, and the measurement has a finite number for each state and a command that's finite before it's cut. `miss` accepts exactly the next turn.
-- `Link` refuses loops if a field of one is wrong, and a field that it names really is. It accepts loops whose fields are right, if there's at least one and every `max_sleep` is at least their number. Judging whether feedback settles, as a T needs, is only tested.
+- `Link` refuses a loop with a wrong field, and never names a field that's right. It accepts one or more loops whose fields are right, if every `max_sleep` is at least their number. Judging whether feedback settles, as a `learning_time` needs, is only tested.
 - A call that's refused changes nothing, the load included. `OutOfTurn` holds the turn that really is next, and a bad measurement's reason is true of it.
 - Every call ends, and none panics, with the exceptions below.
 
 ## Where the proofs stop
-- The formulas are worked out in floats, just as the code is. It's proved that the code follows them, and only tested that they describe a real system. They can be off by a rounding error, which an unstable model magnifies like any other disturbance, so don't let such a loop's bound fade to zero.
+- The formulas are worked out in floats, just as the code is. It's proved that the code follows them, and only tested that they describe a real system. They can be off by a rounding error, which an unstable model magnifies like any other disturbance, so give such a loop a `least_disturbance` to keep its bound from fading to zero.
 - Three things are checked at run time, and panic: an id that's not in the link, given to `booking`, `disturbance_bound` or `load`; a state or limits of the wrong size, given straight to `Loop.command`; and a slot number past the largest Int. A silent loop's waits reach that in 65 overdue misses if both its `max_sleep` and its `horizon` are the largest Int, though no real link would last until then.
 - Nothing is proved about time or memory. What's proved is that no deadline is past the `horizon`, and that no call has more than `max_sleep` slots of the past to predict.
 
 ## What's only tested
 - That the error stays within tolerance up to the deadline. The deadline is compared with a search of every extreme disturbance. Simulated systems on a crowded, lossy link are also pushed as hard as their bounds allow, including bounds that have risen or faded, around learned loads and with commands that are cut.
 - That a dead pendulum among ten takes 16 of 5,000 slots, while the others stay upright.
-- That the offset is the best one, in any units and with ties. That the load comes to match a real one, and that simulated tanks and pendulums are held under loads and limits.
+- That the offset is the best one, in any units and with ties, and that simulated tanks and pendulums are held under loads and limits.
+- That the learned load comes to match a real one. It can swing without end if many states are closely coupled, or if a spring sleeps for nearly half its period. A larger `learning_time` cured the cases in [REVIEWS.md](REVIEWS.md).
 - That a free state which feeds into nothing doesn't hide another state's surprise, even if it overflows. Nor does it change a booking until it would overflow, and nor does a steady load that's zero.
-- How early a loop wants to wake so that it can stop in time, which is compared with simulated feedback. With limits it's judged from a sample of slots, states and times, so it can miss the top of a swing, or a runaway that takes very many swings to grow. It's proved that no open slot lies between its booking and that time.
+- How long before its deadline a loop wakes so that it can stop in time, which is compared with simulated feedback. It's proved only that the loop gets the latest open slot by the one it chose, or the earliest if there's none. The choice goes by a sample of times, so it can miss the top of a swing. With limits it samples slots and states too, and can miss a runaway that takes very many swings to grow. [REVIEWS.md](REVIEWS.md) has a loop that wakes too late to stop, and one that needlessly wakes in every slot.
 - That loops which need up to half the slots are accepted, and which slots are kept free and which go to first turns when some `max_sleep` is less than the number of loops.
