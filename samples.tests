@@ -45,6 +45,18 @@ pub fn slow_tank() -> Loop {
   }
 }
 
+// The demo's cart.
+pub fn slow_cart() -> Loop {
+  Loop {
+    a: [[1.0, 0.01], [0.0, 1.0]],
+    b: [[0.00005], [0.01]],
+    gain: [[2.0, 2.5]],
+    tolerance: [0.2, F64.infinity()],
+    disturbance: [0.0, 0.002],
+    max_sleep: 300,
+  }
+}
+
 // An angle, and its speed, which is free.
 pub fn pendulum() -> Loop {
   Loop {

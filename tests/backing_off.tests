@@ -1,7 +1,7 @@
 // Loops that have stopped answering.
 
 import coast { BadMeasurement, Booking, Link, Loop, OutOfTurn }
-import ../samples { expect_close, learning, slow_tank }
+import ../samples { expect_close, learning, slow_cart, slow_tank }
 
 // Misses the link's next few turns, and returns them.
 fn miss_turns(edit link: Link, count: Int) -> List<Booking> {
@@ -45,24 +45,53 @@ test "a loop that comes back is learned from as usual, and its next miss is retr
   expect link.miss(0, 383).slot == 384
 }
 
-test "the waits count toward the time that a load is learned over" {
+test "no load is learned from the measurement that ends the waits" {
   var link = gone_quiet(learning(slow_tank()))
   _ = link.update(0, 210, [0.418])
-  expect_close(link.load(0), [0.002 * 209.0 / 409.0])
+  expect link.load(0) == [0.0]
+}
+
+test "a cart that comes back at rest from a long silence is left at rest" {
+  var link = Link([learning(slow_cart())])
+  _ = link.update(0, 1, [0.05, 0.0])
+  while link.next_turn().slot < 6043 { _ = link.miss(0, link.next_turn().slot) }
+  reply = link.update(0, 6043, [0.0, 0.0])
+  expect link.load(0) == [0.0, 0.0] and reply.command == [0.0]
+  for i, wanted in [0.0302, 0.001] {
+    expect reply.surprise is some(sizes) and sizes[i].is_near(wanted, 0.00005)
+    expect link.disturbance_bound(0)[i].is_near(2.0 * wanted, 0.0001)
+  }
+}
+
+test "a load is still learned after three overdue misses" {
+  var link = Link([learning(slow_tank())])
+  _ = link.update(0, 1, [0.0])
+  expect slots_of(0, miss_turns(edit link, 3)) == [201, 202, 203]
+  _ = link.update(0, 204, [0.406])
+  expect_close(link.load(0), [0.002 * 203.0 / 403.0])
+}
+
+test "after four it stays as it was, and the next measurement learns as usual" {
+  var link = Link([learning(slow_tank())])
+  _ = link.update(0, 1, [0.0])
+  _ = miss_turns(edit link, 4)
+  reply = link.update(0, 206, [0.41])
+  expect link.load(0) == [0.0]
+  expect_close((reply.surprise else []) + link.disturbance_bound(0), [0.002, 0.004])
+  expect_close(reply.command, [-0.41])
+  expect reply.next.slot == 380 and reply.next.status == :on_time
+
+  load = 0.002 * 174.0 / 374.0
+  _ = link.update(0, 380, [0.0446])
+  expect_close(link.load(0), [load])
+
+  _ = miss_turns(edit link, 4)
+  expect_close(link.update(0, link.next_turn().slot, [0.5]).command, [-0.5 - load / 0.01])
+  expect_close(link.load(0), [load])
 }
 
 test "misses before the deadline aren't counted" {
-  var link = Link([
-    Loop {
-      a: [[1.0, 0.01], [0.0, 1.0]],
-      b: [[0.00005], [0.01]],
-      gain: [[2.0, 2.5]],
-      tolerance: [0.2, F64.infinity()],
-      disturbance: [0.0, 0.002],
-      max_sleep: 300,
-    },
-  ])
-
+  var link = Link([slow_cart()])
   _ = link.update(0, 1, [0.0, 0.0])
   turns = miss_turns(edit link, 21)
   expect slots_of(0, turns) == List.filled_by(19, k => 127 + k) + [147, 151]
