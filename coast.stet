@@ -293,6 +293,11 @@ pub fn Link.update(edit self, id: Int, slot: Int, state: [F64]) -> Reply
       and @controllers[id].is_holding(slot, state, result.command)
   }
 
+  // Nobody knows what a machine did in a long silence, so no load is learned from one.
+  claim if succeeds and (old self).overdue_misses(id) >= 4 {
+    identical(@load(id), (old self).load(id))
+  }
+
   // A measurement that's made by its deadline is always learned from, for every state.
   claim if succeeds and slot <= (old self).booking(id).deadline {
     result.surprise is some(sizes) and formulas.are_sizes(sizes)

@@ -42,7 +42,7 @@ fn Plain.measure(edit self, slot: Int, state: [F64]) -> List<F64>? {
     for i, size in sizes {
       @bound[i] = max(@model.headroom * size, @model.memory * @bound[i])
       if @model.least_disturbance is some(floors) { @bound[i] = max(@bound[i], floors[i]) }
-      if @model.learning_time is some(time) {
+      if @overdue_misses < 4 and @model.learning_time is some(time) {
         @load[i] += (state[i] - expected[i]).sign() * size * F64(slept) / F64(slept + time)
       }
     }
