@@ -1,7 +1,7 @@
 # Notes
 
 ## Open questions
-- **Should a silent loop's wait stop doubling at its `horizon`?** The ticket gives the waits no end. They have to stop at `max_sleep`, by rule 3. We stop them at the `horizon` too, since a loop has always been woken by then, and that's what limits a call's work when `max_sleep` is huge. The price is that a dead loop with a short horizon is retried that often. The alternative is to stop only at `max_sleep`.
+None.
 
 ## Rules that must always hold
 1. No slot is booked for two loops.
@@ -14,12 +14,13 @@
 8. A loop that's backing off is always reported as at risk, for a missed turn.
 9. Backing off never changes another loop's booking, or the silent loop's bound or load.
 10. No loop backs off before its fourth overdue miss in a row. Until then, a retry gets the earliest open slot.
+11. A measurement that comes after four or more overdue misses never changes the load. Its surprise still raises a smaller bound at once.
 
 ## Other rules
 - Loops whose maximum sleeps can't all be kept are refused when the link is made, and the set is fixed from then on. So are some sets that need over half the slots, even where a fixed rota could keep them, such as maximums of 3, 5, 5 and 1,000.
 - A booking is never moved to make room for a more urgent loop, since a sleeping controller can't hear of the change. The urgent loop is reported as at risk, and gets the earliest open slot.
 - The error is the state's distance from its set point, with a tolerance for each state, and not the drift since the last measurement.
-- A loop is woken by its `horizon`, even if it could sleep for longer. A large `max_sleep` isn't refused.
+- A loop is woken by its `horizon`, even if it could sleep for longer, and a silent loop's wait stops there too. A large `max_sleep` isn't refused.
 - The link takes every command to be applied in its slot. If a reply is lost, the caller has to send it again, and no call reports the loss.
 - A bound has no floor unless `least_disturbance` gives it one. With a bound of zero, rounding alone can break rule 5 for an unstable loop.
 - A link is meant for about a thousand loops at most. More aren't refused.

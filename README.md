@@ -113,6 +113,8 @@ Without limits, and under a steady 0.012 a slot with random pushes of up to 0.00
 **What they can't do**
 - **Some loops can't learn.** The feedback has to settle every state at zero when there's no load, and free states count. So `Link` refuses a T for a tank with no gain, for a cart whose feedback only slows it, and for a model with a wheel that spins on or a load of its own as a state.
 - **A load that stops suddenly is a surprise like any other.** The loop sleeps on, holding a command that cancels a load that's gone, and may leave its tolerance before anyone sees it. So may one whose load starts suddenly. Set `least_disturbance` to the size of such a change if you have to ride it out.
+- **Nothing is learned about the load from a long silence.** The link can't know what a silent machine did. So a measurement that comes after four or more overdue misses leaves the load as it was, and its command and deadline use that load. Its surprise and bound are as usual, and the next measurement learns again. A load that really changed meanwhile is learned a turn later.
+- **One wild reading is learned as a load,** since a glitch can't be told from a true push. If this tank has no limits, is at rest and misreads 50, it's then driven to 6.1. So when a reading isn't believable, end the turn with `miss`.
 - **A loop that sleeps through over half of its own swing learns poorly.** A spring that's pushed one way is on its way back by then, so the measurement says little about the load, and can point the wrong way. Keep `max_sleep` under half of the period.
 - **Not every load can be cancelled.** The offset is the one with which unlimited feedback in every slot would rest nearest the set point, by the sum of squares of each state's error over its tolerance. Free states don't count, and a tie goes to the offset with the least sum of squares. It takes no account of the limits, so one pump doesn't get a larger offset because another is cut.
 - **A load that's too great for the actuator** takes the loop out of tolerance, and that's reported. It's still learned at its true size, and nothing else builds up meanwhile.
@@ -152,7 +154,7 @@ These hold for any loops and any order of calls. They say that the link follows 
 - Every measurement but a loop's first has a surprise for each state whose own forecast hasn't overflowed. Up to the deadline, that's every state.
 - A state's surprise is its distance from the forecast, divided by how far a disturbance of 1 on that state could have moved it. The forecast starts from the loop's last update, however many turns were missed, with the command that was sent and the load that was known then.
 - A surprise that's larger than its state's bound raises that bound at once, even if the loop learns a load. The new bound is the largest of the surprise times `headroom`, the old bound times `memory` and the `least_disturbance`, up to the largest float. A state with no surprise keeps its bound.
-- Each load starts at zero, and stays there without a `learning_time`. With a `learning_time` of T, a measurement k slots after the last moves it toward that measurement by the surprise times k / (k + T). It stays as it was if there's no surprise, or if it would overflow. That these steps lead to the real load isn't proved, and for some loops they don't.
+- Each load starts at zero, and stays there without a `learning_time`. With a `learning_time` of T, a measurement k slots after the last moves it toward that measurement by the surprise times k / (k + T). It stays as it was after four or more overdue misses, if there's no surprise, or if it would overflow. That these steps lead to the real load isn't proved, and for some loops they don't.
 
 **Refusals and panics**
 - `update` accepts a measurement exactly if it's that loop's turn and slot, and the measurement has a finite number for each state and a command that's finite before it's cut. `miss` accepts exactly the next turn.

@@ -211,13 +211,20 @@ pub fn Link.load(self, id: Size) -> [F64] {
 }
 
 // Takes the measurement that a loop made in its turn, and returns its command and its next turn.
+// One that comes after four or more overdue misses leaves the load as it was.
 pub fn Link.update(edit self, id: Int, slot: Int, state: [F64]) -> Reply
     fails OutOfTurn | BadMeasurement {
+  spec was_silent = (old self).overdue_misses(id) >= 4
+
   claim never panics except [slot_after]
   claim (fails OutOfTurn) == not (old self).is_next(id, slot)
   claim if fails OutOfTurn(next) { @is_next(next.id, next.slot) }
-  claim if fails BadMeasurement(why) { @controllers[id].is_first_fault(why, slot, state) }
-  claim succeeds == ((old self).is_next(id, slot) and (old @controllers)[id].can_use(slot, state))
+  claim if fails BadMeasurement(why) {
+    @controllers[id].is_first_fault(why, slot, state, was_silent)
+  }
+
+  claim succeeds
+    == ((old self).is_next(id, slot) and (old @controllers)[id].can_use(slot, state, was_silent))
   claim if fails { identical(self, old self) }
   claim if succeeds {
     took_turn(old self, self, id, slot) and result.next == @booking(id)
@@ -289,14 +296,18 @@ pub fn Link.update(edit self, id: Int, slot: Int, state: [F64]) -> Reply
 
   // The surprise is measured from the loop's last update, and the next one will be from this one.
   claim if succeeds {
-    controller.learned((old @controllers)[id], @controllers[id], slot, state, result.surprise)
-      and @controllers[id].is_holding(slot, state, result.command)
+    controller.learned(
+      (old @controllers)[id],
+      @controllers[id],
+      slot,
+      state,
+      was_silent,
+      result.surprise,
+    ) and @controllers[id].is_holding(slot, state, result.command)
   }
 
   // Nobody knows what a machine did in a long silence, so no load is learned from one.
-  claim if succeeds and (old self).overdue_misses(id) >= 4 {
-    identical(@load(id), (old self).load(id))
-  }
+  claim if succeeds and was_silent { identical(@load(id), (old self).load(id)) }
 
   // A measurement that's made by its deadline is always learned from, for every state.
   claim if succeeds and slot <= (old self).booking(id).deadline {
@@ -312,7 +323,8 @@ pub fn Link.update(edit self, id: Int, slot: Int, state: [F64]) -> Reply
   }
 
   due = @check_turn(id, slot)
-  plan = @controllers[due].measure(slot, state)
+  keeps_load = retry.is_backing_off(@outlooks[due].overdue_misses)
+  plan = @controllers[due].measure(slot, state, keeps_load)
   outlook = match plan.coast {
     none => Outlook { deadline: slot, blame: :out_of_tolerance }
     some(0) => Outlook { deadline: slot, blame: :cannot_coast }

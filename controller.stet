@@ -70,12 +70,14 @@ pub fn Controller.new(take model: Loop) -> Controller {
   }
 }
 
-pub fn Controller.measure(edit self, slot: Int, state: [F64]) -> Plan fails BadMeasurement {
+// With `keeps_load`, the bound learns from the measurement but the load doesn't.
+pub fn Controller.measure(edit self, slot: Int, state: [F64], keeps_load: Bool = false) -> Plan
+    fails BadMeasurement {
   require slot >= 0
   require if @held is some(held) { held.last_turn < slot }
   proved require @is_near(slot)
-  claim succeeds == (old self).can_use(slot, state)
-  claim if fails BadMeasurement(why) { @is_first_fault(why, slot, state) }
+  claim succeeds == (old self).can_use(slot, state, keeps_load)
+  claim if fails BadMeasurement(why) { @is_first_fault(why, slot, state, keeps_load) }
   claim if succeeds {
     wanted = @uncut_command(@load, state)
     identical(result.command, formulas.cut(@model, wanted))
@@ -90,7 +92,10 @@ pub fn Controller.measure(edit self, slot: Int, state: [F64]) -> Plan fails BadM
   claim identical(@model, old @model) and identical(@balance, old @balance)
   claim if succeeds and result.surprise is some(surprise) { answers(old @bound, surprise, @bound) }
 
-  claim if succeeds { learned(old self, self, slot, state, result.surprise) }
+  claim if succeeds {
+    learned(old self, self, slot, state, keeps_load, result.surprise)
+  }
+
   claim if succeeds { @is_holding(slot, state, result.command) }
   claim if succeeds and (old self).can_compare_in(slot) {
     result.surprise is some(sizes) and formulas.are_sizes(sizes)
@@ -115,7 +120,7 @@ pub fn Controller.measure(edit self, slot: Int, state: [F64]) -> Plan fails BadM
 
   if state.size != @bound.size { fail :wrong_size }
   if not state.all(x => x.is_finite()) { fail :not_finite }
-  load = @load_after(slot, state)
+  load = @load_after(slot, state, keeps_load)
   var command = feedback(@model, state)
   if @balance is some(known) { matrix.add(edit command, known.offset(load)) }
   if not command.all(u => u.is_finite()) { fail :too_large }
@@ -201,12 +206,13 @@ fn Controller.surprise(self, slot: Int, state: [F64]) -> List<F64>? {
 
 // The load that a measurement would leave. This works on a copy of the forecast, since the command
 // that follows from the load may still overflow and be refused.
-fn Controller.load_after(self, slot: Int, state: [F64]) -> List<F64> {
+fn Controller.load_after(self, slot: Int, state: [F64], keeps_load: Bool) -> List<F64> {
   proved require if @held is some(held) { held.last_turn < slot }
   proved require state.size == @model.a.size
-  claim identical(result, @next_load(slot, state))
+  claim identical(result, @next_load(slot, state, keeps_load))
   claim result.size == state.size and formulas.are_finite(result)
 
+  if keeps_load { return @load }
   time = @model.learning_time else return @load
   held = @held else return @load
   var ahead = copy held.forecast
@@ -254,12 +260,18 @@ fn next_bound(faded: F64, least: F64, surprise: F64, headroom: F64) -> F64 {
 }
 
 // Whether this is the first thing that's wrong with a measurement.
-pub spec fn Controller.is_first_fault(self, why: BadMeasurement, slot: Int, state: [F64]) -> Bool {
+pub spec fn Controller.is_first_fault(
+  self,
+  why: BadMeasurement,
+  slot: Int,
+  state: [F64],
+  keeps_load: Bool,
+) -> Bool {
   has_size = state.size == @model.a.size
   match why {
     :wrong_size => not has_size
     :not_finite => has_size and not formulas.are_finite(state)
-    :too_large => has_size and formulas.are_finite(state) and not @can_use(slot, state)
+    :too_large => has_size and formulas.are_finite(state) and not @can_use(slot, state, keeps_load)
   }
 }
 
@@ -269,10 +281,10 @@ pub spec fn Controller.uncut_command(self, load: [F64], state: [F64]) -> [F64] {
 }
 
 // A finite number for each state, whose command doesn't overflow before it's cut.
-pub spec fn Controller.can_use(self, slot: Int, state: [F64]) -> Bool {
+pub spec fn Controller.can_use(self, slot: Int, state: [F64], keeps_load: Bool) -> Bool {
   state.size == @model.a.size
     and formulas.are_finite(state)
-    and formulas.are_finite(@uncut_command(@next_load(slot, state), state))
+    and formulas.are_finite(@uncut_command(@next_load(slot, state, keeps_load), state))
 }
 
 // Wherever the surprise was larger than the bound, the new bound covers it, as far as a float can.
@@ -331,7 +343,8 @@ pub spec fn Controller.is_surprise(self, slot: Int, state: [F64], surprise: List
 }
 
 // A first measurement leaves the load alone.
-pub spec fn Controller.next_load(self, slot: Int, state: [F64]) -> [F64] {
+pub spec fn Controller.next_load(self, slot: Int, state: [F64], keeps_load: Bool) -> [F64] {
+  if keeps_load { return @load }
   held = @held else return @load
   held.hold(@model, @load).next_load(slot - held.slot, state)
 }
@@ -342,10 +355,11 @@ pub spec fn learned(
   after: Controller,
   slot: Int,
   state: [F64],
+  keeps_load: Bool,
   surprise: List<F64>?,
 ) -> Bool {
   before.is_surprise(slot, state, surprise)
-    and identical(after.load, before.next_load(slot, state))
+    and identical(after.load, before.next_load(slot, state, keeps_load))
     and if surprise is some(sizes) {
       formulas.is_learned(before.model, before.bound, sizes, after.bound)
     } else {

@@ -83,9 +83,9 @@ test "a load that would overflow stays as it was" {
 
 test "a state whose surprise is unknown keeps its load, while the others learn" {
   model = Loop {
-    a: [[1.0, 0.0], [0.0, 2.0]],
+    a: [[1.0, 0.0], [0.0, 1e200]],
     b: [[1.0, 0.0], [0.0, 1.0]],
-    gain: [[0.125, 0.0], [0.0, 1.5]],
+    gain: [[0.125, 0.0], [0.0, 1e200]],
     tolerance: [8.0, 8.0],
     disturbance: [0.5, 0.5],
     max_sleep: 1,
@@ -96,9 +96,9 @@ test "a state whose surprise is unknown keeps its load, while the others learn" 
   _ = link.update(0, 1, [0.0, 0.0])
   _ = link.update(0, 2, [0.0, 1.0])
   expect link.load(0) == [0.0, 0.5]
-  for slot in 3..2049 { _ = link.miss(0, slot) }
-  expect link.update(0, 2049, [2047.0, 0.0]).surprise is some(sizes) and sizes[1].is_nan()
-  expect link.load(0) == [2047.0 / 2048.0, 0.5]
+  for slot in 3..5 { _ = link.miss(0, slot) }
+  expect link.update(0, 5, [3.0, 0.0]).surprise is some(sizes) and sizes[1].is_nan()
+  expect link.load(0) == [3.0 / 4.0, 0.5]
 }
 
 test "a loaded tank is held at its set point on few turns" {
