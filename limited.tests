@@ -1,13 +1,8 @@
 // These judge a loop's first booking by a simulation of every slot, from every corner.
 
 import random
-import ./coast { Booking, Link }
-import ./samples { cart, learning, limited, slow_tank, tank }
-
-fn first_booking(model: Loop, state: [F64]) -> Booking {
-  var link = Link([model])
-  link.update(0, 1, state).next
-}
+import ./coast { Link }
+import ./samples { cart, first_booking, learning, limited, slow_tank, tank }
 
 // The largest error that limited feedback allows after a sleep, as a share of its tolerance.
 fn worst_error(model: Loop, start: [F64], sleep: Int) -> F64 {

@@ -2,6 +2,7 @@
 // cart and mixer are exact in binary, so answers can be worked out by hand.
 
 import random { Rng }
+import ./coast { Booking, Link }
 import ./model { Limit, Loop }
 
 // A level that moves by the command in each slot.
@@ -72,6 +73,12 @@ pub fn pendulum() -> Loop {
 // Gives each of a loop's commands the same limits.
 pub fn limited(model: Loop, least: F64, greatest: F64) -> Loop {
   Loop { ..model, limits: model.gain.map(_ => Limit { least, greatest }) }
+}
+
+// The booking that a lone loop gets for a measurement in slot 1.
+pub fn first_booking(model: Loop, state: [F64]) -> Booking {
+  var link = Link([model])
+  link.update(0, 1, state).next
 }
 
 // The real system that a Loop describes, moved on by one slot. It shares no code with the package.

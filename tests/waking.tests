@@ -1,8 +1,9 @@
 // Loops that have to wake before their deadlines, or mustn't, judged by what happens to them.
 
-import coast { Link, Loop }
+import coast { Loop }
+import random { Rng }
 import ./machine { Machine }
-import ../samples { limited }
+import ../samples { first_booking, grid, limited }
 
 const infinity = F64.infinity()
 
@@ -28,4 +29,63 @@ test "two carts whose feedback brings them together are woken in time to stop" {
   pushed = machine.run_until(141, push, [])
   calm = machine.run_until(3000, [0.0; 4], [])
   expect pushed.outside + calm.outside == 0 and 1 + pushed.turns + calm.turns <= 100
+}
+
+// The largest error, as a share of its tolerance, if a loop sleeps under one steady push and then
+// has feedback in every slot under another.
+fn worst_error(model: Loop, start: [F64], sleep: Int, push: [F64], later_push: [F64]) -> F64 {
+  var state = copy start, worst = 0.0
+  for slot in 0..sleep + 1000 {
+    state = if slot < sleep {
+      samples.step(model, state, model.command(start), push)
+    } else {
+      samples.step(model, state, model.command(state), later_push)
+    }
+
+    for i, x in state { worst = max(worst, x.abs() / model.tolerance[i]) }
+  }
+
+  worst
+}
+
+// Two or three carts, each with its own motor and friction. Feedback stops them all in one place,
+// which depends on how they were pushed.
+fn convoy(edit rng: Rng) -> Loop {
+  count = 2 + rng.below(2)
+  motors = samples.numbers(edit rng, count, 0.007, 0.015)
+  frictions = samples.numbers(edit rng, count, 0.0, 0.005)
+  pulls = samples.numbers(edit rng, count, 0.5, 3.0)
+  brakes = samples.numbers(edit rng, count, 2.0, 4.0)
+  Loop {
+    a: grid(2 * count, 2 * count, (i, j) => {
+      if i % 2 == 1 {
+        return if j == i { 1.0 - frictions[i / 2] } else { 0.0 }
+      }
+
+      if j == i { 1.0 } else if j == i + 1 { 0.01 } else { 0.0 }
+    }),
+    b: grid(2 * count, count, (i, k) => if i == 2 * k + 1 { motors[k] } else { 0.0 }),
+    gain: grid(count, 2 * count, (k, j) => {
+      if j == 2 * ((k + 1) % count) { return -pulls[k] }
+      if j == 2 * k { pulls[k] } else if j == 2 * k + 1 { brakes[k] } else { 0.0 }
+    }),
+    tolerance: List.filled_by(2 * count, i => if i % 2 == 0 { 0.2 } else { infinity }),
+    disturbance: List.filled_by(2 * count, i => if i % 2 == 0 { 0.0 } else { 0.002 }),
+    max_sleep: 300,
+  }
+}
+
+test "any carts that come to rest together can still be stopped when they wake" (seed: u32) {
+  var rng = random.new(seed)
+  carts = convoy(edit rng)
+  model = each(carts, limited(carts, -0.5, 0.5))
+  zero = model.a.map(_ => 0.0)
+  sleep = first_booking(model, zero).slot - 1
+  expect sleep > 30
+  for _ in 0..4 {
+    push = model.disturbance.map(most => if rng.chance(0.5) { most } else { -most })
+
+    // The times that are sampled can miss the top of a swing.
+    expect worst_error(model, zero, sleep, push, zero) <= 1.02
+  }
 }
