@@ -42,3 +42,4 @@ None.
 - Offsets whose effects differ only by rounding are a tie, and an effect that's only rounding counts as none.
 - A loop that would rest outside its tolerance even with the best offset and no limits is woken as soon as it can be.
 - A loop isn't woken early for the side of a tolerance that its limited feedback can't hold at all, as under too great a load, since that would take every slot without saving it. Its deadline still applies.
+- A state counts as brought to rest, even away from zero, once a wait of a million slots or more changes it by under one part in 10,000.

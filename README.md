@@ -173,5 +173,5 @@ These hold for any loops and any order of calls. They say that the link follows 
 - That the offset is the best one, in any units and with ties, and that simulated tanks and pendulums are held under loads and limits.
 - That the learned load comes to match a real one. It can swing without end if many states are closely coupled, or if a spring sleeps for nearly half its period. A larger `learning_time` cured the cases in [REVIEWS.md](REVIEWS.md).
 - That a free state which feeds into nothing doesn't hide another state's surprise, even if it overflows. Nor does it change a booking until it would overflow, and nor does a steady load that's zero.
-- How long before its deadline a loop wakes so that it can stop in time, which is compared with simulated feedback. It's proved only that the loop gets the latest open slot by the one it chose, or the earliest if there's none. The choice goes by a sample of times, so it can miss the top of a swing. With limits it samples slots and states too, and can miss a runaway that takes very many swings to grow. [REVIEWS.md](REVIEWS.md) has a loop that wakes too late to stop, and one that needlessly wakes in every slot.
+- How long before its deadline a loop wakes so that it can stop in time, which is compared with simulated feedback. It's proved only that the loop gets the latest open slot by the one it chose, or the earliest if there's none. The choice goes by a sample of times, so it can miss the top of a swing. With limits it samples slots and states too, and can miss a runaway that takes very many swings to grow.
 - That loops which need up to half the slots are accepted, and which slots are kept free and which go to first turns when some `max_sleep` is less than the number of loops.

@@ -42,22 +42,15 @@ pub fn Watch.new(model: Loop) -> Watch? {
 
   limits = try model.limits
   size = model.a.size
-  var power = settling.closed_loop(model)
-  for _ in 0..max_doublings {
-    invariant matrix.is_shaped(power, size, size)
-
-    power = matrix.product(power, power)
-  }
-
-  at_rest = settling.are_at_rest(model, power)
+  ends = settling.ends(model)
   tolerance =
-    List.filled_by(size, i => if at_rest[i] { model.tolerance[i] } else { F64.infinity() })
+    List.filled_by(size, i => if ends[i] is none { F64.infinity() } else { model.tolerance[i] })
   if not tolerance.any(most => most.is_finite()) { return none }
   Watch {
     limits,
     corners: corners(model, tolerance),
     tolerance,
-    ends: List.filled_by(size, i => if at_rest[i] { power[i] } else { List.filled(size, 0.0) }),
+    ends: ends.map(end => end?.weights else List.filled(size, 0.0)),
   }
 }
 

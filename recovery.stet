@@ -7,7 +7,7 @@
 import ./forecast { Forecast }
 import ./matrix { Matrix }
 import ./model { Loop }
-import ./settling { closed_loop, max_doublings }
+import ./settling
 
 // Some time after feedback takes over at the state x, this state will be `weights` times x, plus
 // what a load has shifted it by.
@@ -19,14 +19,15 @@ pub fn swings(model: Loop) -> List<Swing> {
   proved require model.is_valid()
   claim fit(result, model)
 
-  var found = List<Swing>(), power = closed_loop(model)
-  for _ in 0..max_doublings {
+  lengths = settling.ends(model).map(end => end?.doublings else 0)
+  var found = List<Swing>(), power = settling.closed_loop(model)
+  for doublings in 0..(lengths.max() else never) {
     invariant matrix.is_shaped(power, model.a.size, model.a.size) and fit(found, model)
 
-    if settling.has_died_away(power) { return found }
     squared = matrix.product(power, power)
     for response in [power, matrix.product(squared, power)] {
       for i, weights in response {
+        if doublings >= lengths[i] { continue }
         swing = Swing { state: i, weights, tolerance: model.tolerance[i] }
 
         // A swing that can't cross its tolerance now may do so under a load.
@@ -37,8 +38,7 @@ pub fn swings(model: Loop) -> List<Swing> {
     power = squared
   }
 
-  at_rest = settling.are_at_rest(model, power)
-  found.filter(swing => at_rest[swing.state])
+  found
 }
 
 // The swings that matter under a load, which has them end at `rest` and not at zero.

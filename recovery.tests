@@ -1,3 +1,4 @@
+import math { tau }
 import random
 import ./balance { Balance }
 import ./samples { cart, tank }
@@ -19,6 +20,12 @@ test "a cart that can't stop any more wakes as soon as it can" {
 
 test "a loop whose feedback doesn't settle isn't woken early" {
   expect swings(Loop { ..cart(), gain: [each([0.0, 0.0], [-1.0, 0.0], [1e300, 1e300])] }).is_empty()
+}
+
+test "nor is one that goes round for ever, whatever its period" {
+  turn = tau / F64(each(2..=20))
+  a: Matrix = [[turn.cos(), turn.sin()], [-turn.sin(), turn.cos()]]
+  expect swings(Loop { ..cart(), a, gain: [[0.0, 0.0]] }).is_empty()
 }
 
 test "a cart that feedback only slows down wakes while it can still glide to a stop" {

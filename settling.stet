@@ -7,6 +7,14 @@ import ./model { Loop }
 pub const max_doublings = 40
 const settled = 1e-9
 
+// Rounding makes a state that rests away from zero seem to creep, and twice as far at each
+// doubling. So it's taken to be at rest as soon as a long wait moves it by only a small share.
+const min_doublings = 20
+const creep = 1e-4
+
+// After 2^doublings slots of feedback from the state x, a state is at rest at `weights` times x.
+pub data End { doublings: Int, weights: List<F64> }
+
 // What one slot does to the state if the command is fresh.
 pub fn closed_loop(model: Loop) -> Matrix {
   proved require model.has_dynamics()
@@ -22,17 +30,49 @@ pub fn closed_loop(model: Loop) -> Matrix {
 // Whether a power of the closed loop leaves nothing of any state.
 pub fn has_died_away(power: Matrix) -> Bool { power.all(row => row.all(x => x.abs() < settled)) }
 
-// Whether each state is at rest after the last of the closed loop's powers.
-pub fn are_at_rest(model: Loop, power: Matrix) -> List<Bool> {
-  proved require model.has_dynamics() and matrix.is_shaped(power, model.a.size, model.a.size)
+// Returns where each state ends up with no load, or none for one that never comes to rest. That
+// may be away from zero, as for carts that stop wherever they meet.
+pub fn ends(model: Loop) -> List<End?> {
+  proved require model.has_dynamics()
   claim result.size == model.a.size
+  claim every end in result {
+    if end is some(found) { found.weights.size == model.a.size }
+  }
 
-  // A steady load can leave a state at rest away from zero. Waiting as long again shows a state
-  // that drifts, and one slot more shows one that flips.
-  later = matrix.product(matrix.product(power, power), closed_loop(model))
-  List.filled_by(power.size, i => every j, weight in power[i] {
-    (later[i][j] - weight).abs() < settled
-  })
+  size = model.a.size
+  step = closed_loop(model)
+  var power = step, found: List<End?> = List.filled(size, none)
+  for doublings in 0..=max_doublings {
+    invariant matrix.is_shaped(power, size, size) and found.size == size
+    invariant every end in found {
+      if end is some(known) { known.weights.size == size }
+    }
+
+    if has_died_away(power) {
+      return List.filled(size, End { doublings, weights: List.filled(size, 0.0) })
+    }
+
+    // Waiting as long again shows a state that drifts, and one slot more shows one that flips.
+    squared = matrix.product(power, power)
+    if doublings >= min_doublings {
+      next = matrix.product(power, step)
+      for i, weights in power {
+        if found[i] is none and is_still(weights, squared[i]) and is_still(weights, next[i]) {
+          found[i] = End { doublings, weights }
+        }
+      }
+    }
+
+    power = squared
+  }
+
+  found
+}
+
+fn is_still(weights: [F64], later: [F64]) -> Bool {
+  proved require later.size == weights.size
+
+  every j, weight in weights { (later[j] - weight).abs() < settled + creep * weight.abs() }
 }
 
 // Item [i][j] is where state i comes to rest under a load of 1 on state j. That's the sum of the
