@@ -1,9 +1,9 @@
 // Loops that have to wake before their deadlines, or mustn't, judged by what happens to them.
 
-import coast { Loop }
+import coast { Link, Loop }
 import random { Rng }
 import ./machine { Machine }
-import ../samples { first_booking, grid, limited }
+import ../samples { first_booking, grid, limited, slow_cart }
 
 const infinity = F64.infinity()
 
@@ -88,4 +88,21 @@ test "any carts that come to rest together can still be stopped when they wake" 
     // The times that are sampled can miss the top of a swing.
     expect worst_error(model, zero, sleep, push, zero) <= 1.02
   }
+}
+
+// How many of 2,000 slots a loop takes if it's always measured in one state.
+fn turns_while_still(model: Loop, state: [F64]) -> Int {
+  var link = Link([model]), turns = 0
+  while link.next_turn().slot <= 2000 {
+    expect link.update(0, link.next_turn().slot, state).next.status == :on_time
+    turns += 1
+  }
+
+  turns
+}
+
+test "a cart that can only be pushed one way sleeps while it stands still" {
+  (least, greatest) = each((0.0, 1.0), (-1.0, 0.0), (1e-9, 1.0))
+  model = Loop { ..limited(slow_cart(), least, greatest), least_disturbance: [0.0, 0.002] }
+  expect turns_while_still(model, [0.0, 0.0]) <= 30
 }
