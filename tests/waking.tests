@@ -106,3 +106,23 @@ test "a cart that can only be pushed one way sleeps while it stands still" {
   model = Loop { ..limited(slow_cart(), least, greatest), least_disturbance: [0.0, 0.002] }
   expect turns_while_still(model, [0.0, 0.0]) <= 30
 }
+
+test "a limit of zero wakes a loop no sooner than one that's just past zero" (seed: u32) {
+  var rng = random.new(seed)
+  (topple, pull) = each((0.0, 0.0), (0.0, 2.0), (0.1, 20.0))
+  friction = if rng.chance(0.5) { 0.0 } else { 0.5.powi(9 + rng.below(10)) }
+  model = Loop {
+    ..slow_cart(),
+    a: [[1.0, 0.01], [topple, 1.0 - friction]],
+    gain: [[pull * (1.0 + rng.float()), 3.0 + 10.0 * rng.float()]],
+    disturbance: [0.0, 0.002 * 0.5.powi(rng.below(8))],
+  }
+
+  most = 1.0 + rng.float()
+  (zero, past) = each(
+    (limited(model, 0.0, most), limited(model, 1e-9, most)),
+    (limited(model, -most, 0.0), limited(model, -most, -1e-9)),
+  )
+
+  expect first_booking(zero, [0.0, 0.0]).slot >= first_booking(past, [0.0, 0.0]).slot - 1
+}
