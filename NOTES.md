@@ -41,5 +41,5 @@ None.
 - The surprise and the bound come from the old load. The command, the deadline and waking early use the new one.
 - Offsets whose effects differ only by rounding are a tie, and an effect that's only rounding counts as none.
 - A loop that would rest outside its tolerance even with the best offset and no limits is woken as soon as it can be.
-- A loop isn't woken early for the side of a tolerance that its limited feedback can't hold at all, as under too great a load, since that would take every slot without saving it. Its deadline still applies.
+- A loop isn't woken early for the side of a tolerance that its limited feedback can't hold at all, as under too great a load or with a limit of exactly zero, since that would take every slot without saving it. That's a side which the limits let it cross from rest, under a steady billionth of its disturbance or none. Its deadline still applies.
 - A state counts as brought to rest, even away from zero, once a wait of a million slots or more changes it by under one part in 10,000.

@@ -20,6 +20,9 @@ const corner_doublings = max_doublings - 10
 const margin = 2.0
 const runaway = 10.0
 
+// Feedback that can't hold this share of a disturbance can't hold any.
+const faint = 1e-9
+
 // What's worked out once for a loop.
 pub data Watch {
   limits: List<Limit>,
@@ -102,12 +105,13 @@ pub fn Watch.sleep(
   coast: Int,
   unlimited: Int,
 ) -> Int {
-  proved require coast >= 0 and model.has_dynamics() and @fits(model) and aim.fits(model)
+  proved require coast >= 0 and model.is_valid() and @fits(model) and aim.fits(model)
   proved require ahead.expected.size == bound.size == model.a.size
   claim 0 <= result <= coast
 
   var simulation = Simulation(model, @limits, aim.load, aim.offset)
-  ranges = @ranges(edit simulation, ahead.expected, aim.rest)
+  rest = List.filled_by(bound.size, i => aim.rest[i] + matrix.dot(@ends[i], ahead.expected))
+  ranges = @ranges(model, aim, rest, bound)
   far = ranges.map(range => Range { low: range.low * runaway, high: range.high * runaway })
 
   // The slots that are tried get further apart until one fails, and then close in on it.
@@ -133,21 +137,40 @@ pub fn Watch.sleep(
 
 // Each state's tolerance, but open on a side that the limits would carry it across even from rest,
 // as under too great a load. Waking for that would take every slot, and save nothing.
-fn Watch.ranges(self, edit simulation: Simulation, state: [F64], rest: [F64]) -> List<Range> {
-  proved require simulation.states() == state.size == rest.size == @tolerance.size
-  proved require matrix.is_shaped(@ends, state.size, state.size)
-  claim simulation.states() == result.size == state.size
+fn Watch.ranges(self, model: Loop, aim: Aim, rest: [F64], bound: [F64]) -> List<Range> {
+  proved require model.is_valid() and @fits(model) and aim.fits(model)
+  proved require rest.size == bound.size == model.a.size
+  claim result.size == rest.size
 
-  start = List.filled_by(state.size, i => rest[i] + matrix.dot(@ends[i], state))
-  spans = simulation.run(start, max_doublings).spans
-  List.filled_by(state.size, i => {
-    most = @tolerance[i]
-    starts_inside = start[i].abs() <= most
-    Range {
-      low: if starts_inside and spans[i].last < -most { -F64.infinity() } else { -most },
-      high: if starts_inside and spans[i].last > most { F64.infinity() } else { most },
+  // If a command rests right on its limit, it takes a faint push to show what can't be held.
+  var loads: Matrix = [aim.load]
+  for j, declared in model.disturbance {
+    push = faint * max(declared, bound[j])
+    for side in if push > 0.0 { [-1.0, 1.0] } else { [] } {
+      loads.push(
+        List.filled_by(rest.size, i => aim.load[i] + if i == j { side * push } else { 0.0 })
+      )
     }
-  })
+  }
+
+  var ranges = @tolerance.map(most => Range { low: -most, high: most })
+  for load in loads {
+    var simulation = Simulation(model, @limits, load, aim.offset)
+    spans = simulation.run(rest, max_doublings).spans
+    if every i, span in spans { span.last.abs() <= @tolerance[i] } { continue }
+
+    // A state that would drift about as far without limits, as a gliding cart does, isn't lost.
+    simulation = Simulation(model, @limits.map(_ => Limit {}), load, aim.offset)
+    for i, unlimited in simulation.run(rest, max_doublings).spans {
+      (end, most) = (spans[i].last, @tolerance[i])
+      is_lost = (end - rest[i]).abs() > runaway * (unlimited.last - rest[i]).abs()
+      if not (is_lost and rest[i].abs() <= most) { continue }
+      if end < -most { ranges[i].low = -F64.infinity() }
+      if end > most { ranges[i].high = F64.infinity() }
+    }
+  }
+
+  ranges
 }
 
 // Whether the loop would be held from each corner of a box. It's none if no command would be cut.

@@ -84,6 +84,19 @@ test "nor is a level woken for a load in its model that's too great for the pump
   expect booking.slot == booking.deadline > 100
 }
 
+test "a gliding cart with a one-way thruster at each end wakes as it would with one that's two-way" {
+  glider = Loop { ..cart(), gain: [[0.0, 0.25]], disturbance: [0.0, 0.125] }
+  thrusters = Loop { ..glider, b: [[0.5, -0.25], [1.0, -0.5]], gain: [[0.0, 0.25], [0.0, -0.5]] }
+  wanted = first_booking(glider, [0.0, 0.0])
+  expect wanted.slot < wanted.deadline
+  expect first_booking(limited(thrusters, 0.0, 10.0), [0.0, 0.0]) == wanted
+}
+
+test "a cart whose limits are both zero isn't woken for either side" {
+  booking = first_booking(limited(cart(), 0.0, 0.0), [0.0, 0.0])
+  expect booking.slot == booking.deadline
+}
+
 test "a level that's lost doesn't stop a cart in the same loop from waking early" {
   alone = limited(cart(), -0.25, 0.25)
   both = Loop {
