@@ -126,3 +126,22 @@ test "a limit of zero wakes a loop no sooner than one that's just past zero" (se
 
   expect first_booking(zero, [0.0, 0.0]).slot >= first_booking(past, [0.0, 0.0]).slot - 1
 }
+
+test "a model of past readings sleeps as long as it can" {
+  readings = Loop {
+    a: [[2.97, -2.9403, 0.970299], [1.0, 0.0, 0.0], [0.0, 1.0, 0.0]],
+    b: [[1e-6], [0.0], [0.0]],
+    gain: [[1.0, 0.0, 0.0]],
+    tolerance: [1.0, infinity, infinity],
+    disturbance: [1e-6, 0.0, 0.0],
+    max_sleep: 200,
+  }
+
+  model = each(readings, limited(readings, -0.4, 0.4))
+  booking = first_booking(model, [0.0; 3])
+  expect booking.slot == booking.deadline == 201
+
+  var machine = Machine(model, each(0..3))
+  tally = machine.run_until(20_000, [0.0; 3], model.disturbance)
+  expect tally.outside == 0 and tally.turns <= 200
+}
