@@ -3,6 +3,7 @@
 
 import random { Rng }
 import ./coast { Booking, Link }
+import ./matrix { product }
 import ./model { Limit, Loop }
 
 // A level that moves by the command in each slot.
@@ -226,4 +227,17 @@ fn overlap(model: Loop, left: [F64], right: [F64]) -> F64 {
 
 pub fn grid(rows: Size, columns: Size, item: fn(Int, Int) -> F64) -> List<List<F64>> {
   List.filled_by(rows, i => List.filled_by(columns, j => item(i, j)))
+}
+
+// The same loop, but with some multiple of its first state added to each of the others.
+pub fn mixed(model: Loop, mix: [F64]) -> Loop {
+  size = mix.size
+  into = grid(size, size, (i, j) => if i == j { 1.0 } else if j == 0 { mix[i] } else { 0.0 })
+  back = grid(size, size, (i, j) => if i == j { 1.0 } else { -into[i][j] })
+  Loop {
+    ..model,
+    a: product(into, product(model.a, back)),
+    b: product(into, model.b),
+    gain: product(model.gain, back),
+  }
 }

@@ -3,7 +3,7 @@
 import coast { Link, Loop }
 import random { Rng }
 import ./machine { Machine }
-import ../samples { first_booking, grid, limited, slow_cart }
+import ../samples { first_booking, grid, learning, limited, slow_cart }
 
 const infinity = F64.infinity()
 
@@ -144,4 +144,24 @@ test "a model of past readings sleeps as long as it can" {
   var machine = Machine(model, each(0..3))
   tally = machine.run_until(20_000, [0.0; 3], model.disturbance)
   expect tally.outside == 0 and tally.turns <= 200
+}
+
+test "a loop sleeps as long whichever way its free states are written" (seed: u32) {
+  var rng = random.new(seed), model = samples.random_loop(edit rng, 4, 20)
+  while model.a.size < 2 or learning(model).flaw() is not none {
+    model = samples.random_loop(edit rng, 4, 20)
+  }
+
+  // Nothing pushes the first state, so the pushes are the same in both forms.
+  model.disturbance[0] = 0.0
+  for edit most in model.tolerance[1..] { most = infinity }
+  if each(false, true) { model = limited(model, -rng.float(), rng.float()) }
+
+  zero = model.a.map(_ => 0.0)
+  other = samples.mixed(model, samples.numbers(edit rng, zero.size, -30.0, 30.0))
+  (one, another) = (first_booking(model, zero), first_booking(other, zero))
+  expect one.deadline == another.deadline
+
+  // With limits, only a sample of the states is tried.
+  expect (one.slot - another.slot).abs() <= if model.limits is none { 0 } else { 1 }
 }
