@@ -123,7 +123,7 @@ Without limits, and under a steady 0.012 a slot with random pushes of up to 0.00
 - **The model** is for one slot, with each state measured from its set point. If yours is `dx/dt = F x + G u` and a slot lasts a short time h, use `a = I + h F` and `b = h G`. A command takes effect in its measurement's slot, and can be any size unless the loop has `limits`.
 - **The deadline** is the last slot up to which the worst disturbance within the bound, on top of the load, leaves every state within tolerance. It's never more than `max_sleep` away, or than the loop's `horizon`, which is a million slots unless you change it.
 - **The surprise** is how far a measurement is from its forecast, as a steady disturbance per slot on each state. The new bound is the largest of twice the surprise, 95% of the old bound and zero. Change those by `headroom`, `memory` and `least_disturbance`. A bound only knows the past, so a sudden larger push can take a sleeping loop out of tolerance before anyone sees it.
-- **The booking** is the latest open slot by the deadline. It's earlier if the loop would by then be moving too fast for its feedback to stop it, as judged by the states that the feedback brings to rest. If no slot by the deadline is open, the loop is at risk, and gets the earliest one.
+- **The booking** is the latest open slot by the deadline. It's earlier if the loop would by then be moving too fast for its feedback to stop it, as judged by the states that the feedback brings to rest. Only what pushes within the bound could really do counts, so a model whose states are past readings sleeps as long as any other form of it. If no slot by the deadline is open, the loop is at risk, and gets the earliest one.
 - **With limits,** it's the limited feedback that has to be able to stop it. Sitting at a limit is no reason to wake, and nor is a drift that the actuator could never hold. An unstable loop wakes sooner, while it would be short of its point of no return even with twice the disturbance.
 - **Maximums** are always kept. If any is less than the number of loops, some slots are kept free for that, and so aren't open to other loops. Otherwise every unbooked slot is open. `Link` accepts loops if every `max_sleep` is at least their number, or if the sum of `1 / max_sleep` is at most a half. It accepts many other sets too, and refuses the rest as `too_crowded`.
 

@@ -15,7 +15,8 @@ pub type Forecast {
   reach: Matrix,
   // echoes[j] is what has become of a push of 1 on state j in the first slot. It's a column of a^k.
   echoes: Matrix,
-  drive: List<F64>,  // What the command and the load add to the state in each slot.
+  // What the command and the load add to the state in each slot.
+  pub readonly drive: List<F64>,
   scratch: List<F64> = [],
 }
   claim @drive.size == @expected.size

@@ -1,9 +1,10 @@
 // Finds when a loop with limits should wake. As in recovery.stet, that's while feedback in every
 // slot could still hold it, but here the feedback has to be simulated.
 //
-// This too is a rule of thumb. It tries some corners of the box that the state may be in, in some
-// of the slots. No deadline depends on it.
+// This too is a rule of thumb. It tries some of the furthest states that the loop may be in, in
+// some of the slots. No deadline depends on it.
 
+import ./extremes { Extremes }
 import ./forecast { Forecast }
 import ./matrix { Matrix }
 import ./model { Limit, Loop }
@@ -15,7 +16,7 @@ import ./settling { max_doublings }
 const corner_doublings = max_doublings - 10
 
 // An unstable loop has a point of no return. If it woke right there, the next push would lose it
-// for good. So even from a box that's `margin` times as wide, it mustn't go `runaway` tolerances
+// for good. So even after `margin` times the disturbance, it mustn't go `runaway` tolerances
 // out.
 const margin = 2.0
 const runaway = 10.0
@@ -28,8 +29,9 @@ pub data Watch {
   limits: List<Limit>,
   // This is infinite for a state that feedback doesn't bring to rest, since waking can't save it.
   tolerance: List<F64>,
-  ends: Matrix,     // This times a state is where unlimited feedback would leave it, with no load.
-  corners: Matrix,  // Each is 1 or -1 for each state.
+  ends: Matrix,  // This times a state is where unlimited feedback would leave it, with no load.
+  directions: Matrix,  // Each has a weight for each state.
+  corners: Matrix,  // The signs of the directions, as 1 or -1.
 }
 
 // A load, the offset that answers it, and where unlimited feedback would rest under the two.
@@ -37,6 +39,9 @@ pub data Aim { load: List<F64>, offset: List<F64>, rest: List<F64> }
 
 // The values that a state has to stay between.
 data Range { low: F64, high: F64 }
+
+// Limited feedback, and what it has to do.
+type Trial { simulation: Simulation, ranges: List<Range> }
 
 // Returns none for a loop without limits, or with no state that waking could save.
 pub fn Watch.new(model: Loop) -> Watch? {
@@ -49,49 +54,40 @@ pub fn Watch.new(model: Loop) -> Watch? {
   tolerance =
     List.filled_by(size, i => if ends[i] is none { F64.infinity() } else { model.tolerance[i] })
   if not tolerance.any(most => most.is_finite()) { return none }
+  watched = directions(model, tolerance)
   Watch {
     limits,
-    corners: corners(model, tolerance),
+    corners: matrix.distinct(matrix.map(watched, weight => if weight < 0.0 { -1.0 } else { 1.0 })),
+    directions: watched,
     tolerance,
     ends: ends.map(end => end?.weights else List.filled(size, 0.0)),
   }
 }
 
-// A large model has too many corners to try them all. These are the ones that take a command or a
-// watched state furthest at some time, with the feedback acting or stuck at its limits.
-fn corners(model: Loop, tolerance: [F64]) -> Matrix {
-  proved require model.has_dynamics() and tolerance.size == model.a.size
+// The directions that take a command or a watched state furthest at some time, with the feedback
+// acting or stuck at its limits.
+fn directions(model: Loop, tolerance: [F64]) -> Matrix {
+  proved require model.is_valid() and tolerance.size == model.a.size
   claim matrix.is_shaped(result, result.size, model.a.size)
 
   size = model.a.size
-  var found = Matrix()
+  var found = model.gain
   for step in [settling.closed_loop(model), model.a] {
     var power = step
     for _ in 0..max_doublings {
       invariant matrix.is_shaped(power, size, size) and matrix.is_shaped(found, found.size, size)
 
-      for weights in matrix.product(model.gain, power) { add_corners(edit found, weights) }
+      found += matrix.product(model.gain, power)
       for i, weights in power {
-        if tolerance[i].is_finite() { add_corners(edit found, weights) }
+        if tolerance[i].is_finite() { found.push(weights) }
       }
 
       power = matrix.product(power, power)
     }
   }
 
-  for weights in model.gain { add_corners(edit found, weights) }
-  found
-}
-
-// Adds the corners at which a weighted sum of the states is greatest and least.
-fn add_corners(edit corners: Matrix, weights: [F64]) {
-  proved require matrix.is_shaped(corners, corners.size, weights.size)
-  claim matrix.is_shaped(corners, corners.size, weights.size)
-
-  corner = weights.map(weight => if weight < 0.0 { -1.0 } else { 1.0 })
-  if corners.has(corner) { return }
-  corners.push(corner.map(side => -side))
-  corners.push(corner)
+  kept = extremes.distinct(model, found)
+  kept + matrix.map(kept, weight => -weight)
 }
 
 // Returns how many slots of its coast the loop can use, where `unlimited` is the answer if its
@@ -109,27 +105,33 @@ pub fn Watch.sleep(
   proved require ahead.expected.size == bound.size == model.a.size
   claim 0 <= result <= coast
 
-  var simulation = Simulation(model, @limits, aim.load, aim.offset)
   rest = List.filled_by(bound.size, i => aim.rest[i] + matrix.dot(@ends[i], ahead.expected))
-  ranges = @ranges(model, aim, rest, bound)
-  far = ranges.map(range => Range { low: range.low * runaway, high: range.high * runaway })
+  var trial = Trial {
+    simulation: Simulation(model, @limits, aim.load, aim.offset),
+    ranges: @ranges(model, aim, rest, bound),
+  }
 
   // The slots that are tried get further apart until one fails, and then close in on it.
-  var safe = 0, most = coast
+  var safe = 0, most = coast, reached = Extremes(@directions, bound)
   while safe < most {
     decreases most - safe
 
     slots = safe + 1 + min(safe, most - safe - 1) / 2
     var later = copy ahead
     for _ in safe..slots { later.advance(model) }
+
+    // The corners of a box around the state are quicker to try, and are usually enough.
     spread = later.spread(bound)
-    wide = spread.map(x => x * margin)
-    is_held = @can_hold(edit simulation, ranges, later.expected, spread) else (slots <= unlimited)
-    if is_held and (@can_hold(edit simulation, far, later.expected, wide) else true) {
-      (ahead, safe) = (later, slots)
-    } else {
-      most = slots - 1
+    box = @corners.map(corner => List.filled_by(spread.size, i => corner[i] * spread[i]))
+    var is_held = trial.is_held(later.expected, box, slots <= unlimited)
+    if not is_held {
+      reached.advance_to(model, safe)
+      var further = copy reached
+      further.advance_to(model, slots)
+      is_held = trial.is_held(later.expected, matrix.distinct(further.points), slots <= unlimited)
     }
+
+    if is_held { (ahead, safe) = (later, slots) } else { most = slots - 1 }
   }
 
   safe
@@ -173,25 +175,31 @@ fn Watch.ranges(self, model: Loop, aim: Aim, rest: [F64], bound: [F64]) -> List<
   ranges
 }
 
-// Whether the loop would be held from each corner of a box. It's none if no command would be cut.
-fn Watch.can_hold(
-  self,
-  edit simulation: Simulation,
-  ranges: [Range],
-  center: [F64],
-  spread: [F64],
-) -> Bool? {
-  proved require simulation.states() == ranges.size == center.size == spread.size
-  proved require matrix.is_shaped(@corners, @corners.size, center.size)
-  claim simulation.states() == center.size
+// Whether the loop would be held after each of some moves away from a state, and with its margin.
+// `if_uncut` is the answer for feedback that has no limits.
+fn Trial.is_held(edit self, center: [F64], moves: Matrix, if_uncut: Bool) -> Bool {
+  proved require @fits(center.size) and matrix.is_shaped(moves, moves.size, center.size)
+  claim @fits(center.size)
+
+  (@stays_within(1.0, center, moves, 1.0) else if_uncut)
+    and (@stays_within(runaway, center, moves, margin) else true)
+}
+
+// Whether the loop would stay within `slack` times its ranges after `scale` times each move. It's
+// none if no command would be cut.
+fn Trial.stays_within(edit self, slack: F64, center: [F64], moves: Matrix, scale: F64) -> Bool? {
+  proved require @fits(center.size) and matrix.is_shaped(moves, moves.size, center.size)
+  claim @fits(center.size)
 
   var is_cut = false, is_held = true
-  for corner in @corners {
-    start = List.filled_by(center.size, i => center[i] + corner[i] * spread[i])
-    path = simulation.run(start, corner_doublings)
+  for move in moves {
+    start = List.filled_by(center.size, i => center[i] + scale * move[i])
+    path = @simulation.run(start, corner_doublings)
     if path.is_cut { is_cut = true }
     for i, span in path.spans {
-      if span.lowest < ranges[i].low or span.highest > ranges[i].high { is_held = false }
+      if span.lowest < slack * @ranges[i].low or span.highest > slack * @ranges[i].high {
+        is_held = false
+      }
     }
 
     if is_cut and not is_held { break }
@@ -199,6 +207,8 @@ fn Watch.can_hold(
 
   if is_cut { is_held } else { none }
 }
+
+spec fn Trial.fits(self, states: Int) -> Bool { @simulation.states() == @ranges.size == states }
 
 pub spec fn Aim.fits(self, model: Loop) -> Bool {
   @load.size == @rest.size == model.a.size and @offset.size == model.gain.size
@@ -209,5 +219,6 @@ pub spec fn Watch.fits(self, model: Loop) -> Bool {
   @limits.size == model.gain.size
     and @tolerance.size == size
     and matrix.is_shaped(@ends, size, size)
+    and matrix.is_shaped(@directions, @directions.size, size)
     and matrix.is_shaped(@corners, @corners.size, size)
 }

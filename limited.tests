@@ -1,20 +1,37 @@
-// These judge a loop's first booking by a simulation of every slot, from every corner.
+// These judge a loop's first booking by a simulation of every slot, after the worst pushes.
 
 import random
 import ./coast { Link }
 import ./samples { cart, first_booking, learning, limited, slow_tank, tank }
 
-// The largest error that limited feedback allows after a sleep, as a share of its tolerance.
-fn worst_error(model: Loop, start: [F64], sleep: Int) -> F64 {
-  calm = start.map(_ => 0.0)
-  var ahead = Forecast(model, start, model.command(start), calm), worst = 0.0
+// The corners of the box around where a loop can be after a sleep.
+fn corners(model: Loop, start: [F64], sleep: Int) -> Matrix {
+  var ahead = Forecast(model, start, model.command(start), start.map(_ => 0.0))
   for _ in 0..sleep { ahead.advance(model) }
   spread = ahead.spread(model.disturbance)
-  for signs in 0..1 << start.size {
-    var state = List.filled_by(start.size, i => {
-      ahead.expected[i] + if (signs >> i) & 1 == 1 { spread[i] } else { -spread[i] }
+  samples.grid(1 << start.size, start.size, (signs, i) => {
+    ahead.expected[i] + if (signs >> i) & 1 == 1 { spread[i] } else { -spread[i] }
+  })
+}
+
+// The furthest states that pushes can really take it to, in some directions toward each corner.
+fn reached(model: Loop, start: [F64], sleep: Int) -> Matrix {
+  var rng = random.new(0)
+  List.filled_by(16, signs => {
+    weights = List.filled_by(start.size, i => {
+      100.0.pow(rng.float()) * if (signs >> i) & 1 == 1 { 1.0 } else { -1.0 }
     })
 
+    samples.furthest(model, start, sleep, weights)
+  })
+}
+
+// The largest error that limited feedback allows from some states, as a share of its tolerance.
+fn worst_error(model: Loop, starts: Matrix) -> F64 {
+  calm = model.a.map(_ => 0.0)
+  var worst = 0.0
+  for start in starts {
+    var state = start
     for _ in 0..300 {
       for i, x in state { worst = max(worst, x.abs() / model.tolerance[i]) }
       state = samples.step(model, state, model.command(state), calm)
@@ -33,8 +50,13 @@ test "a cart with weak brakes wakes at the last slot from which they can stop it
 
   start = [10.0 * (rng.float() - 0.5), 0.4 * (rng.float() - 0.5)]
   sleep = first_booking(model, start).slot - 1
-  expect sleep == 1 or worst_error(model, start, sleep) <= 1.01
-  expect sleep == 100 or worst_error(model, start, sleep + 1) > 1.0
+
+  // Only these two corners can be reached. Between them, a slot's difference in when the brakes
+  // come on can add a little to a later swing.
+  box = corners(model, start, sleep)
+  expect sleep == 1 or worst_error(model, [box[0], box[3]]) <= 1.01
+  expect sleep == 1 or worst_error(model, reached(model, start, sleep)) <= 1.1
+  expect sleep == 100 or worst_error(model, corners(model, start, sleep + 1)) > 1.0
 }
 
 test "any loop that feedback settles can still be held in the slot that it's booked for" (
@@ -48,7 +70,7 @@ test "any loop that feedback settles can still be held in the slot that it's boo
   sleep = first_booking(model, start).slot - 1
 
   // The times that are sampled can miss the top of a swing.
-  expect sleep == 1 or worst_error(model, start, sleep) <= 1.1
+  expect sleep == 1 or worst_error(model, reached(model, start, sleep)) <= 1.1
 }
 
 test "an unstable level wakes well before its point of no return, however quick its feedback" {

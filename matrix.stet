@@ -25,8 +25,31 @@ pub fn dot(left: [F64], right: [F64]) -> F64 {
   sum
 }
 
+// The most that the dot product can be, if the right has the size of each number but not its sign.
+pub fn gross_dot(left: [F64], sizes: [F64]) -> F64 {
+  require left.size == sizes.size
+
+  var sum = 0.0
+  for i, x in left {
+    if x != 0.0 { sum += x.abs() * sizes[i] }
+  }
+
+  sum
+}
+
 pub fn map(matrix: Matrix, change: fn(F64) -> F64) -> Matrix {
   matrix.map(row => row.map(x => change(x)))
+}
+
+// Leaves out each row that's the same as an earlier one.
+pub fn distinct(matrix: Matrix) -> Matrix {
+  claim every row in result {
+    any given in matrix { given.size == row.size }
+  }
+
+  var kept = Matrix()
+  for row in matrix { kept.push_unique(row) }
+  kept
 }
 
 pub fn zeros(size: Size) -> Matrix { List.filled(size, List.filled(size, 0.0)) }
@@ -69,13 +92,19 @@ pub fn sum(left: Matrix, right: Matrix) -> Matrix {
   List.filled_by(right.size, i => List.filled_by(right[0].size, j => left[i][j] + right[i][j]))
 }
 
+pub fn transpose(matrix: Matrix) -> Matrix {
+  proved require matrix.size > 0 and is_shaped(matrix, matrix.size, matrix[0].size)
+  claim is_shaped(result, matrix[0].size, matrix.size)
+
+  List.filled_by(matrix[0].size, j => matrix.map(row => row[j]))
+}
+
 pub fn product(left: Matrix, right: Matrix) -> Matrix {
   proved require right.size > 0 and is_shaped(right, right.size, right[0].size)
   proved require is_shaped(left, left.size, right.size)
   claim is_shaped(result, left.size, right[0].size)
 
-  width = right[0].size
-  columns = List.filled_by(width, j => right.map(row => row[j]))
+  columns = transpose(right)
   left.map(row => columns.map(column => dot(row, column)))
 }
 

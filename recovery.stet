@@ -52,16 +52,11 @@ pub fn under_load(model: Loop, swings: [Swing], rest: [F64]) -> List<Swing> {
   })
 }
 
-// Whether any state that's within tolerance could swing outside it.
-fn Swing.can_cross(self, tolerances: [F64]) -> Bool {
-  proved require @weights.size == tolerances.size
+// Whether this could cross its tolerance from any state that's no further from zero than these.
+fn Swing.can_cross(self, sizes: [F64]) -> Bool {
+  proved require @weights.size == sizes.size
 
-  var furthest = @shift.abs()
-  for j, weight in @weights {
-    if weight != 0.0 { furthest += weight.abs() * tolerances[j] }
-  }
-
-  furthest > @tolerance
+  @shift.abs() + matrix.gross_dot(@weights, sizes) > @tolerance
 }
 
 // Returns how many slots of its coast the loop can use, and still be caught at the end of each.
@@ -81,30 +76,46 @@ pub fn sleep(
   claim 0 <= result <= coast
 
   if swings.is_empty() { return coast }
-  var ahead = Forecast(model, state, command, load)
-  for slots in 0..coast {
+  now = Forecast(model, state, command, load)
+
+  // Most swings can be ruled out at once, by the furthest that each state could get in the coast.
+  var ahead = copy now, furthest = List.filled(state.size, 0.0)
+  for _ in 0..coast {
     ahead.advance(model)
-    spread = ahead.spread(bound)
-
-    // This is the hottest loop, and reading a shift that's always zero would cost 6%.
-    is_safe = if model.learning_time is none {
-      swings.all(swing => swing.is_safe(ahead.expected, spread, 0.0))
-    } else {
-      swings.all(swing => swing.is_safe(ahead.expected, spread, swing.shift))
+    for i, spread in ahead.spread(bound) {
+      furthest[i] = max(furthest[i], ahead.expected[i].abs() + spread)
     }
-
-    if not is_safe { return slots }
   }
 
-  coast
+  backward = matrix.transpose(model.a)
+  var slots = coast
+  for swing in swings {
+    if swing.can_cross(furthest) { slots = swing.sleep(backward, now, bound, slots) }
+  }
+
+  slots
 }
 
-fn Swing.is_safe(self, expected: [F64], spread: [F64], shift: F64) -> Bool {
-  proved require @weights.size == expected.size == spread.size
+// How many slots the loop can sleep, up to `longest`, before this swing could cross its tolerance.
+// The weights are traced back to each slot's push, so states that move together aren't taken to be
+// at their worst in opposite ways. `backward` is the transpose of the model's a.
+fn Swing.sleep(self, backward: Matrix, now: Forecast, bound: [F64], longest: Int) -> Int {
+  proved require longest >= 0 and @weights.size == now.expected.size == bound.size
+  proved require matrix.is_shaped(backward, bound.size, bound.size)
+  claim 0 <= result <= longest
 
-  var furthest = (matrix.dot(@weights, expected) + shift).abs()
-  for j, weight in @weights { furthest += weight.abs() * spread[j] }
-  furthest <= @tolerance
+  var weights = @weights, scratch = List<F64>(), driven = @shift, spread = 0.0
+  for slots in 0..longest {
+    invariant weights.size == bound.size
+
+    driven += matrix.dot(weights, now.drive)
+    spread += matrix.gross_dot(weights, bound)
+    matrix.transform(backward, edit weights, edit scratch)
+    furthest = (matrix.dot(weights, now.expected) + driven).abs() + spread
+    if not furthest <= @tolerance { return slots }
+  }
+
+  longest
 }
 
 // Each swing is of one of the loop's states, and has a weight for each of them.

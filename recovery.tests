@@ -47,17 +47,22 @@ fn under_feedback(model: Loop, start: [F64], load: [F64]) -> List<List<F64>> {
   states
 }
 
-// Whether feedback would hold the system from every corner of a box, at the times that are sampled.
-fn can_be_caught(model: Loop, center: [F64], spread: [F64], load: [F64]) -> Bool {
-  for signs in 0..1 << center.size {
-    corner = List.filled_by(center.size, i => {
-      center[i] + if (signs >> i) & 1 == 1 { spread[i] } else { -spread[i] }
-    })
+// Whether feedback would hold the system after any pushes in a sleep, at the times that are
+// sampled. `center` is where it would be with none, and each push adds its own effect to that.
+fn can_be_caught(model: Loop, center: [F64], sleep: Int, load: [F64]) -> Bool {
+  calm = center.map(_ => 0.0)
+  states = under_feedback(model, center, load)
+  var effects = List<List<List<F64>>>()
+  for j, most in model.disturbance {
+    for moved in samples.response(model, j, sleep - 1) {
+      effects.push(under_feedback(model, moved.map(x => x * most), calm))
+    }
+  }
 
-    states = under_feedback(model, corner, load)
-    for later in [1, 2, 3, 4, 6, 8, 12, 16, 24, 32, 48, 64, 96, 128, 192] {
-      for i, x in states[later] {
-        if x.abs() > model.tolerance[i] { return false }
+  for later in [1, 2, 3, 4, 6, 8, 12, 16, 24, 32, 48, 64, 96, 128, 192] {
+    for i, x in states[later] {
+      if x.abs() + effects.sum(effect => effect[later][i].abs()) > model.tolerance[i] {
+        return false
       }
     }
   }
@@ -89,7 +94,7 @@ test "a loop sleeps for as long as simulated feedback could still catch it" (see
     var ahead = Forecast(model, start, command, load), safe = 0
     while safe < coast {
       ahead.advance(model)
-      if not can_be_caught(model, ahead.expected, ahead.spread(model.disturbance), load) { break }
+      if not can_be_caught(model, ahead.expected, safe + 1, load) { break }
       safe += 1
     }
 

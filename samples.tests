@@ -103,6 +103,23 @@ pub fn response(model: Loop, pushed: Int, slots: Int) -> List<List<F64>> {
   states
 }
 
+// Where a system is after a sleep, under the pushes within its disturbance that make a weighted sum
+// of its states greatest.
+pub fn furthest(model: Loop, start: [F64], sleep: Int, weights: [F64]) -> List<F64> {
+  responses = List.filled_by(start.size, j => response(model, j, sleep))
+  var state = copy start
+  for left in reverse 0..sleep {
+    push = List.filled_by(start.size, j => {
+      effect = List.filled_by(start.size, i => weights[i] * responses[j][left][i]).sum()
+      if effect < 0.0 { -model.disturbance[j] } else { model.disturbance[j] }
+    })
+
+    state = step(model, state, model.command(start), push)
+  }
+
+  state
+}
+
 pub fn numbers(edit rng: Rng, count: Size, low: F64, high: F64) -> List<F64> {
   var drawn = List<F64>()
   for _ in 0..count { drawn.push(low + (high - low) * rng.float()) }

@@ -146,22 +146,38 @@ test "a model of past readings sleeps as long as it can" {
   expect tally.outside == 0 and tally.turns <= 200
 }
 
-test "a loop sleeps as long whichever way its free states are written" (seed: u32) {
-  var rng = random.new(seed), model = samples.random_loop(edit rng, 4, 20)
+// A random loop that feedback settles. Its first state has a tolerance, and only the others are
+// pushed.
+fn loop_with_free_states(edit rng: Rng) -> Loop {
+  var model = samples.random_loop(edit rng, 4, 20)
   while model.a.size < 2 or learning(model).flaw() is not none {
     model = samples.random_loop(edit rng, 4, 20)
   }
 
-  // Nothing pushes the first state, so the pushes are the same in both forms.
   model.disturbance[0] = 0.0
   for edit most in model.tolerance[1..] { most = infinity }
-  if each(false, true) { model = limited(model, -rng.float(), rng.float()) }
+  model
+}
 
+// How much a loop's first booking moves if its free states are written another way.
+fn change_when_mixed(edit rng: Rng, model: Loop) -> Int {
   zero = model.a.map(_ => 0.0)
   other = samples.mixed(model, samples.numbers(edit rng, zero.size, -30.0, 30.0))
   (one, another) = (first_booking(model, zero), first_booking(other, zero))
   expect one.deadline == another.deadline
+  (one.slot - another.slot).abs()
+}
 
-  // With limits, only a sample of the states is tried.
-  expect (one.slot - another.slot).abs() <= if model.limits is none { 0 } else { 1 }
+test "a loop sleeps as long whichever way its free states are written" (seed: u32) {
+  var rng = random.new(seed), moved = 0
+  for _ in 0..6 {
+    model = loop_with_free_states(edit rng)
+    expect change_when_mixed(edit rng, model) == 0
+    with_limits = limited(model, -rng.float(), rng.float())
+    if change_when_mixed(edit rng, with_limits) > 1 { moved += 1 }
+  }
+
+  // With limits, each form tries its own sample of states. In about one loop in 2,000, just one of
+  // the samples finds a runaway.
+  expect moved <= 1
 }
