@@ -3,7 +3,7 @@
 import coast { Link, Loop }
 import random { Rng }
 import ./machine { Machine }
-import ../samples { first_booking, grid, learning, limited, slow_cart }
+import ../samples { first_booking, grid, learning, limited, pendulum, slow_cart }
 
 const infinity = F64.infinity()
 
@@ -180,4 +180,28 @@ test "a loop sleeps as long whichever way its free states are written" (seed: u3
   // With limits, each form tries its own sample of states. In about one loop in 2,000, just one of
   // the samples finds a runaway.
   expect moved <= 1
+}
+
+// Runs a loop for 6,000 slots, expects it to stay within tolerance, and returns its turns.
+fn turns_to_hold(model: Loop, push: [F64], shake: [F64], seed: Int = 0) -> Int {
+  var machine = Machine(model, seed)
+  tally = machine.run_until(6000, push, shake)
+  expect tally.outside == 0
+  tally.turns
+}
+
+test "a pendulum with limits stands under its declared push, whether that's steady or not" {
+  model = limited(Loop { ..pendulum(), gain: [[40.0, 10.0]], max_sleep: 100 }, -0.5, 0.5)
+  booking = first_booking(model, [0.0, 0.0])
+  expect booking.slot <= 17 and booking.deadline == 69
+
+  _ = turns_to_hold(model, [0.0, each(0.003, -0.003)], [])
+  expect turns_to_hold(model, [0.0, 0.0], model.disturbance, each(0..2)) <= 400
+}
+
+test "a cart stays within tolerance under its declared push, and still sleeps" {
+  model = each(slow_cart(), limited(slow_cart(), -0.3, 0.3))
+  expect first_booking(model, [0.0, 0.0]).deadline == 142
+  expect turns_to_hold(model, [0.0, each(0.002, -0.002)], []) <= 600
+  expect turns_to_hold(model, [0.0, 0.0], model.disturbance, each(0..2)) <= 120
 }
