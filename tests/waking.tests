@@ -205,3 +205,35 @@ test "a cart stays within tolerance under its declared push, and still sleeps" {
   expect turns_to_hold(model, [0.0, each(0.002, -0.002)], []) <= 600
   expect turns_to_hold(model, [0.0, 0.0], model.disturbance, each(0..2)) <= 120
 }
+
+// A cart or a pendulum with any gain, and more often than not with limits.
+fn cart_or_pendulum(edit rng: Rng) -> Loop {
+  usual = if rng.chance(0.5) { slow_cart() } else { Loop { ..pendulum(), max_sleep: 100 } }
+  model = Loop {
+    ..usual,
+    gain: [usual.gain[0].map(x => x * (0.7 + 1.5 * rng.float()))],
+    disturbance: [if rng.chance(0.3) { 0.0005 * rng.float() } else { 0.0 }, 0.004 * rng.float()],
+  }
+
+  if rng.chance(0.3) { model } else { limited(model, -0.1 - rng.float(), 0.1 + rng.float()) }
+}
+
+test "any steady push that feedback could hold from rest is held" (seed: u32) {
+  var rng = random.new(seed)
+  model = cart_or_pendulum(edit rng)
+  zero = [0.0, 0.0]
+  share = (rng.float() - 0.5).sign() * min(1.0, 2.0 * rng.float())
+  push = model.disturbance.map(most => share * most)
+
+  // NOTES.md leaves out a push that's on the very edge of what can be held.
+  if worst_error(model, zero, 0, zero, push.map(x => x / 0.85)) > 1.0 { return }
+  var machine = Machine(model)
+  expect machine.run_until(600, push, []).outside == 0
+}
+
+test "so is one that keeps two carts apart" {
+  carts = two_carts(each(2.0, 2.000001))
+  model = each(carts, limited(carts, -0.3, 0.3))
+  var machine = Machine(model)
+  expect machine.run_until(1000, [0.0, 0.002, 0.0, -0.002], []).outside == 0
+}
