@@ -59,19 +59,19 @@ pub fn distinct(model: Loop, directions: Matrix) -> Matrix {
   proved require model.is_valid() and matrix.is_shaped(directions, directions.size, model.a.size)
   claim matrix.is_shaped(result, result.size, model.a.size)
 
-  var signs = directions.map(weights => weights.map(x => x < 0.0))
+  var signs = directions.map(weights => weights.map(x => (x < 0.0, x > 0.0)))
   var power = model.a, left = min(model.max_sleep, model.horizon)
   while left > 0 {
     invariant matrix.is_shaped(power, model.a.size, model.a.size) and signs.size == directions.size
 
     for k, weights in matrix.product(directions, power) {
-      for x in weights { signs[k].push(x < 0.0) }
+      for x in weights { signs[k].push((x < 0.0, x > 0.0)) }
     }
 
     (power, left) = (matrix.product(power, power), left / 2)
   }
 
-  var seen = Set<List<Bool>>(), kept = Matrix()
+  var seen = Set<List<(Bool, Bool)>>(), kept = Matrix()
   for k, weights in directions {
     invariant matrix.is_shaped(kept, kept.size, model.a.size)
 

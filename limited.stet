@@ -57,7 +57,11 @@ pub fn Watch.new(model: Loop) -> Watch? {
   watched = directions(model, tolerance)
   Watch {
     limits,
-    corners: matrix.distinct(matrix.map(watched, weight => if weight < 0.0 { -1.0 } else { 1.0 })),
+    corners: matrix.either_way(matrix.map(watched, weight => if weight < 0.0 {
+      -1.0
+    } else {
+      1.0
+    })),
     directions: watched,
     tolerance,
     ends: ends.map(end => end?.weights else List.filled(size, 0.0)),
@@ -86,8 +90,7 @@ fn directions(model: Loop, tolerance: [F64]) -> Matrix {
     }
   }
 
-  kept = extremes.distinct(model, found)
-  kept + matrix.map(kept, weight => -weight)
+  extremes.distinct(model, found)
 }
 
 // Returns how many slots of its coast the loop can use, where `unlimited` is the answer if its
@@ -128,7 +131,7 @@ pub fn Watch.sleep(
       reached.advance_to(model, safe)
       var further = copy reached
       further.advance_to(model, slots)
-      is_held = trial.is_held(later.expected, matrix.distinct(further.points), slots <= unlimited)
+      is_held = trial.is_held(later.expected, matrix.either_way(further.points), slots <= unlimited)
     }
 
     if is_held { (ahead, safe) = (later, slots) } else { most = slots - 1 }

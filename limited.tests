@@ -73,6 +73,19 @@ test "any loop that feedback settles can still be held in the slot that it's boo
   expect sleep == 1 or worst_error(model, reached(model, start, sleep)) <= 1.1
 }
 
+test "a loop with even limits wakes as soon for one side as for the other" (seed: u32) {
+  var rng = random.new(seed)
+  most = 0.002 + 0.01 * rng.float()
+  model = Loop {
+    ..limited(cart(), -most, most),
+    gain: [[each(0.0, 0.0625), 0.25]],
+    disturbance: samples.numbers(edit rng, 2, 0.0, 0.005),
+  }
+
+  start = [10.0 * (rng.float() - 0.5), 0.2 * (rng.float() - 0.5)]
+  expect first_booking(model, start) == first_booking(model, start.map(x => -x))
+}
+
 test "an unstable level wakes well before its point of no return, however quick its feedback" {
   // The pump can't bring it back from 4. A push of 0.25 a slot takes it to 1.8 in 5 slots, to 2.3
   // in 6, and to 7.5 in 13.

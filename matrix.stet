@@ -41,14 +41,18 @@ pub fn map(matrix: Matrix, change: fn(F64) -> F64) -> Matrix {
   matrix.map(row => row.map(x => change(x)))
 }
 
-// Leaves out each row that's the same as an earlier one.
-pub fn distinct(matrix: Matrix) -> Matrix {
+// Each row and its opposite, with none repeated.
+pub fn either_way(matrix: Matrix) -> Matrix {
   claim every row in result {
     any given in matrix { given.size == row.size }
   }
 
   var kept = Matrix()
-  for row in matrix { kept.push_unique(row) }
+  for row in matrix {
+    kept.push_unique(row)
+    kept.push_unique(row.map(x => -x))
+  }
+
   kept
 }
 
