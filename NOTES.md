@@ -1,7 +1,7 @@
 # Notes
 
 ## Open questions
-None.
+- **How near to the most that its feedback can hold should a steady push be ridden out?** A push that's right on that edge leaves no time for any sleep. If the declared disturbance can be held from rest, all of it is ridden out. If it can't, we ride out 90% of the strongest push that can. So a push in the last tenth may be woken for too late. The alternative is that such a loop takes nearly every slot, even while it's only shaken.
 
 ## Rules that must always hold
 1. No slot is booked for two loops.
@@ -43,3 +43,4 @@ None.
 - A loop that would rest outside its tolerance even with the best offset and no limits is woken as soon as it can be.
 - A loop isn't woken early for the side of a tolerance that its limited feedback can't hold at all, as under too great a load or with a limit of exactly zero, since that would take every slot without saving it. That's a side which the limits let it cross from rest, under a steady billionth of its disturbance or none. Its deadline still applies.
 - A state counts as brought to rest, even away from zero, once a wait of a million slots or more changes it by under one part in 10,000.
+- Whether a steady push could be held is judged from where feedback would leave the loop, on top of its learned load. A loop that could hold it from there, but not from where it is, is woken as soon as it can be.

@@ -4,9 +4,10 @@ import ./balance { Balance }
 import ./forecast { Forecast }
 import ./formulas { Hold }
 import ./limited { Aim, Watch }
-import ./matrix
+import ./matrix { Matrix }
 import ./model { Loop, cut, feedback }
 import ./recovery { Swing }
+import ./settling
 
 pub type Controller {
   pub readonly model: Loop,
@@ -14,11 +15,13 @@ pub type Controller {
   pub readonly load: List<F64>,
   pub readonly balance: Balance?,
   swings: List<Swing>,
+  ends: Matrix,  // This times a state is where unlimited feedback would leave it, with no load.
   watch: Watch?,
   pub readonly held: Held? = none,
 }
   claim @model.is_valid() and @bound.size == @model.a.size and recovery.fit(@swings, @model)
   claim formulas.are_finite(@bound) and formulas.are_sizes(@bound)
+  claim matrix.is_shaped(@ends, @model.a.size, @model.a.size)
   claim @load.size == @model.a.size and formulas.are_finite(@load)
   claim (@balance is none) == (@model.learning_time is none)
   claim if @balance is some(known) { known.fits(@model) }
@@ -65,6 +68,7 @@ pub fn Controller.new(take model: Loop) -> Controller {
     load,
     balance: Balance(model),
     swings: recovery.swings(model),
+    ends: settling.ends(model).map(end => end?.weights else List.filled(model.a.size, 0.0)),
     watch: Watch(model),
     model,
   }
@@ -172,20 +176,18 @@ pub fn Controller.sleep(self, state: [F64], command: [F64], coast: Int) -> Int {
   proved require coast >= 0
   proved require @model.fits(state, command, @load)
 
-  if @balance is none and @watch is none {
-    return recovery.sleep(@model, @swings, state, command, @load, @bound, coast)
+  now = Forecast(@model, state, command, @load)
+  rest = @balance?.rest(@load) else @ends.map(row => matrix.dot(row, state))
+  unlimited = if @balance is none {
+    recovery.sleep(@model, @swings, @ends, rest, now, @bound, coast)
+  } else {
+    swings = recovery.under_load(@model, @swings, rest)
+    recovery.sleep(@model, swings, @ends, rest, now, @bound, coast)
   }
 
-  aim = Aim {
-    load: @load,
-    offset: @balance?.offset(@load) else List.filled(command.size, 0.0),
-    rest: @balance?.rest(@load) else List.filled(state.size, 0.0),
-  }
-
-  swings = recovery.under_load(@model, @swings, aim.rest)
-  unlimited = recovery.sleep(@model, swings, state, command, @load, @bound, coast)
   watch = @watch else return unlimited
-  watch.sleep(@model, aim, Forecast(@model, state, command, @load), @bound, coast, unlimited)
+  offset = @balance?.offset(@load) else List.filled(command.size, 0.0)
+  watch.sleep(@model, Aim { load: @load, offset, rest }, now, @bound, coast, unlimited)
 }
 
 fn Controller.surprise(self, slot: Int, state: [F64]) -> List<F64>? {
@@ -319,6 +321,7 @@ pub spec fn Controller.knows_as_much_as(self, other: Controller) -> Bool {
     and identical(@load, other.load)
     and identical(@balance, other.balance)
     and identical(@swings, other.swings)
+    and identical(@ends, other.ends)
     and identical(@watch, other.watch)
     and if other.held is some(held) {
       @is_holding(held.slot, held.state, held.command)

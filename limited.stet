@@ -8,16 +8,16 @@ import ./extremes { Extremes }
 import ./forecast { Forecast }
 import ./matrix { Matrix }
 import ./model { Limit, Loop }
-import ./saturation { Simulation }
+import ./saturation { Path, Range, Simulation }
 import ./settling { max_doublings }
+import ./steady { Rest }
 
 // A corner isn't followed for as long as the run from rest is, so a drift that's too slow to show
 // in that run can't be blamed on a corner.
 const corner_doublings = max_doublings - 10
 
 // An unstable loop has a point of no return. If it woke right there, the next push would lose it
-// for good. So even after `margin` times the disturbance, it mustn't go `runaway` tolerances
-// out.
+// for good. So even after `margin` times the disturbance, it mustn't go `runaway` tolerances out.
 const margin = 2.0
 const runaway = 10.0
 
@@ -29,19 +29,19 @@ pub data Watch {
   limits: List<Limit>,
   // This is infinite for a state that feedback doesn't bring to rest, since waking can't save it.
   tolerance: List<F64>,
-  ends: Matrix,  // This times a state is where unlimited feedback would leave it, with no load.
   directions: Matrix,  // Each has a weight for each state.
-  corners: Matrix,  // The signs of the directions, as 1 or -1.
+  corners: Matrix,     // The signs of the directions, as 1 or -1.
+  patterns: Matrix,    // The signs of the steady pushes.
 }
 
-// A load, the offset that answers it, and where unlimited feedback would rest under the two.
+// A load, the offset that answers it, and where unlimited feedback would leave the state.
 pub data Aim { load: List<F64>, offset: List<F64>, rest: List<F64> }
 
-// The values that a state has to stay between.
-data Range { low: F64, high: F64 }
+// Limited feedback with no push and under each steady one, and what it has to stay within.
+type Trial { calm: Simulation, pushed: List<Simulation>, ranges: List<Range> }
 
-// Limited feedback, and what it has to do.
-type Trial { simulation: Simulation, ranges: List<Range> }
+// Whether any command was cut in some runs, and whether the loop was held in all of them.
+data Outcome { is_cut: Bool = false, is_held: Bool = true }
 
 // Returns none for a loop without limits, or with no state that waking could save.
 pub fn Watch.new(model: Loop) -> Watch? {
@@ -55,16 +55,13 @@ pub fn Watch.new(model: Loop) -> Watch? {
     List.filled_by(size, i => if ends[i] is none { F64.infinity() } else { model.tolerance[i] })
   if not tolerance.any(most => most.is_finite()) { return none }
   watched = directions(model, tolerance)
+  signs = matrix.map(watched, weight => if weight < 0.0 { -1.0 } else { 1.0 })
   Watch {
     limits,
-    corners: matrix.either_way(matrix.map(watched, weight => if weight < 0.0 {
-      -1.0
-    } else {
-      1.0
-    })),
+    corners: matrix.either_way(signs),
     directions: watched,
+    patterns: steady.patterns(model, tolerance),
     tolerance,
-    ends: ends.map(end => end?.weights else List.filled(size, 0.0)),
   }
 }
 
@@ -108,33 +105,40 @@ pub fn Watch.sleep(
   proved require ahead.expected.size == bound.size == model.a.size
   claim 0 <= result <= coast
 
-  rest = List.filled_by(bound.size, i => aim.rest[i] + matrix.dot(@ends[i], ahead.expected))
+  ranges = @ranges(model, aim, bound)
+  rest = Rest { limits: @limits, load: aim.load, offset: aim.offset, state: aim.rest, ranges }
+  pushes = @patterns.filter_map(pattern => rest.push(model, pattern, bound))
   var trial = Trial {
-    simulation: Simulation(model, @limits, aim.load, aim.offset),
-    ranges: @ranges(model, aim, rest, bound),
+    calm: Simulation(model, @limits, aim.load, aim.offset),
+    pushed: pushes.map(push => rest.under(model, push, 1.0)),
+    ranges,
   }
 
   // The slots that are tried get further apart until one fails, and then close in on it.
   var safe = 0, most = coast, reached = Extremes(@directions, bound)
+  var moved = List.filled(pushes.size, List.filled(bound.size, 0.0))
   while safe < most {
     decreases most - safe
 
     slots = safe + 1 + min(safe, most - safe - 1) / 2
     var later = copy ahead
     for _ in safe..slots { later.advance(model) }
+    moved_later = steady.push_on(model, moved, pushes, slots - safe)
+    pushed = trial.under_pushes(later.expected, moved_later)
 
     // The corners of a box around the state are quicker to try, and are usually enough.
     spread = later.spread(bound)
     box = @corners.map(corner => List.filled_by(spread.size, i => corner[i] * spread[i]))
-    var is_held = trial.is_held(later.expected, box, slots <= unlimited)
+    var is_held = trial.is_held(later.expected, box, pushed, slots <= unlimited)
     if not is_held {
       reached.advance_to(model, safe)
       var further = copy reached
       further.advance_to(model, slots)
-      is_held = trial.is_held(later.expected, matrix.either_way(further.points), slots <= unlimited)
+      points = matrix.either_way(further.points)
+      is_held = trial.is_held(later.expected, points, pushed, slots <= unlimited)
     }
 
-    if is_held { (ahead, safe) = (later, slots) } else { most = slots - 1 }
+    if is_held { (ahead, moved, safe) = (later, moved_later, slots) } else { most = slots - 1 }
   }
 
   safe
@@ -142,10 +146,12 @@ pub fn Watch.sleep(
 
 // Each state's tolerance, but open on a side that the limits would carry it across even from rest,
 // as under too great a load. Waking for that would take every slot, and save nothing.
-fn Watch.ranges(self, model: Loop, aim: Aim, rest: [F64], bound: [F64]) -> List<Range> {
+fn Watch.ranges(self, model: Loop, aim: Aim, bound: [F64]) -> List<Range> {
   proved require model.is_valid() and @fits(model) and aim.fits(model)
-  proved require rest.size == bound.size == model.a.size
-  claim result.size == rest.size
+  proved require bound.size == model.a.size
+  claim result.size == bound.size
+
+  rest = aim.rest
 
   // If a command rests right on its limit, it takes a faint push to show what can't be held.
   var loads: Matrix = [aim.load]
@@ -178,40 +184,52 @@ fn Watch.ranges(self, model: Loop, aim: Aim, rest: [F64], bound: [F64]) -> List<
   ranges
 }
 
-// Whether the loop would be held after each of some moves away from a state, and with its margin.
-// `if_uncut` is the answer for feedback that has no limits.
-fn Trial.is_held(edit self, center: [F64], moves: Matrix, if_uncut: Bool) -> Bool {
-  proved require @fits(center.size) and matrix.is_shaped(moves, moves.size, center.size)
-  claim @fits(center.size)
+// What would happen if each steady push went on, once it has made its move away from a state.
+fn Trial.under_pushes(edit self, center: [F64], moves: Matrix) -> Outcome {
+  proved require @fits(center.size) and matrix.is_shaped(moves, @pushed.size, center.size)
+  claim @fits(center.size) and @pushed.size == (old @pushed).size
 
-  (@stays_within(1.0, center, moves, 1.0) else if_uncut)
-    and (@stays_within(runaway, center, moves, margin) else true)
-}
-
-// Whether the loop would stay within `slack` times its ranges after `scale` times each move. It's
-// none if no command would be cut.
-fn Trial.stays_within(edit self, slack: F64, center: [F64], moves: Matrix, scale: F64) -> Bool? {
-  proved require @fits(center.size) and matrix.is_shaped(moves, moves.size, center.size)
-  claim @fits(center.size)
-
-  var is_cut = false, is_held = true
-  for move in moves {
-    start = List.filled_by(center.size, i => center[i] + scale * move[i])
-    path = @simulation.run(start, corner_doublings)
-    if path.is_cut { is_cut = true }
-    for i, span in path.spans {
-      if span.lowest < slack * @ranges[i].low or span.highest > slack * @ranges[i].high {
-        is_held = false
-      }
-    }
-
-    if is_cut and not is_held { break }
+  var outcome = Outcome {}
+  for k, edit simulation in @pushed {
+    start = List.filled_by(center.size, i => center[i] + moves[k][i])
+    outcome.add(simulation.run(start, corner_doublings), @ranges, 1.0)
   }
 
-  if is_cut { is_held } else { none }
+  outcome
 }
 
-spec fn Trial.fits(self, states: Int) -> Bool { @simulation.states() == @ranges.size == states }
+// Whether the loop would be held after each of some moves away from a state, with its margin, and
+// under the steady pushes. `if_uncut` is the answer for feedback that has no limits.
+fn Trial.is_held(edit self, center: [F64], moves: Matrix, pushed: Outcome, if_uncut: Bool) -> Bool {
+  proved require @fits(center.size) and matrix.is_shaped(moves, moves.size, center.size)
+  claim @fits(center.size) and @pushed.size == (old @pushed).size
+
+  var near = pushed, far = Outcome {}
+  for move in moves {
+    start = List.filled_by(center.size, i => center[i] + move[i])
+    near.add(@calm.run(start, corner_doublings), @ranges, 1.0)
+    wide = List.filled_by(center.size, i => center[i] + margin * move[i])
+    far.add(@calm.run(wide, corner_doublings), @ranges, runaway)
+    if near.is_lost() or far.is_lost() { return false }
+  }
+
+  near.is_cut or if_uncut
+}
+
+// Takes in a run, which had to stay within `slack` times each range.
+fn Outcome.add(edit self, path: Path, ranges: [Range], slack: F64) {
+  proved require ranges.size == path.spans.size
+
+  if path.is_cut { @is_cut = true }
+  if not path.is_within(ranges, slack) { @is_held = false }
+}
+
+fn Outcome.is_lost(self) -> Bool { @is_cut and not @is_held }
+
+spec fn Trial.fits(self, states: Int) -> Bool {
+  @calm.states() == @ranges.size == states
+    and every simulation in @pushed { simulation.states() == states }
+}
 
 pub spec fn Aim.fits(self, model: Loop) -> Bool {
   @load.size == @rest.size == model.a.size and @offset.size == model.gain.size
@@ -221,7 +239,7 @@ pub spec fn Watch.fits(self, model: Loop) -> Bool {
   size = model.a.size
   @limits.size == model.gain.size
     and @tolerance.size == size
-    and matrix.is_shaped(@ends, size, size)
+    and matrix.is_shaped(@patterns, @patterns.size, size)
     and matrix.is_shaped(@directions, @directions.size, size)
     and matrix.is_shaped(@corners, @corners.size, size)
 }

@@ -41,6 +41,20 @@ fn worst_error(model: Loop, starts: Matrix) -> F64 {
   worst
 }
 
+// The same after a sleep, under a steady push of the whole disturbance that goes on.
+fn worst_under_steady_pushes(model: Loop, start: [F64], sleep: Int) -> F64 {
+  var worst = 0.0
+  for signs in 0..1 << start.size {
+    push = List.filled_by(start.size, i => {
+      model.disturbance[i] * if (signs >> i) & 1 == 1 { 1.0 } else { -1.0 }
+    })
+
+    worst = max(worst, samples.worst_error(model, start, sleep, push, push))
+  }
+
+  worst
+}
+
 test "a cart with weak brakes wakes at the last slot from which they can stop it" (seed: u32) {
   var rng = random.new(seed)
   model = Loop {
@@ -56,7 +70,9 @@ test "a cart with weak brakes wakes at the last slot from which they can stop it
   box = corners(model, start, sleep)
   expect sleep == 1 or worst_error(model, [box[0], box[3]]) <= 1.01
   expect sleep == 1 or worst_error(model, reached(model, start, sleep)) <= 1.1
-  expect sleep == 100 or worst_error(model, corners(model, start, sleep + 1)) > 1.0
+  expect sleep == 100
+    or worst_error(model, corners(model, start, sleep + 1)) > 1.0
+    or worst_under_steady_pushes(model, start, sleep + 1) > 1.0
 }
 
 test "any loop that feedback settles can still be held in the slot that it's booked for" (

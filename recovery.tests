@@ -3,19 +3,26 @@ import random
 import ./balance { Balance }
 import ./samples { cart, tank }
 
+// The sleep that's used of a coast, with no command, load or disturbance.
+fn calm_sleep(model: Loop, state: [F64], coast: Int) -> Int {
+  zero = state.map(_ => 0.0)
+  now = Forecast(model, state, [0.0], zero)
+  sleep(model, swings(model), matrix.zeros(state.size), zero, now, zero, coast)
+}
+
 test "a level can always be caught, so it uses its whole coast" {
   expect swings(tank()).is_empty()
-  expect sleep(tank(), [], [0.0], [0.0], [0.0], [0.5], 16) == 16
+  expect samples.first_booking(tank(), [0.0]).slot == 1 + 16
 }
 
 test "a cart wakes while it can still stop" {
   // It passes 2, 4, 6, 8 and 10. Feedback would stop it at 8.4 from 6, but only at 10.1 from 8.
-  expect sleep(cart(), swings(cart()), [0.0, 2.0], [0.0], [0.0, 0.0], [0.0, 0.0], 5) == 3
-  expect sleep(cart(), swings(cart()), [0.0, -2.0], [0.0], [0.0, 0.0], [0.0, 0.0], 5) == 3
+  expect calm_sleep(cart(), [0.0, 2.0], 5) == 3
+  expect calm_sleep(cart(), [0.0, -2.0], 5) == 3
 }
 
 test "a cart that can't stop any more wakes as soon as it can" {
-  expect sleep(cart(), swings(cart()), [0.0, 5.0], [0.0], [0.0, 0.0], [0.0, 0.0], 2) == 0
+  expect calm_sleep(cart(), [0.0, 5.0], 2) == 0
 }
 
 test "a loop whose feedback doesn't settle isn't woken early" {
@@ -31,7 +38,7 @@ test "nor is one that goes round for ever, whatever its period" {
 test "a cart that feedback only slows down wakes while it can still glide to a stop" {
   // It passes 1, 2, 3 and so on, and would glide 3.5 further.
   damped = Loop { ..cart(), gain: [[0.0, 0.25]] }
-  expect sleep(damped, swings(damped), [0.0, 1.0], [0.0], [0.0, 0.0], [0.0, 0.0], 10) == 6
+  expect calm_sleep(damped, [0.0, 1.0], 10) == 6
 }
 
 // The states that feedback in every slot takes a system through. Item k is the one after k slots.
@@ -47,22 +54,53 @@ fn under_feedback(model: Loop, start: [F64], load: [F64]) -> List<List<F64>> {
   states
 }
 
-// Whether feedback would hold the system after any pushes in a sleep, at the times that are
-// sampled. `center` is where it would be with none, and each push adds its own effect to that.
+const sampled = [
+  1, 2, 3, 4, 5, 6, 7, 8, 10, 12, 14, 16, 20, 24, 28, 32, 40, 48, 56, 64, 80, 96, 112, 128,
+]
+
+// Item [k][i] is the most that some runs add to state i after k slots, if each may go either way.
+fn gross(runs: [Matrix], states: Size) -> Matrix {
+  samples.grid(129, states, (k, i) => runs.sum(run => run[k][i].abs()))
+}
+
+// The runs under feedback after a sleep, for a steady push of the disturbance on each state.
+fn steady_runs(model: Loop, sleep: Int) -> List<Matrix> {
+  List.filled_by(model.a.size, j => {
+    push = List.filled_by(model.a.size, i => if i == j { model.disturbance[j] } else { 0.0 })
+    calm = push.map(_ => 0.0)
+    var states: Matrix = [calm]
+    for k in 0..sleep + 128 {
+      command = model.command(if k < sleep { calm } else { states[k] })
+      states.push(samples.step(model, states[k], command, push))
+    }
+
+    copy states[sleep..]
+  })
+}
+
+// Whether feedback would hold the system after any pushes in a sleep, and under any steady one that
+// NOTES.md asks for, at the times that are sampled. `center` is where it would be with none.
 fn can_be_caught(model: Loop, center: [F64], sleep: Int, load: [F64]) -> Bool {
   calm = center.map(_ => 0.0)
-  states = under_feedback(model, center, load)
-  var effects = List<List<List<F64>>>()
+  var runs = List<Matrix>()
   for j, most in model.disturbance {
     for moved in samples.response(model, j, sleep - 1) {
-      effects.push(under_feedback(model, moved.map(x => x * most), calm))
+      runs.push(under_feedback(model, moved.map(x => x * most), calm))
     }
   }
 
-  for later in [1, 2, 3, 4, 6, 8, 12, 16, 24, 32, 48, 64, 96, 128, 192] {
-    for i, x in states[later] {
-      if x.abs() + effects.sum(effect => effect[later][i].abs()) > model.tolerance[i] {
-        return false
+  states = under_feedback(model, center, load)
+  spread = gross(runs, center.size)
+  pushed = gross(steady_runs(model, sleep), center.size)
+  from_rest = gross(steady_runs(model, 0), center.size)
+  for i, most in model.tolerance {
+    peak = sampled.map(later => from_rest[later][i]).max_by(x => x) else 0.0
+    for side in [-1.0, 1.0] {
+      room = max(0.0, most - side * states[256][i])
+      share = if peak <= room { 1.0 } else { 0.9 * room / peak }
+      for later in sampled {
+        worst = max(spread[later][i], share * pushed[later][i])
+        if side * states[later][i] + worst > most { return false }
       }
     }
   }
@@ -79,25 +117,28 @@ test "a loop sleeps for as long as simulated feedback could still catch it" (see
     start = model.tolerance.map(limit => limit * (rng.float() - 0.5))
 
     // The simulation is too short to judge feedback that settles slowly, or not at all.
-    var load = start.map(_ => 0.0)
+    var load = start.map(_ => 0.0), rest = load
     if under_feedback(model, start, load)[256].any(x => x.abs() > 1e-12) { continue }
 
     var found = swings(model)
     if is_loaded {
       model = samples.learning(model)
       load = samples.numbers(edit rng, start.size, -0.3, 0.3)
-      found = under_load(model, swings(model), Balance(model)?.rest(load) else [])
+      rest = Balance(model)?.rest(load) else []
+      found = under_load(model, swings(model), rest)
     }
 
     command = model.command(start)
     coast = forecast.coast(model, start, command, load, model.disturbance) else 0
-    var ahead = Forecast(model, start, command, load), safe = 0
+    now = Forecast(model, start, command, load)
+    var ahead = copy now, safe = 0
     while safe < coast {
       ahead.advance(model)
       if not can_be_caught(model, ahead.expected, safe + 1, load) { break }
       safe += 1
     }
 
-    expect sleep(model, found, start, command, load, model.disturbance, coast) == safe
+    ends = matrix.zeros(start.size)
+    expect sleep(model, found, ends, rest, now, model.disturbance, coast) == safe
   }
 }

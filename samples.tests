@@ -93,6 +93,23 @@ pub fn step(model: Loop, state: [F64], command: [F64], disturbance: [F64]) -> Li
   next
 }
 
+// The largest error, as a share of its tolerance, if a loop sleeps under one steady push and then
+// has feedback in every slot under another.
+pub fn worst_error(model: Loop, start: [F64], sleep: Int, push: [F64], later_push: [F64]) -> F64 {
+  var state = copy start, worst = 0.0
+  for slot in 0..sleep + 1000 {
+    state = if slot < sleep {
+      step(model, state, model.command(start), push)
+    } else {
+      step(model, state, model.command(state), later_push)
+    }
+
+    for i, x in state { worst = max(worst, x.abs() / model.tolerance[i]) }
+  }
+
+  worst
+}
+
 // What becomes of a push of 1 on one state. Item k is the state k slots after the push.
 pub fn response(model: Loop, pushed: Int, slots: Int) -> List<List<F64>> {
   no_command = model.gain.map(_ => 0.0)

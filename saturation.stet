@@ -42,6 +42,9 @@ pub data Path { spans: List<Span>, is_cut: Bool = false }
 
 pub data Span { lowest: F64, highest: F64, last: F64 }
 
+// The values that a state has to stay between.
+pub data Range { low: F64, high: F64 }
+
 pub fn Simulation.new(model: Loop, limits: [Limit], load: [F64], offset: [F64]) -> Simulation {
   proved require model.has_dynamics() and load.size == model.a.size
   proved require limits.size == offset.size == model.gain.size
@@ -138,6 +141,15 @@ fn Phase.leap(edit self, level: Size, state: [F64], edit next: List<F64>) {
 
   next.clear()
   for row in @leaps[level] { next.push(matrix.dot(row, state)) }
+}
+
+// Whether each state stayed within `slack` times its range.
+pub fn Path.is_within(self, ranges: [Range], slack: F64) -> Bool {
+  proved require ranges.size == @spans.size
+
+  every i, span in @spans {
+    not (span.lowest < slack * ranges[i].low or span.highest > slack * ranges[i].high)
+  }
 }
 
 fn Span.reach(edit self, x: F64) {

@@ -5,7 +5,7 @@ import ./model { Loop }
 
 // Feedback is taken not to settle a state if it hasn't done so in 2^40 slots.
 pub const max_doublings = 40
-const settled = 1e-9
+pub const settled = 1e-9
 
 // Rounding makes a state that rests away from zero seem to creep, and twice as far at each
 // doubling. So it's taken to be at rest as soon as a long wait moves it by only a small share.
@@ -27,8 +27,53 @@ pub fn closed_loop(model: Loop) -> Matrix {
   )
 }
 
+// What some slots of feedback make of a state, and of a push that goes on through all of them.
+pub data Response { to_state: Matrix, to_push: Matrix }
+
+// A steady push can take a loop right to its tolerance, so the samples have to come near the top of
+// a swing.
+pub const samples_per_doubling = 4
+
+// Samples the response after each slot up to 8, then after 10, 12, 14, 16, 20, 24 and so on.
+pub fn responses(model: Loop, doublings: Int) -> List<Response> {
+  proved require model.has_dynamics()
+  claim every response in result { response.fits(model.a.size) }
+
+  size = model.a.size
+  var stride = Response { to_state: closed_loop(model), to_push: matrix.identity(size) }
+  var last = Response { to_state: matrix.identity(size), to_push: matrix.zeros(size) }
+  var found = List<Response>()
+  for doubling in 0..doublings {
+    invariant stride.fits(size) and last.fits(size)
+    invariant every response in found { response.fits(size) }
+
+    if has_died_away(last.to_state) { break }
+    if doubling >= 2 { stride = stride.then(stride) }
+    for _ in 0..samples_per_doubling {
+      invariant last.fits(size) and every response in found { response.fits(size) }
+
+      last = last.then(stride)
+      found.push(last)
+    }
+  }
+
+  found
+}
+
+fn Response.then(self, next: Response) -> Response {
+  spec size = @to_state.size
+
+  proved require size > 0 and @fits(size) and next.fits(size)
+  claim result.fits(size)
+
+  Response {
+    to_state: matrix.product(next.to_state, @to_state),
+    to_push: matrix.sum(matrix.product(next.to_state, @to_push), next.to_push),
+  }
+}
+
 // Whether a power of the closed loop leaves nothing of any state.
-pub fn has_died_away(power: Matrix) -> Bool { power.all(row => row.all(x => x.abs() < settled)) }
+fn has_died_away(power: Matrix) -> Bool { power.all(row => row.all(x => x.abs() < settled)) }
 
 // Returns where each state ends up with no load, or none for one that never comes to rest. That
 // may be away from zero, as for carts that stop wherever they meet.
@@ -105,4 +150,8 @@ fn are_rests(step: Matrix, rests: Matrix) -> Bool {
   proved require matrix.is_shaped(rests, step.size, step.size)
 
   every i, row in matrix.product(step, rests) { (rests[i][i] - row[i]).is_near(1.0, 1e-3) }
+}
+
+pub spec fn Response.fits(self, size: Int) -> Bool {
+  matrix.is_shaped(@to_state, size, size) and matrix.is_shaped(@to_push, size, size)
 }

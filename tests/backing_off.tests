@@ -93,8 +93,8 @@ test "after four it stays as it was, and the next measurement learns as usual" {
 test "misses before the deadline aren't counted" {
   var link = Link([slow_cart()])
   _ = link.update(0, 1, [0.0, 0.0])
-  turns = miss_turns(edit link, 21)
-  expect slots_of(0, turns) == List.filled_by(19, k => 127 + k) + [147, 151]
+  turns = miss_turns(edit link, 27)
+  expect slots_of(0, turns) == List.filled_by(25, k => 121 + k) + [147, 151]
   expect turns.all(turn => turn.deadline == 142 and (turn.status is :on_time) == (turn.slot <= 142))
 }
 

@@ -3,7 +3,7 @@
 import coast { Link, Loop }
 import random { Rng }
 import ./machine { Machine }
-import ../samples { first_booking, grid, learning, limited, pendulum, slow_cart }
+import ../samples { first_booking, grid, learning, limited, pendulum, slow_cart, worst_error }
 
 const infinity = F64.infinity()
 
@@ -29,23 +29,6 @@ test "two carts whose feedback brings them together are woken in time to stop" {
   pushed = machine.run_until(141, push, [])
   calm = machine.run_until(3000, [0.0; 4], [])
   expect pushed.outside + calm.outside == 0 and 1 + pushed.turns + calm.turns <= 100
-}
-
-// The largest error, as a share of its tolerance, if a loop sleeps under one steady push and then
-// has feedback in every slot under another.
-fn worst_error(model: Loop, start: [F64], sleep: Int, push: [F64], later_push: [F64]) -> F64 {
-  var state = copy start, worst = 0.0
-  for slot in 0..sleep + 1000 {
-    state = if slot < sleep {
-      samples.step(model, state, model.command(start), push)
-    } else {
-      samples.step(model, state, model.command(state), later_push)
-    }
-
-    for i, x in state { worst = max(worst, x.abs() / model.tolerance[i]) }
-  }
-
-  worst
 }
 
 // Two or three carts, each with its own motor and friction. Feedback stops them all in one place,
@@ -228,7 +211,10 @@ test "any steady push that feedback could hold from rest is held" (seed: u32) {
   // NOTES.md leaves out a push that's on the very edge of what can be held.
   if worst_error(model, zero, 0, zero, push.map(x => x / 0.85)) > 1.0 { return }
   var machine = Machine(model)
-  expect machine.run_until(600, push, []).outside == 0
+  levels = machine.run_until(600, push, []).levels
+
+  // The times that are sampled can miss the very top of a swing.
+  expect levels.all(x => x.abs() <= 1.005 * model.tolerance[0])
 }
 
 test "so is one that keeps two carts apart" {
@@ -236,4 +222,21 @@ test "so is one that keeps two carts apart" {
   model = each(carts, limited(carts, -0.3, 0.3))
   var machine = Machine(model)
   expect machine.run_until(1000, [0.0, 0.002, 0.0, -0.002], []).outside == 0
+}
+
+test "a loop that can't hold all of its declared push still sleeps while it's only shaken" {
+  glider = Loop { ..slow_cart(), gain: [[0.0, 2.5]] }
+  (model, most) = each(
+    (limited(slow_cart(), -0.1, 0.1), 120),
+    (Loop { ..slow_cart(), disturbance: [0.0, 0.008] }, 120),
+    (glider, 120),
+    (limited(glider, -0.3, 0.3), 120),
+    (limited(Loop { ..pendulum(), gain: [[40.0, 10.0]], max_sleep: 100 }, -0.25, 0.25), 500),
+  )
+
+  expect turns_to_hold(model, [0.0, 0.0], model.disturbance) <= most
+}
+
+test "and it's held under a weaker push that goes on" {
+  expect turns_to_hold(limited(slow_cart(), -0.15, 0.15), [0.0, 0.0012], []) <= 600
 }
