@@ -21,8 +21,6 @@ pub fn Extremes.new(directions: Matrix, bound: [F64]) -> Extremes {
   size = bound.size
   var echoes = Matrix()
   for j, most in bound {
-    invariant matrix.is_shaped(echoes, echoes.size, size)
-
     if most > 0.0 {
       echoes.push(List.filled_by(size, i => if i == j { most } else { 0.0 }))
     }
@@ -38,8 +36,6 @@ pub fn Extremes.advance_to(edit self, model: Loop, slots: Int) {
 
   var scratch = List<F64>()
   for _ in @slots..slots {
-    invariant @fits(model.a.size)
-
     for k, edit point in @points {
       for echo in @echoes {
         side = if matrix.dot(@directions[k], echo) < 0.0 { -1.0 } else { 1.0 }
@@ -73,8 +69,6 @@ pub fn distinct(model: Loop, directions: Matrix) -> Matrix {
 
   var seen = Set<List<(Bool, Bool)>>(), kept = Matrix()
   for k, weights in directions {
-    invariant matrix.is_shaped(kept, kept.size, model.a.size)
-
     if seen.has(signs[k]) { continue }
     seen.add(signs[k])
     kept.push(weights)

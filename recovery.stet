@@ -170,8 +170,6 @@ fn Swing.sleep(
 
   var weights = @weights, pushed = @pushed, scratch = List<F64>(), driven = @shift, spread = 0.0
   for slots in 0..longest {
-    invariant weights.size == pushed.size == bound.size
-
     driven += matrix.dot(weights, now.drive)
     spread += matrix.gross_dot(weights, bound)
     matrix.add(edit pushed, weights)

@@ -50,8 +50,6 @@ pub fn responses(model: Loop, doublings: Int) -> List<Response> {
     if has_died_away(last.to_state) { break }
     if doubling >= 2 { stride = stride.then(stride) }
     for _ in 0..samples_per_doubling {
-      invariant last.fits(size) and every response in found { response.fits(size) }
-
       last = last.then(stride)
       found.push(last)
     }

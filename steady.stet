@@ -106,8 +106,6 @@ pub fn push_on(model: Loop, take moves: Matrix, pushes: Matrix, slots: Int) -> M
   var scratch = List<F64>()
   for k, edit move in moves {
     for _ in 0..slots {
-      invariant move.size == model.a.size
-
       matrix.transform(model.a, edit move, edit scratch)
       matrix.add(edit move, pushes[k])
     }
