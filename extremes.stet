@@ -36,6 +36,7 @@ pub fn Extremes.advance_to(edit self, model: Loop, slots: Int) {
 
   var scratch = List<F64>()
   for _ in @slots..slots {
+    if @echoes.all(echo => matrix.has_faded(echo)) { break }
     for k, edit point in @points {
       for echo in @echoes {
         side = if matrix.dot(@directions[k], echo) < 0.0 { -1.0 } else { 1.0 }

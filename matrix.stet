@@ -37,6 +37,9 @@ pub fn gross_dot(left: [F64], sizes: [F64]) -> F64 {
   sum
 }
 
+// Whether each number is about to underflow, after which arithmetic on it is many times slower.
+pub fn has_faded(vector: [F64]) -> Bool { vector.all(x => x.abs() < 1e-290) }
+
 pub fn map(matrix: Matrix, change: fn(F64) -> F64) -> Matrix {
   matrix.map(row => row.map(x => change(x)))
 }

@@ -181,6 +181,7 @@ fn Swing.sleep(
       and center + pushes.up * lean <= @tolerance
       and pushes.down * lean - center <= @tolerance
     if not is_safe { return slots }
+    if matrix.has_faded(weights) { break }
   }
 
   longest

@@ -18,9 +18,10 @@ fn time(name: Str, loops: [Loop], error: F64, updates: Int) {
   start = Clock.monotonic()
   var link = Link(loops)
   ready = Clock.monotonic()
+  state = List.filled_by(loops[0].a.size, i => if i == 0 { error } else { 0.0 })
   for _ in 0..updates {
     turn = link.next_turn()
-    _ = link.update(turn.id, turn.slot, [error, 0.0, 0.0, 0.0])
+    _ = link.update(turn.id, turn.slot, state)
   }
 
   each_update = (Clock.monotonic() - ready) / updates
@@ -40,6 +41,17 @@ fn main() {
     0.0,
     5,
   )
+  readings = Loop {
+    a: [[2.97, -2.9403, 0.970299], [1.0, 0.0, 0.0], [0.0, 1.0, 0.0]],
+    b: [[1e-6], [0.0], [0.0]],
+    gain: [[1.0, 0.0, 0.0]],
+    tolerance: [1.0, F64.infinity(), F64.infinity()],
+    disturbance: [5e-7, 0.0, 0.0],
+    max_sleep: 1_000_000,
+    limits: [Limit { least: -0.4, greatest: 0.4 }],
+  }
+
+  time("1 model of past readings, with limits, that sleeps for a million slots", [readings], 0.0, 1)
   for count in [100, 1000] {
     crowd = List.filled(count, calm(count * 2))
     time("{count} calm loops", crowd, 0.0, 2 * count)
