@@ -43,4 +43,4 @@
 - A loop that would rest outside its tolerance even with the best offset and no limits is woken as soon as it can be.
 - A loop isn't woken early for the side of a tolerance that its limited feedback can't hold at all, as under too great a load or with a limit of exactly zero, since that would take every slot without saving it. That's a side which the limits let it cross from rest, under a steady billionth of its disturbance or none. Its deadline still applies.
 - A state counts as brought to rest, even away from zero, once a wait of a million slots or more changes it by under one part in 10,000.
-- Whether a steady push could be held is judged from where feedback would leave the loop, on top of its learned load. A loop that could hold it from there, but not from where it is, is woken as soon as it can be.
+- Whether a steady push could be held is judged from where feedback would leave the loop, on top of its learned load. A loop that could hold it from there, but not from where it is, may sleep for as long as that makes it no worse, to within half a percent. One that would run away is woken as soon as it can be.

@@ -48,7 +48,7 @@ slot 202: tank 1 holds [-1.2] until 203
 
 End every turn, in order, with `update` or `miss`. A controller that gets no reply should hold its command and keep listening, since it doesn't yet know its next slot. Send it the reply again, because the deadline counts on the new command. [model.stet](model.stet) describes a Loop's fields, and [coast.stet](coast.stet) the replies and failures.
 
-[demo/main.stet](demo/main.stet) runs a pendulum, a cart, a tank and an oven through a storm. They take 401 of the link's 6,000 slots. The storm is stronger than they declared, and takes the cart 2% past its tolerance, which is reported. The others stay inside.
+[demo/main.stet](demo/main.stet) runs a pendulum, a cart, a tank and an oven through a storm. They take 357 of the link's 6,000 slots. The storm is stronger than they declared, and takes the cart to the edge of its tolerance, where it's reported as at risk. The others stay inside.
 
 ## When a loop stops answering
 A lost packet or two gets a prompt retry, but a dead controller mustn't keep the gateway's radio busy. So every loop backs off. A miss is *overdue* if it's in the slot of the loop's deadline or later, or if the loop has never been measured. The link counts each loop's overdue misses since its last accepted measurement.
@@ -128,7 +128,7 @@ Without limits, and under a steady 0.012 a slot with random pushes of up to 0.00
 - **With limits,** it's the limited feedback that has to be able to stop it. Sitting at a limit is no reason to wake, and nor is a drift that the actuator could never hold. An unstable loop wakes sooner, while it would be short of its point of no return even with twice the disturbance.
 - **Maximums** are always kept. If any is less than the number of loops, some slots are kept free for that, and so aren't open to other loops. Otherwise every unbooked slot is open. `Link` accepts loops if every `max_sleep` is at least their number, or if the sum of `1 / max_sleep` is at most a half. It accepts many other sets too, and refuses the rest as `too_crowded`.
 
-A call's work grows with the slots that it predicts, so the lesser of `max_sleep` and `horizon` is also its limit. A silence doesn't add to that, since each miss does its own share, which is the sleep or the wait before it. With four states, [bench/main.stet](bench/main.stet) measures about 40 µs an update for 20 loops that sleep for 100 slots, 1 ms for 1,000 loops, and 2 s for a sleep of a million slots. Learning adds about a third to that. A loop that may have to wake early takes a few times as long. Limits cost more, since the feedback has to be simulated from many states: about 0.3 ms an update for one or two states, 1.5 ms for four, 200 ms for ten with ten commands and seconds for twenty with twenty. Feedback that keeps going on and off its limits can take 30 times as long. Setting up 1,000 loops takes up to a second, and that grows with the cube of their number. Finding an open slot takes a step for each closed one, which only matters if maximums such as 2, 4, 8 and so on into the millions leave almost none open.
+A call's work grows with the slots that it predicts, so the lesser of `max_sleep` and `horizon` is also its limit. A silence doesn't add to that, since each miss does its own share, which is the sleep or the wait before it. With four states, [bench/main.stet](bench/main.stet) measures about 40 µs an update for 20 loops that sleep for 100 slots, 1 ms for 1,000 loops, and 2 s for a sleep of a million slots. Learning adds about a third to that. A loop that may have to wake early takes a few times as long. Limits cost more, since the feedback has to be simulated from many states: about 0.4 ms an update for one or two states, 1.5 ms for four, 200 ms for ten with ten commands and seconds for twenty with twenty. Feedback that keeps going on and off its limits can take 30 times as long. Setting up 1,000 loops takes up to a second, and that grows with the cube of their number. Finding an open slot takes a step for each closed one, which only matters if maximums such as 2, 4, 8 and so on into the millions leave almost none open.
 
 ## What's proved
 These hold for any loops and any order of calls. They say that the link follows its rules. That the rules keep a real system within tolerance, or save any battery, is [only tested](#whats-only-tested). The main claims are in [coast.stet](coast.stet), and the formulas that they name are in [formulas.stet](formulas.stet).
@@ -175,5 +175,5 @@ These hold for any loops and any order of calls. They say that the link follows 
 - That the learned load comes to match a real one. It can swing without end if many states are closely coupled, or if a spring sleeps for nearly half its period. A larger `learning_time` cured the cases in [REVIEWS.md](REVIEWS.md).
 - That a free state which feeds into nothing doesn't hide another state's surprise, even if it overflows. Nor does it change a booking until it would overflow, and nor does a steady load that's zero.
 - How long before its deadline a loop wakes so that it can stop in time, which is compared with simulated feedback. It's proved only that the loop gets the latest open slot by the one it chose, or the earliest if there's none. The choice goes by a sample of times, so it can miss the top of a swing. With limits it samples slots, states and steady pushes too, and can miss a runaway.
-- That carts and pendulums are held under a steady push, to within half a percent of their tolerance. If several states are pushed and the loop can't hold all of that at once, the pushes are scaled down together, so one that it could hold by itself may not be covered.
+- That carts and pendulums are held under a steady push, to within half a percent of their tolerance. About one random loop of up to four states in 1,000 still wakes too late for some such push. If several states are pushed and the loop can't hold all of that at once, the pushes are scaled down together, so one that it could hold by itself may not be covered.
 - That loops which need up to half the slots are accepted, and which slots are kept free and which go to first turns when some `max_sleep` is less than the number of loops.

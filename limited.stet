@@ -8,7 +8,7 @@ import ./extremes { Extremes }
 import ./forecast { Forecast }
 import ./matrix { Matrix }
 import ./model { Limit, Loop }
-import ./saturation { Path, Range, Simulation }
+import ./saturation { Range, Simulation }
 import ./settling { max_doublings }
 import ./steady { Rest }
 
@@ -37,8 +37,11 @@ pub data Watch {
 // A load, the offset that answers it, and where unlimited feedback would leave the state.
 pub data Aim { load: List<F64>, offset: List<F64>, rest: List<F64> }
 
-// Limited feedback with no push and under each steady one, and what it has to stay within.
-type Trial { calm: Simulation, pushed: List<Simulation>, ranges: List<Range> }
+// Limited feedback with no push, and under each steady one.
+type Trial { calm: Task, pushed: List<Task> }
+
+// Limited feedback, and what it has to stay within.
+type Task { simulation: Simulation, ranges: List<Range> }
 
 // Whether any command was cut in some runs, and whether the loop was held in all of them.
 data Outcome { is_cut: Bool = false, is_held: Bool = true }
@@ -109,9 +112,8 @@ pub fn Watch.sleep(
   rest = Rest { limits: @limits, load: aim.load, offset: aim.offset, state: aim.rest, ranges }
   pushes = @patterns.filter_map(pattern => rest.push(model, pattern, bound))
   var trial = Trial {
-    calm: Simulation(model, @limits, aim.load, aim.offset),
-    pushed: pushes.map(push => rest.under(model, push, 1.0)),
-    ranges,
+    calm: Task { simulation: Simulation(model, @limits, aim.load, aim.offset), ranges },
+    pushed: pushes.map(push => pushed_task(rest.under(model, push, 1.0), ranges, ahead.expected)),
   }
 
   // The slots that are tried get further apart until one fails, and then close in on it.
@@ -184,15 +186,31 @@ fn Watch.ranges(self, model: Loop, aim: Aim, bound: [F64]) -> List<Range> {
   ranges
 }
 
+// What's asked of a loop under a steady push from `start`. One that would run away gets no
+// allowance, since a slightly weaker push might still be held.
+fn pushed_task(take simulation: Simulation, ranges: [Range], start: [F64]) -> Task {
+  proved require simulation.states() == ranges.size == start.size
+  claim result.fits(start.size)
+
+  path = simulation.run(start, corner_doublings)
+  if not path.is_within(ranges, runaway) { return Task { simulation, ranges } }
+  wider = List.filled_by(start.size, i => Range {
+    low: -steady.allowance(-ranges[i].low, -path.spans[i].lowest),
+    high: steady.allowance(ranges[i].high, path.spans[i].highest),
+  })
+
+  Task { simulation, ranges: wider }
+}
+
 // What would happen if each steady push went on, once it has made its move away from a state.
 fn Trial.under_pushes(edit self, center: [F64], moves: Matrix) -> Outcome {
   proved require @fits(center.size) and matrix.is_shaped(moves, @pushed.size, center.size)
   claim @fits(center.size) and @pushed.size == (old @pushed).size
 
   var outcome = Outcome {}
-  for k, edit simulation in @pushed {
+  for k, edit task in @pushed {
     start = List.filled_by(center.size, i => center[i] + moves[k][i])
-    outcome.add(simulation.run(start, corner_doublings), @ranges, 1.0)
+    task.run(start, 1.0, edit outcome)
   }
 
   outcome
@@ -207,28 +225,31 @@ fn Trial.is_held(edit self, center: [F64], moves: Matrix, pushed: Outcome, if_un
   var near = pushed, far = Outcome {}
   for move in moves {
     start = List.filled_by(center.size, i => center[i] + move[i])
-    near.add(@calm.run(start, corner_doublings), @ranges, 1.0)
+    @calm.run(start, 1.0, edit near)
     wide = List.filled_by(center.size, i => center[i] + margin * move[i])
-    far.add(@calm.run(wide, corner_doublings), @ranges, runaway)
+    @calm.run(wide, runaway, edit far)
     if near.is_lost() or far.is_lost() { return false }
   }
 
   near.is_cut or if_uncut
 }
 
-// Takes in a run, which had to stay within `slack` times each range.
-fn Outcome.add(edit self, path: Path, ranges: [Range], slack: F64) {
-  proved require ranges.size == path.spans.size
+// Adds a run to an outcome. It has to stay within `slack` times each range.
+fn Task.run(edit self, start: [F64], slack: F64, edit outcome: Outcome) {
+  proved require @fits(start.size)
+  claim @fits(start.size)
 
-  if path.is_cut { @is_cut = true }
-  if not path.is_within(ranges, slack) { @is_held = false }
+  path = @simulation.run(start, corner_doublings)
+  if path.is_cut { outcome.is_cut = true }
+  if not path.is_within(@ranges, slack) { outcome.is_held = false }
 }
 
 fn Outcome.is_lost(self) -> Bool { @is_cut and not @is_held }
 
+spec fn Task.fits(self, states: Int) -> Bool { @simulation.states() == @ranges.size == states }
+
 spec fn Trial.fits(self, states: Int) -> Bool {
-  @calm.states() == @ranges.size == states
-    and every simulation in @pushed { simulation.states() == states }
+  @calm.fits(states) and every task in @pushed { task.fits(states) }
 }
 
 pub spec fn Aim.fits(self, model: Loop) -> Bool {

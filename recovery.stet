@@ -21,8 +21,11 @@ pub data Swing {
   shift: F64 = 0.0,
 }
 
-// The steady pushes that one state has to ride out: a share of these sizes toward each side.
-data Pushes { sizes: List<F64>, down: F64, up: F64 }
+// The steady pushes that one state has to ride out, toward each side.
+data Pushes { sizes: List<F64>, down: Side, up: Side }
+
+// A share of those sizes, and how far from zero it may take the state.
+data Side { share: F64, most: F64 }
 
 // Samples each state's swings until it comes to rest. A state that the feedback doesn't settle has
 // none, since waking early would use up slots without saving it.
@@ -107,11 +110,14 @@ pub fn sleep(
   }
 
   backward = matrix.transpose(model.a)
-  pushes = List.filled_by(bound.size, i => pushes_on(model, swings, i, ends[i], rest[i], bound))
+  pushes = List.filled_by(
+    bound.size,
+    i => pushes_on(model, swings, i, ends[i], rest[i], now.expected, bound),
+  )
   var slots = coast
   for swing in swings {
     push = pushes[swing.state]
-    if swing.can_cross(furthest, push.sizes, max(push.down, push.up)) {
+    if swing.can_cross(furthest, push.sizes, max(push.down.share, push.up.share)) {
       slots = swing.sleep(backward, now, bound, push, slots)
     }
   }
@@ -125,10 +131,11 @@ fn pushes_on(
   state: Size,
   end: [F64],
   rest: F64,
+  start: [F64],
   bound: [F64],
 ) -> Pushes {
   proved require model.is_valid() and fit(swings, model)
-  proved require state < model.a.size and end.size == bound.size == model.a.size
+  proved require state < model.a.size and end.size == start.size == bound.size == model.a.size
   claim result.sizes.size == bound.size
 
   // A push that moves where the state ends up would make it drift for ever.
@@ -145,10 +152,20 @@ fn pushes_on(
   }
 
   most = model.tolerance[state]
+  down = steady.share(peak, declared_peak, most + rest)
+  up = steady.share(peak, declared_peak, most - rest)
+  var lowest = 0.0, highest = 0.0
+  for swing in swings {
+    if swing.state != state { continue }
+    center = matrix.dot(swing.weights, start) + swing.shift
+    lean = matrix.gross_dot(swing.pushed, sizes)
+    (lowest, highest) = (min(lowest, center - down * lean), max(highest, center + up * lean))
+  }
+
   Pushes {
     sizes,
-    down: steady.share(peak, declared_peak, most + rest),
-    up: steady.share(peak, declared_peak, most - rest),
+    down: Side { share: down, most: steady.allowance(most, -lowest) },
+    up: Side { share: up, most: steady.allowance(most, highest) },
   }
 }
 
@@ -178,8 +195,8 @@ fn Swing.sleep(
     center = matrix.dot(weights, now.expected) + driven
     lean = matrix.gross_dot(pushed, pushes.sizes)
     is_safe = center.abs() + spread <= @tolerance
-      and center + pushes.up * lean <= @tolerance
-      and pushes.down * lean - center <= @tolerance
+      and pushes.up.share * lean + center <= pushes.up.most
+      and pushes.down.share * lean - center <= pushes.down.most
     if not is_safe { return slots }
     if matrix.has_faded(weights) { break }
   }

@@ -80,7 +80,7 @@ fn steady_runs(model: Loop, sleep: Int) -> List<Matrix> {
 
 // Whether feedback would hold the system after any pushes in a sleep, and under any steady one that
 // NOTES.md asks for, at the times that are sampled. `center` is where it would be with none.
-fn can_be_caught(model: Loop, center: [F64], sleep: Int, load: [F64]) -> Bool {
+fn can_be_caught(model: Loop, start: [F64], center: [F64], sleep: Int, load: [F64]) -> Bool {
   calm = center.map(_ => 0.0)
   var runs = List<Matrix>()
   for j, most in model.disturbance {
@@ -90,6 +90,7 @@ fn can_be_caught(model: Loop, center: [F64], sleep: Int, load: [F64]) -> Bool {
   }
 
   states = under_feedback(model, center, load)
+  at_once = under_feedback(model, start, load)
   spread = gross(runs, center.size)
   pushed = gross(steady_runs(model, sleep), center.size)
   from_rest = gross(steady_runs(model, 0), center.size)
@@ -98,9 +99,12 @@ fn can_be_caught(model: Loop, center: [F64], sleep: Int, load: [F64]) -> Bool {
     for side in [-1.0, 1.0] {
       room = max(0.0, most - side * states[256][i])
       share = if peak <= room { 1.0 } else { 0.9 * room / peak }
+      furthest = sampled.map(later => side * at_once[later][i] + share * from_rest[later][i])
+      top = furthest.max_by(x => x) else 0.0
+      allowed = if top > most { 1.005 * top } else { most }
       for later in sampled {
-        worst = max(spread[later][i], share * pushed[later][i])
-        if side * states[later][i] + worst > most { return false }
+        if side * states[later][i] + spread[later][i] > most { return false }
+        if side * states[later][i] + share * pushed[later][i] > allowed { return false }
       }
     }
   }
@@ -134,7 +138,7 @@ test "a loop sleeps for as long as simulated feedback could still catch it" (see
     var ahead = copy now, safe = 0
     while safe < coast {
       ahead.advance(model)
-      if not can_be_caught(model, ahead.expected, safe + 1, load) { break }
+      if not can_be_caught(model, start, ahead.expected, safe + 1, load) { break }
       safe += 1
     }
 

@@ -22,6 +22,13 @@ pub fn share(peak: F64, declared: F64, room: F64) -> F64 {
   if room > 0.0 { short_of_edge * room / peak } else { 0.0 }
 }
 
+// How far a push may take a state after a sleep, where `at_once` is how far it would with none. If
+// it's too late to hold the push already, a sleep only has to make that no worse. The two swings
+// are sampled at different times, so they may differ a little.
+pub fn allowance(tolerance: F64, at_once: F64) -> F64 {
+  if at_once > tolerance { 1.005 * at_once } else { tolerance }
+}
+
 // The pushes that take each command or watched state furthest, as 1, 0 or -1 for each state. Only
 // these are tried on a loop with limits.
 pub fn patterns(model: Loop, tolerance: [F64]) -> Matrix {

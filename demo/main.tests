@@ -1,6 +1,6 @@
 import system { FakeLog, FakeStdout }
 
-test "the demo's machines ride out the storm on a fifteenth of the slots" {
+test "the demo's machines ride out the storm on a sixteenth of the slots" {
   var stdout = FakeStdout.new()
   code = with Console = edit stdout, Log = FakeLog.new() { main() }
   expect code == 0
@@ -8,9 +8,9 @@ test "the demo's machines ride out the storm on a fifteenth of the slots" {
     "           updates a second",
     "            calm   storm   after   at risk   worst error",
     "pendulum     2.7     3.2     2.7         0           69%",
-    "cart         1.2    11.7     1.2        34          102%",
+    "cart         1.2     7.2     1.2        19          100%",
     "tank         0.5     0.8     0.6         0           85%",
     "oven         0.4     0.3     0.4         0           50%",
-    "The loops used 401 of the link's 6000 slots.",
+    "The loops used 357 of the link's 6000 slots.",
   ]
 }

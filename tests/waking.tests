@@ -240,3 +240,14 @@ test "a loop that can't hold all of its declared push still sleeps while it's on
 test "and it's held under a weaker push that goes on" {
   expect turns_to_hold(limited(slow_cart(), -0.15, 0.15), [0.0, 0.0012], []) <= 600
 }
+
+test "a cart that's too fast to hold a push already isn't woken in every slot for that" {
+  (model, speed) = each((slow_cart(), 0.65), (limited(slow_cart(), -0.3, 0.3), 0.25))
+  push = model.disturbance
+  start = [0.0, speed]
+  at_once = worst_error(model, start, 0, push, push)
+  expect at_once > 1.0
+
+  sleep = first_booking(model, start).slot - 1
+  expect sleep >= 10 and worst_error(model, start, sleep, push, push) <= 1.005 * at_once
+}
