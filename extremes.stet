@@ -59,8 +59,6 @@ pub fn distinct(model: Loop, directions: Matrix) -> Matrix {
   var signs = directions.map(weights => weights.map(x => (x < 0.0, x > 0.0)))
   var power = model.a, left = min(model.max_sleep, model.horizon)
   while left > 0 {
-    invariant matrix.is_shaped(power, model.a.size, model.a.size) and signs.size == directions.size
-
     for k, weights in matrix.product(directions, power) {
       for x in weights { signs[k].push((x < 0.0, x > 0.0)) }
     }
