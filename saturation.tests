@@ -51,7 +51,10 @@ test "a run goes as far as a simulation of every slot, and ends where that does"
   }
 
   (lowest, highest) = (levels.min_by(x => x) else 0.0, levels.max_by(x => x) else 0.0)
-  expect lowest - 1e-9 <= path.spans[0].lowest <= lowest + 0.02 * (highest - lowest)
-  expect highest + 1e-9 >= path.spans[0].highest >= highest - 0.02 * (highest - lowest)
+
+  // A leap can pass over a slot or two in which a command is off its limit.
+  slip = 1e-4 * (highest - lowest)
+  expect lowest - slip <= path.spans[0].lowest <= lowest + 0.02 * (highest - lowest)
+  expect highest + slip >= path.spans[0].highest >= highest - 0.02 * (highest - lowest)
   expect_close(path.spans.map(span => span.last), state)
 }
