@@ -3,11 +3,11 @@
 import ./balance { Balance }
 import ./forecast { Forecast }
 import ./formulas { Hold }
-import ./limited { Aim, Watch }
 import ./matrix { Matrix }
 import ./model { Loop, cut, feedback }
-import ./recovery { Swing }
 import ./settling
+import ./waking/limited/search { Aim, Watch }
+import ./waking/unlimited { Swing }
 
 pub type Controller {
   pub readonly model: Loop,
@@ -19,7 +19,7 @@ pub type Controller {
   watch: Watch?,
   pub readonly held: Held? = none,
 }
-  claim @model.is_valid() and @bound.size == @model.a.size and recovery.fit(@swings, @model)
+  claim @model.is_valid() and @bound.size == @model.a.size and unlimited.fit(@swings, @model)
   claim formulas.are_finite(@bound) and formulas.are_sizes(@bound)
   claim matrix.is_shaped(@ends, @model.a.size, @model.a.size)
   claim @load.size == @model.a.size and formulas.are_finite(@load)
@@ -67,7 +67,7 @@ pub fn Controller.new(take model: Loop) -> Controller {
     bound: model.disturbance,
     load,
     balance: Balance(model),
-    swings: recovery.swings(model),
+    swings: unlimited.swings(model),
     ends: settling.ends(model).map(end => end?.weights else List.filled(model.a.size, 0.0)),
     watch: Watch(model),
     model,
@@ -178,16 +178,16 @@ pub fn Controller.sleep(self, state: [F64], command: [F64], coast: Int) -> Int {
 
   now = Forecast(@model, state, command, @load)
   rest = @balance?.rest(@load) else @ends.map(row => matrix.dot(row, state))
-  unlimited = if @balance is none {
-    recovery.sleep(@model, @swings, @ends, rest, now, @bound, coast)
+  if_uncut = if @balance is none {
+    unlimited.sleep(@model, @swings, @ends, rest, now, @bound, coast)
   } else {
-    swings = recovery.under_load(@model, @swings, rest)
-    recovery.sleep(@model, swings, @ends, rest, now, @bound, coast)
+    swings = unlimited.under_load(@model, @swings, rest)
+    unlimited.sleep(@model, swings, @ends, rest, now, @bound, coast)
   }
 
-  watch = @watch else return unlimited
+  watch = @watch else return if_uncut
   offset = @balance?.offset(@load) else List.filled(command.size, 0.0)
-  watch.sleep(@model, Aim { load: @load, offset, rest }, now, @bound, coast, unlimited)
+  watch.sleep(@model, Aim { load: @load, offset, rest }, now, @bound, coast, if_uncut)
 }
 
 fn Controller.surprise(self, slot: Int, state: [F64]) -> List<F64>? {

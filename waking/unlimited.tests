@@ -1,7 +1,7 @@
 import math { tau }
 import random
-import ./balance { Balance }
-import ./samples { cart, tank }
+import ../balance { Balance }
+import ../samples { cart, tank }
 
 // The sleep that's used of a coast, with no command, load or disturbance.
 fn calm_sleep(model: Loop, state: [F64], coast: Int) -> Int {

@@ -1,5 +1,5 @@
 import random
-import ./samples { cart, expect_close, tank }
+import ../../samples { cart, expect_close, tank }
 
 fn run_from(model: Loop, limit: Limit, start: [F64], load: [F64]) -> Path {
   var simulation = Simulation(model, [limit], load, [0.0])

@@ -5,8 +5,8 @@
 // So the leaps grow with the time that has passed, and shrink again to find where a limit is met or
 // left.
 
-import ./matrix { Matrix }
-import ./model { Limit, Loop, end_passed }
+import ../../matrix { Matrix }
+import ../../model { Limit, Loop, end_passed }
 
 // With this many leaps of each length, a leap is about a tenth of the time that has passed.
 const leaps_per_length = 8

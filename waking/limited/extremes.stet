@@ -3,8 +3,8 @@
 // A forecast has the worst case for each state by itself, and so a box. But states that move
 // together, as past readings do, never get near most of its corners. These points can be reached.
 
-import ./matrix { Matrix }
-import ./model { Loop }
+import ../../matrix { Matrix }
+import ../../model { Loop }
 
 pub type Extremes {
   // Each point is how far the worst pushes for that direction have moved each state.

@@ -1,16 +1,16 @@
-// Finds when a loop with limits should wake. As in recovery.stet, that's while feedback in every
-// slot could still hold it, but here the feedback has to be simulated.
+// Finds when a loop with limits should wake. As in unlimited.stet, that's while feedback in
+// every slot could still hold it, but here the feedback has to be simulated.
 //
 // This too is a rule of thumb. It tries some of the furthest states that the loop may be in, in
 // some of the slots. No deadline depends on it.
 
 import ./extremes { Extremes }
-import ./forecast { Forecast }
-import ./matrix { Matrix }
-import ./model { Limit, Loop }
 import ./saturation { Range, Simulation }
-import ./settling { max_doublings }
-import ./steady { Rest }
+import ../steady { Rest }
+import ../../forecast { Forecast }
+import ../../matrix { Matrix }
+import ../../model { Limit, Loop }
+import ../../settling { max_doublings }
 
 // A corner isn't followed for as long as the run from rest is, so a drift that's too slow to show
 // in that run can't be blamed on a corner.

@@ -5,11 +5,11 @@
 // and under a steady one that goes on. This is a rule of thumb, which only ever brings a turn
 // forward. No deadline depends on it.
 
-import ./forecast { Forecast }
-import ./matrix { Matrix }
-import ./model { Loop }
-import ./settling
 import ./steady
+import ../forecast { Forecast }
+import ../matrix { Matrix }
+import ../model { Loop }
+import ../settling
 
 // Some time after feedback takes over at the state x, this state will be `weights` times x, plus
 // what a load has shifted it by, plus `pushed` times any steady push since then.

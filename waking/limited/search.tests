@@ -1,8 +1,8 @@
 // These judge a loop's first booking by a simulation of every slot, after the worst pushes.
 
 import random
-import ./coast { Link }
-import ./samples { cart, first_booking, learning, limited, slow_tank, tank }
+import ../../coast { Link }
+import ../../samples { cart, first_booking, learning, limited, slow_tank, tank }
 
 // The corners of the box around where a loop can be after a sleep.
 fn corners(model: Loop, start: [F64], sleep: Int) -> Matrix {

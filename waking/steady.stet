@@ -3,10 +3,10 @@
 // Those are the ones within both its bound and its declared disturbance that its feedback could
 // hold from rest. No waking would save it from a stronger one.
 
-import ./matrix { Matrix }
-import ./model { Limit, Loop }
-import ./saturation { Range, Simulation }
-import ./settling { max_doublings }
+import ./limited/saturation { Range, Simulation }
+import ../matrix { Matrix }
+import ../model { Limit, Loop }
+import ../settling { max_doublings }
 
 // The strongest push that can be held leaves no time for any sleep. So if the declared disturbance
 // is stronger still, only this share of that push is ridden out.
