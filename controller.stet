@@ -3,29 +3,23 @@
 import ./balance { Balance }
 import ./forecast { Forecast }
 import ./formulas { Hold }
-import ./matrix { Matrix }
+import ./matrix
 import ./model { Loop, cut, feedback }
-import ./settling
-import ./waking/limited/search { Aim, Watch }
-import ./waking/unlimited { Swing }
+import ./waking/alarm { Alarm }
 
 pub type Controller {
   pub readonly model: Loop,
   pub readonly bound: List<F64>,
   pub readonly load: List<F64>,
   pub readonly balance: Balance?,
-  swings: List<Swing>,
-  ends: Matrix,  // This times a state is where unlimited feedback would leave it, with no load.
-  watch: Watch?,
+  alarm: Alarm,
   pub readonly held: Held? = none,
 }
-  claim @model.is_valid() and @bound.size == @model.a.size and unlimited.fit(@swings, @model)
+  claim @model.is_valid() and @bound.size == @model.a.size and @alarm.fits(@model)
   claim formulas.are_finite(@bound) and formulas.are_sizes(@bound)
-  claim matrix.is_shaped(@ends, @model.a.size, @model.a.size)
   claim @load.size == @model.a.size and formulas.are_finite(@load)
   claim (@balance is none) == (@model.learning_time is none)
   claim if @balance is some(known) { known.fits(@model) }
-  claim if @watch is some(watch) { watch.fits(@model) }
   claim if @model.learning_time is none {
     every load in @load { load == 0.0 }
   }
@@ -63,15 +57,7 @@ pub fn Controller.new(take model: Loop) -> Controller {
   claim result.held is none and every load in result.load { load == 0.0 }
 
   load = List.filled(model.a.size, 0.0)
-  Controller {
-    bound: model.disturbance,
-    load,
-    balance: Balance(model),
-    swings: unlimited.swings(model),
-    ends: settling.ends(model).map(end => end?.weights else List.filled(model.a.size, 0.0)),
-    watch: Watch(model),
-    model,
-  }
+  Controller { bound: model.disturbance, load, balance: Balance(model), alarm: Alarm(model), model }
 }
 
 // With `keeps_load`, the bound learns from the measurement but the load doesn't.
@@ -177,17 +163,7 @@ pub fn Controller.sleep(self, state: [F64], command: [F64], coast: Int) -> Int {
   proved require @model.fits(state, command, @load)
 
   now = Forecast(@model, state, command, @load)
-  rest = @balance?.rest(@load) else @ends.map(row => matrix.dot(row, state))
-  if_uncut = if @balance is none {
-    unlimited.sleep(@model, @swings, @ends, rest, now, @bound, coast)
-  } else {
-    swings = unlimited.under_load(@model, @swings, rest)
-    unlimited.sleep(@model, swings, @ends, rest, now, @bound, coast)
-  }
-
-  watch = @watch else return if_uncut
-  offset = @balance?.offset(@load) else List.filled(command.size, 0.0)
-  watch.sleep(@model, Aim { load: @load, offset, rest }, now, @bound, coast, if_uncut)
+  @alarm.sleep(@model, @balance, @load, @bound, now, coast)
 }
 
 fn Controller.surprise(self, slot: Int, state: [F64]) -> List<F64>? {
@@ -320,9 +296,7 @@ pub spec fn Controller.knows_as_much_as(self, other: Controller) -> Bool {
     and identical(@bound, other.bound)
     and identical(@load, other.load)
     and identical(@balance, other.balance)
-    and identical(@swings, other.swings)
-    and identical(@ends, other.ends)
-    and identical(@watch, other.watch)
+    and identical(@alarm, other.alarm)
     and if other.held is some(held) {
       @is_holding(held.slot, held.state, held.command)
     } else {

@@ -15,6 +15,13 @@ const creep = 1e-4
 // After 2^doublings slots of feedback from the state x, a state is at rest at `weights` times x.
 pub data End { doublings: Int, weights: List<F64> }
 
+// Where the state comes to rest, if feedback takes over at `start`.
+pub fn End.place(self, start: [F64]) -> F64 {
+  proved require start.size == @weights.size
+
+  matrix.dot(@weights, start)
+}
+
 // What one slot does to the state if the command is fresh.
 pub fn closed_loop(model: Loop) -> Matrix {
   proved require model.has_dynamics()
@@ -77,10 +84,7 @@ fn has_died_away(power: Matrix) -> Bool { power.all(row => row.all(x => x.abs() 
 // may be away from zero, as for carts that stop wherever they meet.
 pub fn ends(model: Loop) -> List<End?> {
   proved require model.has_dynamics()
-  claim result.size == model.a.size
-  claim every end in result {
-    if end is some(found) { found.weights.size == model.a.size }
-  }
+  claim fit(result, model)
 
   size = model.a.size
   step = closed_loop(model)
@@ -148,6 +152,13 @@ fn are_rests(step: Matrix, rests: Matrix) -> Bool {
   proved require matrix.is_shaped(rests, step.size, step.size)
 
   every i, row in matrix.product(step, rests) { (rests[i][i] - row[i]).is_near(1.0, 1e-3) }
+}
+
+// There's an item for each of the loop's states, and each end has a weight for each of them.
+pub spec fn fit(ends: [End?], model: Loop) -> Bool {
+  ends.size == model.a.size and every end in ends {
+    if end is some(found) { found.weights.size == model.a.size }
+  }
 }
 
 pub spec fn Response.fits(self, size: Int) -> Bool {

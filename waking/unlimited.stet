@@ -1,15 +1,14 @@
-// Finds when a loop should wake, so that its next command isn't too late to help.
+// Finds when a loop should wake if its feedback has no limits.
 //
-// A cart that coasts right up to its tolerance at speed will cross it, whatever it's told there. So
-// a loop aims to wake while feedback in every slot could still hold it, both after the worst pushes
-// and under a steady one that goes on. This is a rule of thumb, which only ever brings a turn
-// forward. No deadline depends on it.
+// That feedback is linear, so each state at each later time is a weighted sum of the states that
+// the loop wakes with. Each such sum is a swing, and the loop wakes before any could be too large.
 
+import ./situation { Situation }
 import ./steady
 import ../forecast { Forecast }
 import ../matrix { Matrix }
 import ../model { Loop }
-import ../settling
+import ../settling { End }
 
 // Some time after feedback takes over at the state x, this state will be `weights` times x, plus
 // what a load has shifted it by, plus `pushed` times any steady push since then.
@@ -29,11 +28,11 @@ data Side { share: F64, most: F64 }
 
 // Samples each state's swings until it comes to rest. A state that the feedback doesn't settle has
 // none, since waking early would use up slots without saving it.
-pub fn swings(model: Loop) -> List<Swing> {
-  proved require model.is_valid()
+pub fn swings(model: Loop, ends: [End?]) -> List<Swing> {
+  proved require model.is_valid() and ends.size == model.a.size
   claim fit(result, model)
 
-  lengths = settling.ends(model).map(end => end?.doublings else 0)
+  lengths = ends.map(end => end?.doublings else 0)
   var found = List<Swing>()
   for sample, response in settling.responses(model, lengths.max() else never) {
     invariant fit(found, model)
@@ -80,70 +79,57 @@ fn Swing.can_cross(self, sizes: [F64], pushes: [F64], share: F64) -> Bool {
 }
 
 // Returns how many slots of its coast the loop can use, and still be caught at the end of each.
-// `now` is the forecast for the slot of the measurement, `rest` is where feedback would leave the
-// state, and `ends` says how a push would move that.
-pub fn sleep(
-  model: Loop,
-  swings: [Swing],
-  ends: Matrix,
-  rest: [F64],
-  now: Forecast,
-  bound: [F64],
-  coast: Int,
-) -> Int {
-  spec size = model.a.size
+pub fn sleep(situation: Situation, swings: [Swing], ends: [End?]) -> Int {
+  proved require situation.is_sound()
+  proved require fit(swings, situation.model) and settling.fit(ends, situation.model)
+  claim 0 <= result <= situation.coast
 
-  require coast >= 0
-  proved require model.is_valid() and fit(swings, model) and matrix.is_shaped(ends, size, size)
-  proved require rest.size == now.expected.size == bound.size == size
-  claim 0 <= result <= coast
-
-  if swings.is_empty() { return coast }
-
-  // Most swings can be ruled out at once, by the furthest that each state could get in the coast.
-  var ahead = copy now, furthest = List.filled(bound.size, 0.0)
-  for _ in 0..coast {
-    ahead.advance(model)
-    for i, spread in ahead.spread(bound) {
-      furthest[i] = max(furthest[i], ahead.expected[i].abs() + spread)
-    }
-  }
-
-  backward = matrix.transpose(model.a)
-  pushes = List.filled_by(
-    bound.size,
-    i => pushes_on(model, swings, i, ends[i], rest[i], now.expected, bound),
-  )
-  var slots = coast
+  if swings.is_empty() { return situation.coast }
+  furthest = furthest_states(situation)
+  backward = matrix.transpose(situation.model.a)
+  pushes = List.filled_by(ends.size, i => pushes_on(situation, swings, i, ends[i]))
+  var slots = situation.coast
   for swing in swings {
     push = pushes[swing.state]
     if swing.can_cross(furthest, push.sizes, max(push.down.share, push.up.share)) {
-      slots = swing.sleep(backward, now, bound, push, slots)
+      slots = swing.sleep(backward, situation.now, situation.bound, push, slots)
     }
   }
 
   slots
 }
 
-fn pushes_on(
-  model: Loop,
-  swings: [Swing],
-  state: Size,
-  end: [F64],
-  rest: F64,
-  start: [F64],
-  bound: [F64],
-) -> Pushes {
-  proved require model.is_valid() and fit(swings, model)
-  proved require state < model.a.size and end.size == start.size == bound.size == model.a.size
-  claim result.sizes.size == bound.size
+// How far from zero each state could get in the whole coast. That rules out most swings at once.
+fn furthest_states(situation: Situation) -> List<F64> {
+  proved require situation.is_sound()
+  claim result.size == situation.bound.size
+
+  var ahead = copy situation.now, furthest = situation.bound.map(_ => 0.0)
+  for _ in 0..situation.coast {
+    ahead.advance(situation.model)
+    for i, spread in ahead.spread(situation.bound) {
+      furthest[i] = max(furthest[i], ahead.expected[i].abs() + spread)
+    }
+  }
+
+  furthest
+}
+
+fn pushes_on(situation: Situation, swings: [Swing], state: Size, end: End?) -> Pushes {
+  proved require situation.is_sound() and fit(swings, situation.model)
+  proved require state < situation.bound.size
+  proved require if end is some(known) { known.weights.size == situation.bound.size }
+  claim result.sizes.size == situation.bound.size
+
+  Situation { model, now, bound, rest, coast: _ } = situation
 
   // A push that moves where the state ends up would make it drift for ever.
-  declared = List.filled_by(end.size, j => {
-    if end[j].abs() < settling.settled { model.disturbance[j] } else { 0.0 }
+  declared = List.filled_by(bound.size, j => {
+    stays = end is some(known) and known.weights[j].abs() < settling.settled
+    if stays { model.disturbance[j] } else { 0.0 }
   })
 
-  sizes = List.filled_by(end.size, j => min(bound[j], declared[j]))
+  sizes = List.filled_by(bound.size, j => min(bound[j], declared[j]))
   var peak = 0.0, declared_peak = 0.0
   for swing in swings {
     if swing.state != state { continue }
@@ -152,12 +138,12 @@ fn pushes_on(
   }
 
   most = model.tolerance[state]
-  down = steady.share(peak, declared_peak, most + rest)
-  up = steady.share(peak, declared_peak, most - rest)
+  down = steady.share(peak, declared_peak, most + rest.state[state])
+  up = steady.share(peak, declared_peak, most - rest.state[state])
   var lowest = 0.0, highest = 0.0
   for swing in swings {
     if swing.state != state { continue }
-    center = matrix.dot(swing.weights, start) + swing.shift
+    center = matrix.dot(swing.weights, now.expected) + swing.shift
     lean = matrix.gross_dot(swing.pushed, sizes)
     (lowest, highest) = (min(lowest, center - down * lean), max(highest, center + up * lean))
   }

@@ -1,5 +1,6 @@
 import math { tau }
 import random
+import ./alarm { Alarm }
 import ../balance { Balance }
 import ../samples { cart, tank }
 
@@ -7,11 +8,13 @@ import ../samples { cart, tank }
 fn calm_sleep(model: Loop, state: [F64], coast: Int) -> Int {
   zero = state.map(_ => 0.0)
   now = Forecast(model, state, [0.0], zero)
-  sleep(model, swings(model), matrix.zeros(state.size), zero, now, zero, coast)
+  Alarm(model).sleep(model, none, zero, zero, now, coast)
 }
 
+fn has_swings(model: Loop) -> Bool { not swings(model, settling.ends(model)).is_empty() }
+
 test "a level can always be caught, so it uses its whole coast" {
-  expect swings(tank()).is_empty()
+  expect not has_swings(tank())
   expect samples.first_booking(tank(), [0.0]).slot == 1 + 16
 }
 
@@ -26,13 +29,13 @@ test "a cart that can't stop any more wakes as soon as it can" {
 }
 
 test "a loop whose feedback doesn't settle isn't woken early" {
-  expect swings(Loop { ..cart(), gain: [each([0.0, 0.0], [-1.0, 0.0], [1e300, 1e300])] }).is_empty()
+  expect not has_swings(Loop { ..cart(), gain: [each([0.0, 0.0], [-1.0, 0.0], [1e300, 1e300])] })
 }
 
 test "nor is one that goes round for ever, whatever its period" {
   turn = tau / F64(each(2..=20))
   a: Matrix = [[turn.cos(), turn.sin()], [-turn.sin(), turn.cos()]]
-  expect swings(Loop { ..cart(), a, gain: [[0.0, 0.0]] }).is_empty()
+  expect not has_swings(Loop { ..cart(), a, gain: [[0.0, 0.0]] })
 }
 
 test "a cart that feedback only slows down wakes while it can still glide to a stop" {
@@ -121,15 +124,12 @@ test "a loop sleeps for as long as simulated feedback could still catch it" (see
     start = model.tolerance.map(limit => limit * (rng.float() - 0.5))
 
     // The simulation is too short to judge feedback that settles slowly, or not at all.
-    var load = start.map(_ => 0.0), rest = load
+    var load = start.map(_ => 0.0)
     if under_feedback(model, start, load)[256].any(x => x.abs() > 1e-12) { continue }
 
-    var found = swings(model)
     if is_loaded {
       model = samples.learning(model)
       load = samples.numbers(edit rng, start.size, -0.3, 0.3)
-      rest = Balance(model)?.rest(load) else []
-      found = under_load(model, swings(model), rest)
     }
 
     command = model.command(start)
@@ -142,7 +142,6 @@ test "a loop sleeps for as long as simulated feedback could still catch it" (see
       safe += 1
     }
 
-    ends = matrix.zeros(start.size)
-    expect sleep(model, found, ends, rest, now, model.disturbance, coast) == safe
+    expect Alarm(model).sleep(model, Balance(model), load, model.disturbance, now, coast) == safe
   }
 }

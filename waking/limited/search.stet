@@ -10,7 +10,7 @@ import ../steady { Rest }
 import ../../forecast { Forecast }
 import ../../matrix { Matrix }
 import ../../model { Limit, Loop }
-import ../../settling { max_doublings }
+import ../../settling { End, max_doublings }
 
 // A corner isn't followed for as long as the run from rest is, so a drift that's too slow to show
 // in that run can't be blamed on a corner.
@@ -47,13 +47,12 @@ type Task { simulation: Simulation, ranges: List<Range> }
 data Outcome { is_cut: Bool = false, is_held: Bool = true }
 
 // Returns none for a loop without limits, or with no state that waking could save.
-pub fn Watch.new(model: Loop) -> Watch? {
-  proved require model.is_valid()
+pub fn Watch.new(model: Loop, ends: [End?]) -> Watch? {
+  proved require model.is_valid() and ends.size == model.a.size
   claim if result is some(made) { made.fits(model) }
 
   limits = try model.limits
   size = model.a.size
-  ends = settling.ends(model)
   tolerance =
     List.filled_by(size, i => if ends[i] is none { F64.infinity() } else { model.tolerance[i] })
   if not tolerance.any(most => most.is_finite()) { return none }
