@@ -9,7 +9,7 @@
 // unlimited.stet works that out for feedback with no limits, which is linear. For a loop with
 // limits, limited/search.stet then simulates the feedback.
 
-import ./limited/search { Aim, Watch }
+import ./limited/search { Watch }
 import ./situation { Rest, Situation }
 import ./unlimited { Swing }
 import ../balance { Balance }
@@ -60,8 +60,7 @@ pub fn Alarm.sleep(
 
   unlimited_sleep = unlimited.sleep(situation, swings, @ends)
   watch = @watch else return unlimited_sleep
-  aim = Aim { load, offset: situation.rest.offset, rest: situation.rest.state }
-  watch.sleep(model, aim, now, bound, coast, unlimited_sleep)
+  watch.sleep(situation, unlimited_sleep)
 }
 
 pub spec fn Alarm.fits(self, model: Loop) -> Bool {

@@ -4,7 +4,7 @@
 // the loop wakes with. Each such sum is a swing, and the loop wakes before any could be too large.
 
 import ./situation { Situation }
-import ./steady
+import ./steady { short_of_edge }
 import ../forecast { Forecast }
 import ../matrix { Matrix }
 import ../model { Loop }
@@ -138,8 +138,8 @@ fn pushes_on(situation: Situation, swings: [Swing], state: Size, end: End?) -> P
   }
 
   most = model.tolerance[state]
-  down = steady.share(peak, declared_peak, most + rest.state[state])
-  up = steady.share(peak, declared_peak, most - rest.state[state])
+  down = share_to_ride_out(peak, declared_peak, most + rest.state[state])
+  up = share_to_ride_out(peak, declared_peak, most - rest.state[state])
   var lowest = 0.0, highest = 0.0
   for swing in swings {
     if swing.state != state { continue }
@@ -153,6 +153,13 @@ fn pushes_on(situation: Situation, swings: [Swing], state: Size, end: End?) -> P
     down: Side { share: down, most: steady.allowance(most, -lowest) },
     up: Side { share: up, most: steady.allowance(most, highest) },
   }
+}
+
+// The share of a push that has to be ridden out. From rest, that push takes a state as far as
+// `peak`, the declared one takes it to `declared`, and it has `room` to move.
+fn share_to_ride_out(peak: F64, declared: F64, room: F64) -> F64 {
+  if declared <= room or peak <= short_of_edge * room { return 1.0 }
+  if room > 0.0 { short_of_edge * room / peak } else { 0.0 }
 }
 
 // How many slots the loop can sleep, up to `longest`, before this swing could cross its tolerance.

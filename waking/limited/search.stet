@@ -5,9 +5,10 @@
 // some of the slots. No deadline depends on it.
 
 import ./extremes { Extremes }
+import ./pushes
 import ./saturation { Range, Simulation }
-import ../steady { Rest }
-import ../../forecast { Forecast }
+import ../situation { Situation }
+import ../steady
 import ../../matrix { Matrix }
 import ../../model { Limit, Loop }
 import ../../settling { End, max_doublings }
@@ -34,9 +35,6 @@ pub data Watch {
   patterns: Matrix,    // The signs of the steady pushes.
 }
 
-// A load, the offset that answers it, and where unlimited feedback would leave the state.
-pub data Aim { load: List<F64>, offset: List<F64>, rest: List<F64> }
-
 // Limited feedback with no push, and under each steady one.
 type Trial { calm: Task, pushed: List<Task> }
 
@@ -62,7 +60,7 @@ pub fn Watch.new(model: Loop, ends: [End?]) -> Watch? {
     limits,
     corners: matrix.either_way(signs),
     directions: watched,
-    patterns: steady.patterns(model, tolerance),
+    patterns: pushes.patterns(model, tolerance),
     tolerance,
   }
 }
@@ -93,38 +91,33 @@ fn directions(model: Loop, tolerance: [F64]) -> Matrix {
 }
 
 // Returns how many slots of its coast the loop can use, where `unlimited` is the answer if its
-// limits never come into it. `ahead` is the forecast for the slot of the measurement.
-pub fn Watch.sleep(
-  self,
-  model: Loop,
-  aim: Aim,
-  take ahead: Forecast,
-  bound: [F64],
-  coast: Int,
-  unlimited: Int,
-) -> Int {
-  proved require coast >= 0 and model.is_valid() and @fits(model) and aim.fits(model)
-  proved require ahead.expected.size == bound.size == model.a.size
-  claim 0 <= result <= coast
+// limits never come into it.
+pub fn Watch.sleep(self, situation: Situation, unlimited: Int) -> Int {
+  proved require situation.is_sound() and @fits(situation.model)
+  claim 0 <= result <= situation.coast
 
-  ranges = @ranges(model, aim, bound)
-  rest = Rest { limits: @limits, load: aim.load, offset: aim.offset, state: aim.rest, ranges }
-  pushes = @patterns.filter_map(pattern => rest.push(model, pattern, bound))
+  Situation { model, now, bound, coast, rest } = situation
+  var ahead = copy now
+  ranges = @ranges(situation)
+  steady_pushes =
+    @patterns.filter_map(pattern => pushes.to_ride_out(situation, @limits, ranges, pattern))
   var trial = Trial {
-    calm: Task { simulation: Simulation(model, @limits, aim.load, aim.offset), ranges },
-    pushed: pushes.map(push => pushed_task(rest.under(model, push, 1.0), ranges, ahead.expected)),
+    calm: Task { simulation: Simulation(model, @limits, rest.load, rest.offset), ranges },
+    pushed: steady_pushes.map(
+      push => pushed_task(pushes.feedback_under(situation, @limits, push), ranges, now.expected)
+    ),
   }
 
   // The slots that are tried get further apart until one fails, and then close in on it.
   var safe = 0, most = coast, reached = Extremes(@directions, bound)
-  var moved = List.filled(pushes.size, List.filled(bound.size, 0.0))
+  var moved = List.filled(steady_pushes.size, List.filled(bound.size, 0.0))
   while safe < most {
     decreases most - safe
 
     slots = safe + 1 + min(safe, most - safe - 1) / 2
     var later = copy ahead
     for _ in safe..slots { later.advance(model) }
-    moved_later = steady.push_on(model, moved, pushes, slots - safe)
+    moved_later = pushes.push_on(model, moved, steady_pushes, slots - safe)
     pushed = trial.under_pushes(later.expected, moved_later)
 
     // The corners of a box around the state are quicker to try, and are usually enough.
@@ -147,12 +140,12 @@ pub fn Watch.sleep(
 
 // Each state's tolerance, but open on a side that the limits would carry it across even from rest,
 // as under too great a load. Waking for that would take every slot, and save nothing.
-fn Watch.ranges(self, model: Loop, aim: Aim, bound: [F64]) -> List<Range> {
-  proved require model.is_valid() and @fits(model) and aim.fits(model)
-  proved require bound.size == model.a.size
-  claim result.size == bound.size
+fn Watch.ranges(self, situation: Situation) -> List<Range> {
+  proved require situation.is_sound() and @fits(situation.model)
+  claim result.size == situation.bound.size
 
-  rest = aim.rest
+  Situation { model, bound, rest: aim, now: _, coast: _ } = situation
+  rest = aim.state
 
   // If a command rests right on its limit, it takes a faint push to show what can't be held.
   var loads: Matrix = [aim.load]
@@ -249,10 +242,6 @@ spec fn Task.fits(self, states: Int) -> Bool { @simulation.states() == @ranges.s
 
 spec fn Trial.fits(self, states: Int) -> Bool {
   @calm.fits(states) and every task in @pushed { task.fits(states) }
-}
-
-pub spec fn Aim.fits(self, model: Loop) -> Bool {
-  @load.size == @rest.size == model.a.size and @offset.size == model.gain.size
 }
 
 pub spec fn Watch.fits(self, model: Loop) -> Bool {

@@ -2,6 +2,7 @@
 
 import random
 import ../../coast { Link }
+import ../../forecast { Forecast }
 import ../../samples { cart, first_booking, learning, limited, slow_tank, tank }
 
 // The corners of the box around where a loop can be after a sleep.
