@@ -6,6 +6,7 @@
 
 import ./extremes { Extremes }
 import ./pushes
+import ./ranges { to_hold }
 import ./saturation { Range, Simulation }
 import ../situation { Situation }
 import ../steady
@@ -21,9 +22,6 @@ const corner_doublings = max_doublings - 10
 // for good. So even after `margin` times the disturbance, it mustn't go `runaway` tolerances out.
 const margin = 2.0
 const runaway = 10.0
-
-// Feedback that can't hold this share of a disturbance can't hold any.
-const faint = 1e-9
 
 // What's worked out once for a loop.
 pub data Watch {
@@ -98,7 +96,7 @@ pub fn Watch.sleep(self, situation: Situation, unlimited: Int) -> Int {
 
   Situation { model, now, bound, coast, rest } = situation
   var ahead = copy now
-  ranges = @ranges(situation)
+  ranges = to_hold(situation, @limits, @tolerance)
   steady_pushes =
     @patterns.filter_map(pattern => pushes.to_ride_out(situation, @limits, ranges, pattern))
   var trial = Trial {
@@ -136,46 +134,6 @@ pub fn Watch.sleep(self, situation: Situation, unlimited: Int) -> Int {
   }
 
   safe
-}
-
-// Each state's tolerance, but open on a side that the limits would carry it across even from rest,
-// as under too great a load. Waking for that would take every slot, and save nothing.
-fn Watch.ranges(self, situation: Situation) -> List<Range> {
-  proved require situation.is_sound() and @fits(situation.model)
-  claim result.size == situation.bound.size
-
-  Situation { model, bound, rest: aim, now: _, coast: _ } = situation
-  rest = aim.state
-
-  // If a command rests right on its limit, it takes a faint push to show what can't be held.
-  var loads: Matrix = [aim.load]
-  for j, declared in model.disturbance {
-    push = faint * max(declared, bound[j])
-    for side in if push > 0.0 { [-1.0, 1.0] } else { [] } {
-      loads.push(
-        List.filled_by(rest.size, i => aim.load[i] + if i == j { side * push } else { 0.0 })
-      )
-    }
-  }
-
-  var ranges = @tolerance.map(most => Range { low: -most, high: most })
-  for load in loads {
-    var simulation = Simulation(model, @limits, load, aim.offset)
-    spans = simulation.run(rest, max_doublings).spans
-    if every i, span in spans { span.last.abs() <= @tolerance[i] } { continue }
-
-    // A state that would drift about as far without limits, as a gliding cart does, isn't lost.
-    simulation = Simulation(model, @limits.map(_ => Limit {}), load, aim.offset)
-    for i, unlimited in simulation.run(rest, max_doublings).spans {
-      (end, most) = (spans[i].last, @tolerance[i])
-      is_lost = (end - rest[i]).abs() > runaway * (unlimited.last - rest[i]).abs()
-      if not (is_lost and rest[i].abs() <= most) { continue }
-      if end < -most { ranges[i].low = -F64.infinity() }
-      if end > most { ranges[i].high = F64.infinity() }
-    }
-  }
-
-  ranges
 }
 
 // What's asked of a loop under a steady push from `start`. One that would run away gets no
