@@ -9,7 +9,7 @@
 // unlimited.stet works that out for feedback with no limits, which is linear. For a loop with
 // limits, limited/search.stet then simulates the feedback.
 
-import ./limited/search { Watch }
+import ./limited/search { Probes }
 import ./situation { Rest, Situation }
 import ./unlimited { Swing }
 import ../balance { Balance }
@@ -18,14 +18,14 @@ import ../model { Loop }
 import ../settling { End }
 
 // What's worked out once for a loop.
-pub type Alarm { ends: List<End?>, swings: List<Swing>, watch: Watch? }
+pub type Alarm { ends: List<End?>, swings: List<Swing>, probes: Probes? }
 
 pub fn Alarm.new(model: Loop) -> Alarm {
   proved require model.is_valid()
   claim result.fits(model)
 
   ends = settling.ends(model)
-  Alarm { swings: unlimited.swings(model, ends), watch: Watch(model, ends), ends }
+  Alarm { swings: unlimited.swings(model, ends), probes: Probes(model, ends), ends }
 }
 
 // Returns how many slots of its coast the loop can use. `now` is the forecast for the slot of the
@@ -44,7 +44,7 @@ pub fn Alarm.sleep(
   proved require if balance is some(known) { known.fits(model) }
   claim 0 <= result <= coast
 
-  if @swings.is_empty() and @watch is none { return coast }
+  if @swings.is_empty() and @probes is none { return coast }
   rest = Rest {
     load,
     offset: balance?.offset(load) else model.gain.map(_ => 0.0),
@@ -59,12 +59,12 @@ pub fn Alarm.sleep(
   }
 
   unlimited_sleep = unlimited.sleep(situation, swings, @ends)
-  watch = @watch else return unlimited_sleep
-  watch.sleep(situation, unlimited_sleep)
+  probes = @probes else return unlimited_sleep
+  probes.sleep(situation, unlimited_sleep)
 }
 
 pub spec fn Alarm.fits(self, model: Loop) -> Bool {
   settling.fit(@ends, model)
     and unlimited.fit(@swings, model)
-    and if @watch is some(watch) { watch.fits(model) }
+    and if @probes is some(probes) { probes.fits(model) }
 }
