@@ -83,16 +83,16 @@ pub type Link { controllers: List<Controller>, outlooks: List<Outlook>, timetabl
       member.can_compare_until(@outlooks[id].deadline)
     }
   }
-  claim every outlook in @outlooks { 0 <= outlook.overdue_misses <= @timetable.now }
-  claim every outlook in @outlooks {
-    if outlook.overdue_misses > 0 {
-      outlook.blame is :missed and outlook.deadline <= @timetable.now
+  claim every member in @controllers { 0 <= member.overdue_misses <= @timetable.now }
+  claim every id, member in @controllers {
+    if member.overdue_misses > 0 {
+      @outlooks[id].blame is :missed and @outlooks[id].deadline <= @timetable.now
     }
   }
 
-// A loop's deadline, what to blame if its booking is later than that, and how many turns it has
-// missed in the deadline's slot or later. Each accepted measurement brings a new one.
-type Outlook { deadline: Int, blame: Risk, overdue_misses: Int = 0 }
+// A loop's deadline, and what to blame if its booking is later than that. Each accepted measurement
+// brings a new one.
+type Outlook { deadline: Int, blame: Risk }
 
 pub fn Link.new(loops: [Loop]) -> Link fails BadSetup {
   claim never panics except [slot_after]
@@ -158,7 +158,7 @@ pub fn Link.booking(self, id: Size) -> Booking {
   claim (result.status is :on_time) == (result.slot <= result.deadline)
 
   slot = @timetable.slots[id]
-  Outlook { deadline, blame, overdue_misses: _ } = @outlooks[id]
+  Outlook { deadline, blame } = @outlooks[id]
   Booking { id, slot, deadline, status: if slot <= deadline { :on_time } else { :at_risk(blame) } }
 }
 
@@ -214,17 +214,12 @@ pub fn Link.load(self, id: Size) -> [F64] {
 // One that comes after four or more overdue misses leaves the load as it was.
 pub fn Link.update(edit self, id: Int, slot: Int, state: [F64]) -> Reply
     fails OutOfTurn | BadMeasurement {
-  spec was_silent = (old self).overdue_misses(id) >= 4
-
   claim never panics except [slot_after]
   claim (fails OutOfTurn) == not (old self).is_next(id, slot)
   claim if fails OutOfTurn(next) { @is_next(next.id, next.slot) }
-  claim if fails BadMeasurement(why) {
-    @controllers[id].is_first_fault(why, slot, state, was_silent)
-  }
+  claim if fails BadMeasurement(why) { @controllers[id].is_first_fault(why, slot, state) }
 
-  claim succeeds
-    == ((old self).is_next(id, slot) and (old @controllers)[id].can_use(slot, state, was_silent))
+  claim succeeds == ((old self).is_next(id, slot) and (old @controllers)[id].can_use(slot, state))
   claim if fails { identical(self, old self) }
   claim if succeeds {
     took_turn(old self, self, id, slot) and result.next == @booking(id)
@@ -296,18 +291,14 @@ pub fn Link.update(edit self, id: Int, slot: Int, state: [F64]) -> Reply
 
   // The surprise is measured from the loop's last update, and the next one will be from this one.
   claim if succeeds {
-    controller.learned(
-      (old @controllers)[id],
-      @controllers[id],
-      slot,
-      state,
-      was_silent,
-      result.surprise,
-    ) and @controllers[id].is_holding(slot, state, result.command)
+    controller.learned((old @controllers)[id], @controllers[id], slot, state, result.surprise)
+      and @controllers[id].is_holding(slot, state, result.command)
   }
 
   // Nobody knows what a machine did in a long silence, so no load is learned from one.
-  claim if succeeds and was_silent { identical(@load(id), (old self).load(id)) }
+  claim if succeeds and (old self).overdue_misses(id) >= 4 {
+    identical(@load(id), (old self).load(id))
+  }
 
   // A measurement that's made by its deadline is always learned from, for every state.
   claim if succeeds and slot <= (old self).booking(id).deadline {
@@ -323,8 +314,7 @@ pub fn Link.update(edit self, id: Int, slot: Int, state: [F64]) -> Reply
   }
 
   due = @check_turn(id, slot)
-  keeps_load = retry.is_backing_off(@outlooks[due].overdue_misses)
-  plan = @controllers[due].measure(slot, state, keeps_load)
+  plan = @controllers[due].measure(slot, state)
   outlook = match plan.coast {
     none => Outlook { deadline: slot, blame: :out_of_tolerance }
     some(0) => Outlook { deadline: slot, blame: :cannot_coast }
@@ -383,12 +373,8 @@ pub fn Link.miss(edit self, id: Int, slot: Int) -> Booking fails OutOfTurn {
   }
 
   due = @check_turn(id, slot)
-  @controllers[due].wait_until(slot)
-  edit outlook = @outlooks[due]
-  outlook.blame = :missed
-  if slot >= outlook.deadline { outlook.overdue_misses += 1 }
-  given = @controllers[due].model
-  wait = retry.wait(outlook.overdue_misses, min(given.max_sleep, given.horizon))
+  wait = @controllers[due].miss(slot, @outlooks[due].deadline)
+  @outlooks[due].blame = :missed
   _ = @timetable.book(due, slot_after(slot, wait))
   @booking(due)
 }
@@ -411,7 +397,7 @@ pub proof fn backing_off_is_reported(link: Link, id: Size) {
   claim link.booking(id).status == :at_risk(:missed) and link.at_risk().has(link.booking(id))
 }
 
-pub spec fn Link.overdue_misses(self, id: Int) -> Int { @outlooks[id].overdue_misses }
+pub spec fn Link.overdue_misses(self, id: Int) -> Int { @controllers[id].overdue_misses }
 
 pub spec fn Link.model(self, id: Int) -> Loop { @controllers[id].model }
 

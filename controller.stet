@@ -5,6 +5,7 @@ import ./forecast { Forecast }
 import ./formulas { Hold }
 import ./matrix
 import ./model { Loop, cut, feedback }
+import ./retry
 import ./waking/alarm { Alarm }
 
 pub type Controller {
@@ -14,6 +15,8 @@ pub type Controller {
   pub readonly balance: Balance?,
   alarm: Alarm,
   pub readonly held: Held? = none,
+  // The turns that it has missed in its deadline's slot or later, since its last measurement.
+  pub readonly overdue_misses: Int = 0,
 }
   claim @model.is_valid() and @bound.size == @model.a.size and @alarm.fits(@model)
   claim formulas.are_finite(@bound) and formulas.are_sizes(@bound)
@@ -54,20 +57,19 @@ BadMeasurement is Shown {
 pub fn Controller.new(take model: Loop) -> Controller {
   proved require model.is_valid()
   claim identical(result.model, model) and identical(result.bound, model.disturbance)
-  claim result.held is none and every load in result.load { load == 0.0 }
+  claim result.held is none and result.overdue_misses == 0
+  claim every load in result.load { load == 0.0 }
 
   load = List.filled(model.a.size, 0.0)
   Controller { bound: model.disturbance, load, balance: Balance(model), alarm: Alarm(model), model }
 }
 
-// With `keeps_load`, the bound learns from the measurement but the load doesn't.
-pub fn Controller.measure(edit self, slot: Int, state: [F64], keeps_load: Bool = false) -> Plan
-    fails BadMeasurement {
+pub fn Controller.measure(edit self, slot: Int, state: [F64]) -> Plan fails BadMeasurement {
   require slot >= 0
   require if @held is some(held) { held.last_turn < slot }
   proved require @is_near(slot)
-  claim succeeds == (old self).can_use(slot, state, keeps_load)
-  claim if fails BadMeasurement(why) { @is_first_fault(why, slot, state, keeps_load) }
+  claim succeeds == (old self).can_use(slot, state)
+  claim if fails BadMeasurement(why) { @is_first_fault(why, slot, state) }
   claim if succeeds {
     wanted = @uncut_command(@load, state)
     identical(result.command, formulas.cut(@model, wanted))
@@ -82,11 +84,12 @@ pub fn Controller.measure(edit self, slot: Int, state: [F64], keeps_load: Bool =
   claim identical(@model, old @model) and identical(@balance, old @balance)
   claim if succeeds and result.surprise is some(surprise) { answers(old @bound, surprise, @bound) }
 
+  claim if succeeds { learned(old self, self, slot, state, result.surprise) }
+
   claim if succeeds {
-    learned(old self, self, slot, state, keeps_load, result.surprise)
+    @is_holding(slot, state, result.command) and @overdue_misses == 0
   }
 
-  claim if succeeds { @is_holding(slot, state, result.command) }
   claim if succeeds and (old self).can_compare_in(slot) {
     result.surprise is some(sizes) and formulas.are_sizes(sizes)
   }
@@ -110,7 +113,7 @@ pub fn Controller.measure(edit self, slot: Int, state: [F64], keeps_load: Bool =
 
   if state.size != @bound.size { fail :wrong_size }
   if not state.all(x => x.is_finite()) { fail :not_finite }
-  load = @load_after(slot, state, keeps_load)
+  load = @load_after(slot, state)
   var command = feedback(@model, state)
   if @balance is some(known) { matrix.add(edit command, known.offset(load)) }
   if not command.all(u => u.is_finite()) { fail :too_large }
@@ -121,6 +124,7 @@ pub fn Controller.measure(edit self, slot: Int, state: [F64], keeps_load: Bool =
   if surprise is some(sizes) { @bound = learn(@model, @bound, sizes) }
   ahead = Forecast(@model, state, command, load)
   @load = load
+  @overdue_misses = 0
   @held = Held { slot, state, command, last_turn: slot, forecast: ahead }
   proof formulas.is_safe_now(Hold { model: @model, state, command, load: @load }, @bound)
   coast = @coast(state, command)
@@ -132,9 +136,24 @@ pub fn Controller.measure(edit self, slot: Int, state: [F64], keeps_load: Bool =
   Plan { coast, command, surprise, is_cut }
 }
 
+// Ends a turn that brought no measurement, and returns how many slots to wait for the retry.
+pub fn Controller.miss(edit self, slot: Int, deadline: Int) -> Int {
+  require if @held is some(held) { held.last_turn < slot }
+  proved require @is_near(slot) and @overdue_misses < slot
+  claim @knows_as_much_as(old self)
+  claim if @held is some(held) { held.last_turn == slot }
+  claim @overdue_misses == old @overdue_misses + if slot >= deadline { 1 } else { 0 }
+  claim result == min(retry.aim(@overdue_misses), min(@model.max_sleep, @model.horizon))
+  claim result >= 1
+
+  @wait_until(slot)
+  if slot >= deadline { @overdue_misses += 1 }
+  retry.wait(@overdue_misses, min(@model.max_sleep, @model.horizon))
+}
+
 // Moves the forecast on to a turn. Doing so at each missed turn spreads out the work of a long
 // silence, which would otherwise all fall on the update that ends it.
-pub fn Controller.wait_until(edit self, slot: Int) {
+fn Controller.wait_until(edit self, slot: Int) {
   require if @held is some(held) { held.last_turn < slot }
   proved require @is_near(slot)
   claim @knows_as_much_as(old self)
@@ -184,13 +203,13 @@ fn Controller.surprise(self, slot: Int, state: [F64]) -> List<F64>? {
 
 // The load that a measurement would leave. This works on a copy of the forecast, since the command
 // that follows from the load may still overflow and be refused.
-fn Controller.load_after(self, slot: Int, state: [F64], keeps_load: Bool) -> List<F64> {
+fn Controller.load_after(self, slot: Int, state: [F64]) -> List<F64> {
   proved require if @held is some(held) { held.last_turn < slot }
   proved require state.size == @model.a.size
-  claim identical(result, @next_load(slot, state, keeps_load))
+  claim identical(result, @next_load(slot, state))
   claim result.size == state.size and formulas.are_finite(result)
 
-  if keeps_load { return @load }
+  if retry.is_backing_off(@overdue_misses) { return @load }
   time = @model.learning_time else return @load
   held = @held else return @load
   var ahead = copy held.forecast
@@ -238,18 +257,12 @@ fn next_bound(faded: F64, least: F64, surprise: F64, headroom: F64) -> F64 {
 }
 
 // Whether this is the first thing that's wrong with a measurement.
-pub spec fn Controller.is_first_fault(
-  self,
-  why: BadMeasurement,
-  slot: Int,
-  state: [F64],
-  keeps_load: Bool,
-) -> Bool {
+pub spec fn Controller.is_first_fault(self, why: BadMeasurement, slot: Int, state: [F64]) -> Bool {
   has_size = state.size == @model.a.size
   match why {
     :wrong_size => not has_size
     :not_finite => has_size and not formulas.are_finite(state)
-    :too_large => has_size and formulas.are_finite(state) and not @can_use(slot, state, keeps_load)
+    :too_large => has_size and formulas.are_finite(state) and not @can_use(slot, state)
   }
 }
 
@@ -259,10 +272,10 @@ pub spec fn Controller.uncut_command(self, load: [F64], state: [F64]) -> [F64] {
 }
 
 // A finite number for each state, whose command doesn't overflow before it's cut.
-pub spec fn Controller.can_use(self, slot: Int, state: [F64], keeps_load: Bool) -> Bool {
+pub spec fn Controller.can_use(self, slot: Int, state: [F64]) -> Bool {
   state.size == @model.a.size
     and formulas.are_finite(state)
-    and formulas.are_finite(@uncut_command(@next_load(slot, state, keeps_load), state))
+    and formulas.are_finite(@uncut_command(@next_load(slot, state), state))
 }
 
 // Wherever the surprise was larger than the bound, the new bound covers it, as far as a float can.
@@ -319,9 +332,9 @@ pub spec fn Controller.is_surprise(self, slot: Int, state: [F64], surprise: List
   surprise is some(sizes) and identical(sizes, wanted)
 }
 
-// A first measurement leaves the load alone.
-pub spec fn Controller.next_load(self, slot: Int, state: [F64], keeps_load: Bool) -> [F64] {
-  if keeps_load { return @load }
+// A first measurement leaves the load alone, and so does one from a loop that's backing off.
+pub spec fn Controller.next_load(self, slot: Int, state: [F64]) -> [F64] {
+  if @overdue_misses >= 4 { return @load }
   held = @held else return @load
   held.hold(@model, @load).next_load(slot - held.slot, state)
 }
@@ -332,11 +345,10 @@ pub spec fn learned(
   after: Controller,
   slot: Int,
   state: [F64],
-  keeps_load: Bool,
   surprise: List<F64>?,
 ) -> Bool {
   before.is_surprise(slot, state, surprise)
-    and identical(after.load, before.next_load(slot, state, keeps_load))
+    and identical(after.load, before.next_load(slot, state))
     and if surprise is some(sizes) {
       formulas.is_learned(before.model, before.bound, sizes, after.bound)
     } else {

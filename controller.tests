@@ -76,7 +76,7 @@ test "an unstable loop that's heard from after a very long time keeps its bound"
 
   // From zero, the expected state stays at zero, and only the disturbance's reach overflows.
   _ = controller.measure(1, [each(1.0, 0.0)])
-  for slot in 2..5000 { controller.wait_until(slot) }
+  for slot in 2..5000 { _ = controller.miss(slot, deadline: 5000) }
   expect controller.measure(5000, [0.0]) == Plan { command: [0.0], coast: 4, surprise: none }
   expect controller.bound == [0.5]
 }
