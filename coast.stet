@@ -11,6 +11,7 @@ must terminate
 
 import ./controller { Controller }
 import ./formulas { Hold }
+import ./learning
 import ./model
 import ./retry
 import ./timetable { Timetable, slot_after }
@@ -283,7 +284,7 @@ pub fn Link.update(edit self, id: Int, slot: Int, state: [F64]) -> Reply
 
   // It's booked as near to when it wants to wake as the open slots allow.
   claim if succeeds {
-    wanted = @controllers[id].sleep(state, result.command, result.next.deadline - slot)
+    wanted = @controllers[id].sleep(result.next.deadline - slot)
     (old @timetable).is_full_between(id, result.next.slot, slot + wanted)
       and (result.next.slot <= slot + wanted
         or (old @timetable).is_full_until(id, result.next.slot))
@@ -291,8 +292,13 @@ pub fn Link.update(edit self, id: Int, slot: Int, state: [F64]) -> Reply
 
   // The surprise is measured from the loop's last update, and the next one will be from this one.
   claim if succeeds {
-    controller.learned((old @controllers)[id], @controllers[id], slot, state, result.surprise)
-      and @controllers[id].is_holding(slot, state, result.command)
+    (old @controllers)[id].is_lesson(
+      slot,
+      state,
+      result.surprise,
+      @disturbance_bound(id),
+      @load(id),
+    ) and @controllers[id].is_holding(slot, state, result.command)
   }
 
   // Nobody knows what a machine did in a long silence, so no load is learned from one.
@@ -306,7 +312,7 @@ pub fn Link.update(edit self, id: Int, slot: Int, state: [F64]) -> Reply
   }
 
   claim if succeeds and result.surprise is some(surprise) {
-    controller.answers((old self).disturbance_bound(id), surprise, @disturbance_bound(id))
+    learning.answers((old self).disturbance_bound(id), surprise, @disturbance_bound(id))
   }
 
   claim every other in 0..@size() {
@@ -322,7 +328,7 @@ pub fn Link.update(edit self, id: Int, slot: Int, state: [F64]) -> Reply
   }
 
   @outlooks[due] = outlook
-  sleep = @controllers[due].sleep(state, plan.command, plan.coast else 0)
+  sleep = @controllers[due].sleep(plan.coast else 0)
   _ = @timetable.book(due, slot_after(slot, sleep))
   Reply { command: plan.command, next: @booking(due), surprise: plan.surprise, is_cut: plan.is_cut }
 }

@@ -3,6 +3,7 @@
 import ./balance { Balance }
 import ./forecast { Forecast }
 import ./formulas { Hold }
+import ./learning { Lesson }
 import ./matrix
 import ./model { Loop, cut, feedback }
 import ./retry
@@ -82,9 +83,13 @@ pub fn Controller.measure(edit self, slot: Int, state: [F64]) -> Plan fails BadM
 
   claim if fails { identical(self, old self) }
   claim identical(@model, old @model) and identical(@balance, old @balance)
-  claim if succeeds and result.surprise is some(surprise) { answers(old @bound, surprise, @bound) }
+  claim if succeeds and result.surprise is some(surprise) {
+    learning.answers(old @bound, surprise, @bound)
+  }
 
-  claim if succeeds { learned(old self, self, slot, state, result.surprise) }
+  claim if succeeds {
+    (old self).is_lesson(slot, state, result.surprise, @bound, @load)
+  }
 
   claim if succeeds {
     @is_holding(slot, state, result.command) and @overdue_misses == 0
@@ -113,19 +118,24 @@ pub fn Controller.measure(edit self, slot: Int, state: [F64]) -> Plan fails BadM
 
   if state.size != @bound.size { fail :wrong_size }
   if not state.all(x => x.is_finite()) { fail :not_finite }
-  load = @load_after(slot, state)
   var command = feedback(@model, state)
-  if @balance is some(known) { matrix.add(edit command, known.offset(load)) }
   if not command.all(u => u.is_finite()) { fail :too_large }
-  is_cut = cut(@model, edit command)
+  Lesson { bound, load, surprise } = @learn(slot, state)
+  if @balance is some(known) {
+    matrix.add(edit command, known.offset(load))
+    if not command.all(u => u.is_finite()) { fail :too_large }
+  }
 
-  @wait_until(slot)
-  surprise = @surprise(slot, state)
-  if surprise is some(sizes) { @bound = learn(@model, @bound, sizes) }
-  ahead = Forecast(@model, state, command, load)
-  @load = load
-  @overdue_misses = 0
-  @held = Held { slot, state, command, last_turn: slot, forecast: ahead }
+  is_cut = cut(@model, edit command)
+  @held = Held {
+    slot,
+    state,
+    command,
+    last_turn: slot,
+    forecast: Forecast(@model, state, command, load),
+  }
+
+  (@bound, @load, @overdue_misses) = (bound, load, 0)
   proof formulas.is_safe_now(Hold { model: @model, state, command, load: @load }, @bound)
   coast = @coast(state, command)
   spec hold = Hold { model: @model, state, command, load: @load }
@@ -146,28 +156,26 @@ pub fn Controller.miss(edit self, slot: Int, deadline: Int) -> Int {
   claim result == min(retry.aim(@overdue_misses), min(@model.max_sleep, @model.horizon))
   claim result >= 1
 
-  @wait_until(slot)
+  if edit @held is some(held) { held.wait_until(@model, proof_only(@load), slot) }
   if slot >= deadline { @overdue_misses += 1 }
   retry.wait(@overdue_misses, min(@model.max_sleep, @model.horizon))
 }
 
 // Moves the forecast on to a turn. Doing so at each missed turn spreads out the work of a long
 // silence, which would otherwise all fall on the update that ends it.
-fn Controller.wait_until(edit self, slot: Int) {
-  require if @held is some(held) { held.last_turn < slot }
-  proved require @is_near(slot)
-  claim @knows_as_much_as(old self)
-  claim if @held is some(held) { held.last_turn == slot }
+fn Held.wait_until(edit self, model: Loop, load: ProofOnly<[F64]>, slot: Int) {
+  proved require @is_sound(model, load) and @last_turn < slot
+  claim @is_sound(model, load) and @last_turn == slot and @slot == old @slot
+  claim identical(@state, old @state) and identical(@command, old @command)
 
-  edit held = @held else return
-  spec hold = held.hold(@model, @load)
-  for now in held.last_turn..slot {
-    invariant held.forecast.is_after(hold, now - held.slot)
+  spec hold = @hold(model, load)
+  for now in @last_turn..slot {
+    invariant @forecast.is_after(hold, now - @slot)
 
-    held.forecast.advance(@model)
+    @forecast.advance(model)
   }
 
-  held.last_turn = slot
+  @last_turn = slot
 }
 
 pub fn Controller.coast(self, state: [F64], command: [F64]) -> Int? {
@@ -176,84 +184,40 @@ pub fn Controller.coast(self, state: [F64], command: [F64]) -> Int? {
   forecast.coast(@model, state, command, @load, @bound)
 }
 
-// How many slots of a coast it's wise to use.
-pub fn Controller.sleep(self, state: [F64], command: [F64], coast: Int) -> Int {
+// How many slots it's wise to use, of the coast from the measurement that has just been taken.
+pub fn Controller.sleep(self, coast: Int) -> Int {
   proved require coast >= 0
-  proved require @model.fits(state, command, @load)
+  proved require @held is some(held) and held.last_turn == held.slot
 
-  now = Forecast(@model, state, command, @load)
-  @alarm.sleep(@model, @balance, @load, @bound, now, coast)
+  held = @held else never
+  @alarm.sleep(@model, @balance, @load, @bound, held.forecast, coast)
 }
 
-fn Controller.surprise(self, slot: Int, state: [F64]) -> List<F64>? {
-  proved require if @held is some(held) { held.slot < slot == held.last_turn }
-  proved require state.size == @model.a.size and formulas.are_finite(state)
-  claim @is_surprise(slot, state, result)
-  claim if result is some(sizes) {
-    sizes.size == state.size and formulas.are_sizes_or_unknown(sizes)
-  }
-
-  claim if @can_compare_in(slot) { result is some(sizes) and formulas.are_sizes(sizes) }
-
-  held = try @held
-  spec hold = held.hold(@model, @load)
-  proof formulas.finite_has_sizes(hold, slot - held.slot, state)
-  held.forecast.surprise(state)
-}
-
-// The load that a measurement would leave. This works on a copy of the forecast, since the command
-// that follows from the load may still overflow and be refused.
-fn Controller.load_after(self, slot: Int, state: [F64]) -> List<F64> {
+// What a measurement teaches. This changes nothing yet, since the command that follows from the new
+// load may still overflow and be refused.
+fn Controller.learn(self, slot: Int, state: [F64]) -> Lesson {
   proved require if @held is some(held) { held.last_turn < slot }
-  proved require state.size == @model.a.size
-  claim identical(result, @next_load(slot, state))
-  claim result.size == state.size and formulas.are_finite(result)
+  proved require state.size == @model.a.size and formulas.are_finite(state)
+  claim @is_lesson(slot, state, result.surprise, result.bound, result.load)
+  claim result.bound.size == result.load.size == state.size and formulas.are_finite(result.load)
+  claim formulas.are_finite(result.bound) and formulas.are_sizes(result.bound)
+  claim if result.surprise is some(sizes) { learning.answers(@bound, sizes, result.bound) }
+  claim if @can_compare_in(slot) { result.surprise is some(sizes) and formulas.are_sizes(sizes) }
 
-  if retry.is_backing_off(@overdue_misses) { return @load }
-  time = @model.learning_time else return @load
-  held = @held else return @load
-  var ahead = copy held.forecast
-  for now in held.last_turn..slot {
-    invariant ahead.is_after(held.hold(@model, @load), now - held.slot)
+  var held = copy @held else return Lesson { bound: @bound, load: @load }
+  held.wait_until(@model, proof_only(@load), slot)
+  slept = slot - held.slot
+  proof formulas.finite_has_sizes(held.hold(@model, @load), slept, state)
+  surprise = held.forecast.surprise(state) else return Lesson { bound: @bound, load: @load }
 
-    ahead.advance(@model)
+  // Nobody knows what a machine did in a long silence, so no load is learned from one.
+  load = if retry.is_backing_off(@overdue_misses) {
+    @load
+  } else {
+    learning.next_load(@model, @load, slept, held.forecast.expected, state, surprise)
   }
 
-  surprise = ahead.surprise(state) else return @load
-  slept = F64(slot - held.slot)
-  List.filled_by(state.size, i => {
-    step = surprise[i] * (slept / (slept + F64(time)))
-    moved = if state[i] < ahead.expected[i] { @load[i] - step } else { @load[i] + step }
-    if moved.is_finite() { moved } else { @load[i] }
-  })
-}
-
-// A bound rises at once, and falls only slowly.
-fn learn(model: Loop, bound: [F64], surprise: [F64]) -> List<F64> {
-  require surprise.size == bound.size
-  proved require model.is_valid() and bound.size == model.a.size
-  proved require formulas.are_finite(bound)
-    and formulas.are_sizes(bound)
-    and formulas.are_sizes_or_unknown(surprise)
-  claim answers(bound, surprise, result)
-  claim formulas.is_learned(model, bound, surprise, result)
-  claim formulas.are_finite(result) and formulas.are_sizes(result)
-
-  List.filled_by(bound.size, i => {
-    if surprise[i].is_nan() { return bound[i] }
-    least = if model.least_disturbance is some(floor) { floor[i] } else { 0.0 }
-    next_bound(bound[i] * model.memory, least, surprise[i], model.headroom)
-  })
-}
-
-fn next_bound(faded: F64, least: F64, surprise: F64, headroom: F64) -> F64 {
-  var next = surprise
-  for candidate in [surprise * headroom, faded, least] {
-    if candidate > next { next = candidate }
-  }
-
-  // An infinite bound would never fade.
-  if next > F64.max_value() { F64.max_value() } else { next }
+  Lesson { bound: learning.next_bound(@model, @bound, surprise), load, surprise }
 }
 
 // Whether this is the first thing that's wrong with a measurement.
@@ -276,13 +240,6 @@ pub spec fn Controller.can_use(self, slot: Int, state: [F64]) -> Bool {
   state.size == @model.a.size
     and formulas.are_finite(state)
     and formulas.are_finite(@uncut_command(@next_load(slot, state), state))
-}
-
-// Wherever the surprise was larger than the bound, the new bound covers it, as far as a float can.
-pub spec fn answers(before: [F64], surprise: [F64], after: [F64]) -> Bool {
-  surprise.size == before.size and after.size == before.size and every i in 0..before.size {
-    if surprise[i] > before[i] { after[i] >= surprise[i] or after[i] == F64.max_value() }
-  }
 }
 
 pub spec fn Controller.is_holding(self, slot: Int, state: [F64], command: [F64]) -> Bool {
@@ -339,20 +296,21 @@ pub spec fn Controller.next_load(self, slot: Int, state: [F64]) -> [F64] {
   held.hold(@model, @load).next_load(slot - held.slot, state)
 }
 
-// What a measurement does to the bound and the load. Both go by the forecast under the old load.
-pub spec fn learned(
-  before: Controller,
-  after: Controller,
+// Whether this is what a measurement teaches. It all goes by the forecast under the old load.
+pub spec fn Controller.is_lesson(
+  self,
   slot: Int,
   state: [F64],
   surprise: List<F64>?,
+  bound: [F64],
+  load: [F64],
 ) -> Bool {
-  before.is_surprise(slot, state, surprise)
-    and identical(after.load, before.next_load(slot, state))
+  @is_surprise(slot, state, surprise)
+    and identical(load, @next_load(slot, state))
     and if surprise is some(sizes) {
-      formulas.is_learned(before.model, before.bound, sizes, after.bound)
+      formulas.is_next_bound(@model, @bound, sizes, bound)
     } else {
-      identical(after.bound, before.bound)
+      identical(bound, @bound)
     }
 }
 

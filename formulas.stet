@@ -144,7 +144,7 @@ pub spec fn Hold.next_load(self, slots: Int, measured: [F64]) -> [F64] {
 // Each state's new bound is the largest of its surprise with headroom, the share of its old bound
 // that's remembered and its floor, but no more than the largest float. If its surprise isn't known,
 // it keeps its old bound.
-pub spec fn is_learned(model: Loop, before: [F64], surprise: [F64], after: [F64]) -> Bool {
+pub spec fn is_next_bound(model: Loop, before: [F64], surprise: [F64], after: [F64]) -> Bool {
   before.size == surprise.size == after.size and every i, bound in after {
     floor = if model.least_disturbance is some(floors) { floors.get(i) else 0.0 } else { 0.0 }
     largest = max(max(surprise[i] * model.headroom, before[i] * model.memory), floor)
