@@ -215,29 +215,48 @@ pub fn Link.load(self, id: Size) -> [F64] {
 // One that comes after four or more overdue misses leaves the load as it was.
 pub fn Link.update(edit self, id: Int, slot: Int, state: [F64]) -> Reply
     fails OutOfTurn | BadMeasurement {
+  spec before = (old @controllers)[id]
+
+  // Refusals. A call that's refused says why, and changes nothing.
   claim never panics except [slot_after]
+  claim succeeds == ((old self).is_next(id, slot) and before.can_use(slot, state))
   claim (fails OutOfTurn) == not (old self).is_next(id, slot)
   claim if fails OutOfTurn(next) { @is_next(next.id, next.slot) }
-  claim if fails BadMeasurement(why) { @controllers[id].is_first_fault(why, slot, state) }
-
-  claim succeeds == ((old self).is_next(id, slot) and (old @controllers)[id].can_use(slot, state))
+  claim if fails BadMeasurement(why) { before.is_first_fault(why, slot, state) }
   claim if fails { identical(self, old self) }
+
+  // Learning. It goes by the forecast from the last update, and the next will go by this one's.
   claim if succeeds {
-    took_turn(old self, self, id, slot) and result.next == @booking(id)
+    before.is_lesson(slot, state, result.surprise, @disturbance_bound(id), @load(id))
+      and @controllers[id].is_holding(slot, state, result.command)
   }
 
-  claim if succeeds { @overdue_misses(id) == 0 }
+  // A measurement that's made by its deadline is always learned from, for every state.
+  claim if succeeds and slot <= (old self).booking(id).deadline {
+    result.surprise is some(sizes) and formulas.are_sizes(sizes)
+  }
 
+  // A surprise that's larger than the bound raises it at once.
+  claim if succeeds and result.surprise is some(surprise) {
+    learning.answers(before.bound, surprise, @disturbance_bound(id))
+  }
+
+  // Nobody knows what a machine did in a long silence, so no load is learned from one.
+  claim if succeeds and before.overdue_misses >= 4 { identical(@load(id), before.load) }
+
+  // Only this loop learns anything, and its count of misses starts afresh.
+  claim if succeeds { @overdue_misses(id) == 0 }
+  claim every other in 0..@size() {
+    other == id or identical(@controllers[other], (old @controllers)[other])
+  }
+
+  // The command. Its offset is always the same multiple of the load, so nothing builds up while
+  // it's cut.
   claim if succeeds {
     wanted = @controllers[id].uncut_command(@load(id), state)
     identical(result.command, formulas.cut(@model(id), wanted))
       and result.is_cut == not formulas.is_within_limits(@model(id), wanted)
-  }
-
-  // The offset is always the same multiple of the load, so nothing builds up while a command is
-  // cut.
-  claim if succeeds {
-    identical(@controllers[id].balance, (old @controllers)[id].balance)
+      and identical(@controllers[id].balance, before.balance)
   }
 
   // The actuator is never asked for something that it can't do.
@@ -245,12 +264,8 @@ pub fn Link.update(edit self, id: Int, slot: Int, state: [F64]) -> Reply
     formulas.are_finite(result.command) and formulas.is_within_limits(@model(id), result.command)
   }
 
-  // The deadline is the one that's predicted from this measurement, with the newest bound and load.
-  claim if succeeds {
-    result.next.deadline == slot + (@controllers[id].coast(state, result.command) else 0)
-  }
-
-  // That's the last slot up to which the worst disturbance leaves the error within tolerance.
+  // The deadline. It's the last slot, within the maximum and the horizon, up to which the worst
+  // disturbance leaves the error within tolerance. That goes by the newest bound and load.
   claim if succeeds {
     hold = Hold { model: @model(id), state, command: result.command, load: @load(id) }
     if result.next.status is :at_risk(:out_of_tolerance) {
@@ -260,29 +275,18 @@ pub fn Link.update(edit self, id: Int, slot: Int, state: [F64]) -> Reply
     }
   }
 
-  // However long the loop may sleep, nothing is predicted beyond its horizon.
-  claim if succeeds { result.next.deadline - slot <= @model(id).horizon }
-
   // Whatever the forecast says, an error that's outside its tolerance now never goes unreported.
   claim if succeeds {
     (result.next.status is :at_risk(:out_of_tolerance))
       == not formulas.is_within_tolerance(@model(id), state)
   }
 
-  claim if succeeds and result.next.status is :at_risk(why) {
-    if result.next.deadline > slot {
-      why is :link_busy
-    } else {
-      why is :out_of_tolerance | :cannot_coast
-    }
+  // The booking. It's within the maximum, shares no slot and moves no other loop's.
+  claim if succeeds {
+    took_turn(old self, self, id, slot) and result.next == @booking(id)
   }
 
-  // A loop is at risk only if no slot by its deadline was open, and it then gets the earliest one.
-  claim if succeeds and result.next.status is :at_risk(_) {
-    (old @timetable).is_full_until(id, result.next.slot)
-  }
-
-  // It's booked as near to when it wants to wake as the open slots allow.
+  // It's as near to when the loop wants to wake as the open slots allow.
   claim if succeeds {
     wanted = @controllers[id].sleep(result.next.deadline - slot)
     (old @timetable).is_full_between(id, result.next.slot, slot + wanted)
@@ -290,33 +294,14 @@ pub fn Link.update(edit self, id: Int, slot: Int, state: [F64]) -> Reply
         or (old @timetable).is_full_until(id, result.next.slot))
   }
 
-  // The surprise is measured from the loop's last update, and the next one will be from this one.
-  claim if succeeds {
-    (old @controllers)[id].is_lesson(
-      slot,
-      state,
-      result.surprise,
-      @disturbance_bound(id),
-      @load(id),
-    ) and @controllers[id].is_holding(slot, state, result.command)
-  }
-
-  // Nobody knows what a machine did in a long silence, so no load is learned from one.
-  claim if succeeds and (old self).overdue_misses(id) >= 4 {
-    identical(@load(id), (old self).load(id))
-  }
-
-  // A measurement that's made by its deadline is always learned from, for every state.
-  claim if succeeds and slot <= (old self).booking(id).deadline {
-    result.surprise is some(sizes) and formulas.are_sizes(sizes)
-  }
-
-  claim if succeeds and result.surprise is some(surprise) {
-    learning.answers((old self).disturbance_bound(id), surprise, @disturbance_bound(id))
-  }
-
-  claim every other in 0..@size() {
-    other == id or identical(@controllers[other], (old @controllers)[other])
+  // It's at risk only if no slot by its deadline was open. It then gets the earliest, and says why.
+  claim if succeeds and result.next.status is :at_risk(why) {
+    (old @timetable).is_full_until(id, result.next.slot)
+      and if result.next.deadline > slot {
+        why is :link_busy
+      } else {
+        why is :out_of_tolerance | :cannot_coast
+      }
   }
 
   due = @check_turn(id, slot)

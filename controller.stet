@@ -69,8 +69,29 @@ pub fn Controller.measure(edit self, slot: Int, state: [F64]) -> Plan fails BadM
   require slot >= 0
   require if @held is some(held) { held.last_turn < slot }
   proved require @is_near(slot)
+
+  // Refusals.
   claim succeeds == (old self).can_use(slot, state)
   claim if fails BadMeasurement(why) { @is_first_fault(why, slot, state) }
+  claim if fails { identical(self, old self) }
+
+  // Learning.
+  claim identical(@model, old @model) and identical(@balance, old @balance)
+  claim if succeeds {
+    (old self).is_lesson(slot, state, result.surprise, @bound, @load)
+      and @is_holding(slot, state, result.command)
+      and @overdue_misses == 0
+  }
+
+  claim if succeeds and (old self).can_compare_in(slot) {
+    result.surprise is some(sizes) and formulas.are_sizes(sizes)
+  }
+
+  claim if succeeds and result.surprise is some(surprise) {
+    learning.answers(old @bound, surprise, @bound)
+  }
+
+  // The command.
   claim if succeeds {
     wanted = @uncut_command(@load, state)
     identical(result.command, formulas.cut(@model, wanted))
@@ -81,32 +102,7 @@ pub fn Controller.measure(edit self, slot: Int, state: [F64]) -> Plan fails BadM
     formulas.are_finite(result.command) and formulas.is_within_limits(@model, result.command)
   }
 
-  claim if fails { identical(self, old self) }
-  claim identical(@model, old @model) and identical(@balance, old @balance)
-  claim if succeeds and result.surprise is some(surprise) {
-    learning.answers(old @bound, surprise, @bound)
-  }
-
-  claim if succeeds {
-    (old self).is_lesson(slot, state, result.surprise, @bound, @load)
-  }
-
-  claim if succeeds {
-    @is_holding(slot, state, result.command) and @overdue_misses == 0
-  }
-
-  claim if succeeds and (old self).can_compare_in(slot) {
-    result.surprise is some(sizes) and formulas.are_sizes(sizes)
-  }
-
-  claim if succeeds {
-    (result.coast is not none) == formulas.is_within_tolerance(@model, state)
-  }
-
-  claim if succeeds and result.coast is some(slots) { @can_compare_until(slot + slots) }
-
-  // The coast comes from the bound as it is after this surprise.
-  claim if succeeds { result.coast == @coast(state, result.command) }
+  // The coast, which comes from the bound as it is after this surprise.
   claim if succeeds {
     hold = Hold { model: @model, state, command: result.command, load: @load }
     if result.coast is some(slots) {
@@ -116,29 +112,32 @@ pub fn Controller.measure(edit self, slot: Int, state: [F64]) -> Plan fails BadM
     }
   }
 
+  claim if succeeds {
+    (result.coast is not none) == formulas.is_within_tolerance(@model, state)
+  }
+
+  claim if succeeds and result.coast is some(slots) { @can_compare_until(slot + slots) }
+
   if state.size != @bound.size { fail :wrong_size }
   if not state.all(x => x.is_finite()) { fail :not_finite }
   var command = feedback(@model, state)
   if not command.all(u => u.is_finite()) { fail :too_large }
+
   Lesson { bound, load, surprise } = @learn(slot, state)
   if @balance is some(known) {
     matrix.add(edit command, known.offset(load))
     if not command.all(u => u.is_finite()) { fail :too_large }
   }
 
+  // Nothing is refused from here on.
   is_cut = cut(@model, edit command)
-  @held = Held {
-    slot,
-    state,
-    command,
-    last_turn: slot,
-    forecast: Forecast(@model, state, command, load),
-  }
-
+  now = Forecast(@model, state, command, load)
+  @held = Held { slot, state, command, last_turn: slot, forecast: now }
   (@bound, @load, @overdue_misses) = (bound, load, 0)
-  proof formulas.is_safe_now(Hold { model: @model, state, command, load: @load }, @bound)
-  coast = @coast(state, command)
+
   spec hold = Hold { model: @model, state, command, load: @load }
+  proof formulas.is_safe_now(hold, @bound)
+  coast = forecast.coast(@model, state, command, @load, @bound)
   prove every slept in 1..(coast else 0) + 1 { hold.is_finite(slept) } by {
     formulas.safe_is_finite(hold, @bound, slept)
   }
@@ -176,12 +175,6 @@ fn Held.wait_until(edit self, model: Loop, load: ProofOnly<[F64]>, slot: Int) {
   }
 
   @last_turn = slot
-}
-
-pub fn Controller.coast(self, state: [F64], command: [F64]) -> Int? {
-  proved require @model.fits(state, command, @load)
-
-  forecast.coast(@model, state, command, @load, @bound)
 }
 
 // How many slots it's wise to use, of the coast from the measurement that has just been taken.
