@@ -1,5 +1,8 @@
 import random
-import ./samples { cart, expect_close, learning, tank }
+import ./tests/helpers/draws
+import ./tests/helpers/floats { expect_close }
+import ./tests/helpers/plain_offset
+import ./tests/helpers/samples { cart, learning, tank }
 
 const free = F64.infinity()
 
@@ -24,7 +27,7 @@ test "a load that can't be cancelled is shared out by the tolerances" {
   )
 
   model = twins(tolerance)
-  expect_close(samples.rest(model, [0.0, 5.0], offset_for(model, [0.0, 5.0])), levels)
+  expect_close(plain_offset.rest(model, [0.0, 5.0], offset_for(model, [0.0, 5.0])), levels)
 }
 
 test "a loop whose states are all free has no offset" {
@@ -63,19 +66,19 @@ test "a speed that no offset can change gets none" (seed: u32) {
 }
 
 test "the offset is the best one, in any units and however a pump is split" (seed: u32) {
-  var rng = random.new(seed), model = samples.random_loop(edit rng, 4, 10)
-  while learning(model).flaw() is not none { model = samples.random_loop(edit rng, 4, 10) }
+  var rng = random.new(seed), model = draws.random_loop(edit rng, 4, 10)
+  while learning(model).flaw() is not none { model = draws.random_loop(edit rng, 4, 10) }
   (states, commands) = (model.a.size, model.gain.size)
-  load = samples.numbers(edit rng, states, -1.0, 1.0)
-  units = samples.numbers(edit rng, states, -8.0, 8.0).map(digits => 10.0.pow(digits))
+  load = draws.numbers(edit rng, states, -1.0, 1.0)
+  units = draws.numbers(edit rng, states, -8.0, 8.0).map(digits => 10.0.pow(digits))
 
   // Each pump becomes two, with 0.6 and 0.8 of its strength. The least effort is in that ratio too.
   shares = [0.6, 0.8]
   changed = Loop {
     ..model,
-    a: samples.grid(states, states, (i, j) => model.a[i][j] * units[i] / units[j]),
-    b: samples.grid(states, 2 * commands, (i, k) => model.b[i][k / 2] * units[i] * shares[k % 2]),
-    gain: samples.grid(
+    a: floats.grid(states, states, (i, j) => model.a[i][j] * units[i] / units[j]),
+    b: floats.grid(states, 2 * commands, (i, k) => model.b[i][k / 2] * units[i] * shares[k % 2]),
+    gain: floats.grid(
       2 * commands,
       states,
       (k, j) => model.gain[k / 2][j] / units[j] * shares[k % 2],
@@ -83,7 +86,7 @@ test "the offset is the best one, in any units and however a pump is split" (see
     tolerance: List.filled_by(states, i => model.tolerance[i] * units[i]),
   }
 
-  best = samples.best_offset(model, load)
+  best = plain_offset.best_offset(model, load)
   expect_close(
     offset_for(changed, List.filled_by(states, i => load[i] * units[i])),
     List.filled_by(2 * commands, k => best[k / 2] * shares[k % 2]),

@@ -1,5 +1,5 @@
 import random
-import ./samples { cart, mixer, tank }
+import ./tests/helpers/samples { cart, mixer, tank }
 
 test "an update returns the command, and books the last slot that's safe" {
   var link = Link([tank(), cart()])

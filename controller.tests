@@ -1,5 +1,7 @@
 import random
-import ./samples { cart, mixer, tank }
+import ./tests/helpers/draws
+import ./tests/helpers/physics
+import ./tests/helpers/samples { cart, mixer, tank }
 
 test "the first measurement is planned with the user's guess" {
   var controller = Controller(tank())
@@ -42,7 +44,7 @@ test "a steady disturbance is learned from a guess of zero" {
   model = Loop { ..tank(), a: [[0.5]], disturbance: [0.0], headroom: 1.0 }
   var controller = Controller(model), state: List<F64> = [4.0]
   command = controller.measure(0, state).command
-  for _ in 0..6 { state = samples.step(model, state, command, [0.25]) }
+  for _ in 0..6 { state = physics.step(model, state, command, [0.25]) }
   _ = controller.measure(6, state)
   expect controller.bound == [0.25]
 }
@@ -84,13 +86,13 @@ test "an unstable loop that's heard from after a very long time keeps its bound"
 // This is the harm that learning has to prevent. It doesn't depend on how a surprise is sized.
 test "a sleep that ended outside the tolerance isn't allowed again" (seed: u32) {
   var rng = random.new(seed)
-  model = Loop { ..samples.random_loop(edit rng, 4, 20), headroom: 1.0, memory: 0.0 }
-  start = samples.numbers(edit rng, model.a.size, -0.5, 0.5)
+  model = Loop { ..draws.random_loop(edit rng, 4, 20), headroom: 1.0, memory: 0.0 }
+  start = draws.numbers(edit rng, model.a.size, -0.5, 0.5)
   var controller = Controller(model), state = start
   command = controller.measure(0, start).command
   slept = 1 + rng.below(20)
   for _ in 0..slept {
-    state = samples.step(model, state, command, samples.numbers(edit rng, start.size, -1.0, 1.0))
+    state = physics.step(model, state, command, draws.numbers(edit rng, start.size, -1.0, 1.0))
   }
 
   _ = controller.measure(slept, state)

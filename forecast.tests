@@ -1,5 +1,7 @@
 import random
-import ./samples { cart, tank }
+import ./tests/helpers/draws
+import ./tests/helpers/physics
+import ./tests/helpers/samples { cart, tank }
 
 test "a level coasts until the worst drift would take it past its tolerance" {
   expect coast(tank(), [0.0], [0.0], [0.0], [0.5]) == 16   // Touching the tolerance is allowed.
@@ -66,17 +68,17 @@ fn extremes_after(model: Loop, state: [F64], command: [F64], load: [F64]) -> Lis
       load[i] + if (signs >> i) & 1 == 1 { model.disturbance[i] } else { -model.disturbance[i] }
     })
 
-    samples.step(model, state, command, push)
+    physics.step(model, state, command, push)
   })
 }
 
 test "the coast is exactly as long as the worst disturbance allows" (seed: u32) {
   var rng = random.new(seed)
   (max_states, max_sleep) = if rng.chance(0.5) { (2, 5) } else { (3, 3) }
-  model = samples.random_loop(edit rng, max_states, max_sleep)
-  state = samples.numbers(edit rng, model.a.size, -1.0, 1.0)
+  model = draws.random_loop(edit rng, max_states, max_sleep)
+  state = draws.numbers(edit rng, model.a.size, -1.0, 1.0)
   command = model.command(state)
-  load = each(state.map(_ => 0.0), samples.numbers(edit rng, state.size, -0.2, 0.2))
+  load = each(state.map(_ => 0.0), draws.numbers(edit rng, state.size, -0.2, 0.2))
   expect coast(model, state, command, load, model.disturbance)
     == coast_by_search(model, state, command, load)
 }

@@ -1,5 +1,6 @@
 import random { Rng }
-import ./samples { expect_close }
+import ./tests/helpers/draws
+import ./tests/helpers/floats { expect_close }
 
 fn solve(given: Matrix, wanted: [F64]) -> List<F64> {
   noise = given.map(row => row.map(x => 1e-13 * x.abs()))
@@ -32,7 +33,7 @@ test "an equation counts however light it is, if the others leave room for it" {
 fn whole_numbers(edit rng: Rng, height: Size, width: Size) -> Matrix {
   var rows = Matrix()
   for _ in 0..height {
-    rows.push(samples.numbers(edit rng, width, -3.0, 3.0).map(x => x.round()))
+    rows.push(draws.numbers(edit rng, width, -3.0, 3.0).map(x => x.round()))
   }
 
   rows
@@ -41,7 +42,7 @@ fn whole_numbers(edit rng: Rng, height: Size, width: Size) -> Matrix {
 fn expect_same(found: Matrix, wanted: Matrix) { expect_close(found.join([]), wanted.join([])) }
 
 fn expect_symmetric(rows: Matrix) {
-  expect_same(rows, samples.grid(rows.size, rows.size, (i, j) => rows[j][i]))
+  expect_same(rows, floats.grid(rows.size, rows.size, (i, j) => rows[j][i]))
 }
 
 // Only the pseudo-inverse meets all four.

@@ -1,4 +1,4 @@
-import ./samples { cart, mixer, tank }
+import ./tests/helpers/samples { cart, mixer, tank }
 
 expect tank().flaw() is none
 expect cart().flaw() is none

@@ -1,7 +1,8 @@
 // Loops that have stopped answering.
 
 import coast { BadMeasurement, Booking, Link, Loop, OutOfTurn }
-import ../samples { expect_close, learning, slow_cart, slow_tank }
+import ./helpers/floats { expect_close }
+import ./helpers/samples { learning, slow_cart, slow_tank }
 
 // Misses the link's next few turns, and returns them.
 fn miss_turns(edit link: Link, count: Int) -> List<Booking> {

@@ -2,7 +2,9 @@
 
 import coast { Booking, Link, Loop }
 import random { Rng }
-import ../samples { pendulum }
+import ./helpers/draws
+import ./helpers/physics
+import ./helpers/samples { pendulum }
 
 // A system and what its controller has last been told.
 data Node {
@@ -49,7 +51,7 @@ fn crowd(edit rng: Rng) -> List<Loop> {
   var loops = List<Loop>()
   for _ in 0..1 + rng.below(12) {
     max_sleep = 2 + rng.below(if rng.chance(0.2) { 4 } else { 40 })
-    more = loops + [Loop { ..samples.random_loop(edit rng, 3, max_sleep), memory: 1.0 }]
+    more = loops + [Loop { ..draws.random_loop(edit rng, 3, max_sleep), memory: 1.0 }]
     _ = Link(more) catch :too_crowded { continue }
     loops = more
   }
@@ -71,7 +73,7 @@ test "no error leaves its tolerance without warning, under load and with lost tu
     for edit node in nodes {
       sign = if rng.chance(0.9) { 1.0 } else { -1.0 }
       push = node.model.disturbance.map(bound => sign * bound)
-      node.state = samples.step(node.model, node.state, node.command, push)
+      node.state = physics.step(node.model, node.state, node.command, push)
     }
   }
 }
@@ -99,7 +101,7 @@ test "one dead pendulum among ten leaves the radio to rest, and the others uprig
     if is_lost { misses += 1 }
     take_turn(edit link, edit nodes, slot, is_lost)
     for edit node in nodes[1..] {
-      node.state = samples.step(node.model, node.state, node.command, [0.0, 0.002 * rng.float()])
+      node.state = physics.step(node.model, node.state, node.command, [0.0, 0.002 * rng.float()])
       expect node.is_within_tolerance()
     }
   }
@@ -113,10 +115,10 @@ test "one dead pendulum among ten leaves the radio to rest, and the others uprig
 fn Node.worst_pushes(self, target: Int, load: [F64], bound: [F64]) -> List<List<F64>> {
   slots = @booking.deadline - @last_turn
   var calm = @state
-  for _ in 0..slots { calm = samples.step(@model, calm, @command, load) }
+  for _ in 0..slots { calm = physics.step(@model, calm, @command, load) }
 
   side = if calm[target] < 0.0 { -1.0 } else { 1.0 }
-  responses = List.filled_by(bound.size, j => samples.response(@model, j, slots))
+  responses = List.filled_by(bound.size, j => physics.response(@model, j, slots))
   List.filled_by(slots, early => List.filled_by(bound.size, j => {
     if side * responses[j][early][target] < 0.0 { -bound[j] } else { bound[j] }
   }))
@@ -130,11 +132,14 @@ data Closest { risen: F64 = 0.0, faded: F64 = 0.0 }
 // those are on top of the load that the link has learned.
 fn push_at_learned_bounds(seed: Int, has_settings: Bool = false) -> Closest {
   var rng = random.new(seed), loops = List<Loop>(), closest = Closest {}
-  for model in crowd(edit rng) { loops.push(samples.with_random_learning(edit rng, model)) }
+  for model in crowd(edit rng) {
+    loops.push(draws.with_random_bound_settings(edit rng, model))
+  }
+
   if has_settings {
     for edit model in loops {
-      model = samples.with_random_limits(edit rng, model)
-      model = samples.with_random_learning_time(edit rng, model)
+      model = draws.with_random_limits(edit rng, model)
+      model = draws.with_random_learning_time(edit rng, model)
     }
   }
 
@@ -168,7 +173,7 @@ fn push_at_learned_bounds(seed: Int, has_settings: Bool = false) -> Closest {
     for id, edit node in nodes {
       push = pushes[id].pop()
       node.state =
-        samples.step(node.model, node.state, node.command, push else node.state.map(_ => 0.0))
+        physics.step(node.model, node.state, node.command, push else node.state.map(_ => 0.0))
       for i, load in link.load(id) { node.state[i] += load }
       if is_stormy[id] or slot >= node.booking.deadline { continue }
       expect node.is_within_tolerance()
@@ -217,7 +222,7 @@ test "a bound that's learned from a poor guess keeps nearly every slot within to
     if link.next_turn().slot == slot { turns += 1 }
     take_turn(edit link, edit nodes, slot, false)
     for edit node in nodes {
-      node.state = samples.step(node.model, node.state, node.command, [0.0, 0.007 * rng.normal()])
+      node.state = physics.step(node.model, node.state, node.command, [0.0, 0.007 * rng.normal()])
       if not node.is_within_tolerance() { outside += 1 }
     }
   }
@@ -234,7 +239,7 @@ fn expect_held_upright(model: Loop, seed: Int) {
     take_turn(edit link, edit nodes, slot, false)
     edit node = nodes[0]
     push[1] = 0.002 * rng.float()
-    node.state = samples.step(model, node.state, node.command, push)
+    node.state = physics.step(model, node.state, node.command, push)
     expect node.is_within_tolerance() and node.booking.status is :on_time
   }
 }

@@ -4,7 +4,8 @@
 
 import coast { Link, Loop }
 import random { Rng }
-import ../samples
+import ./helpers/draws
+import ./helpers/samples
 
 // Adds such a state, which the others and the commands drive, and which grows by a factor each
 // slot.
@@ -17,8 +18,8 @@ fn with_free_state(edit rng: Rng, model: Loop, growth: F64) -> Loop {
     disturbance: model.disturbance + [rng.float()],
   }
 
-  more.a.push(samples.numbers(edit rng, model.a.size, -1.0, 1.0) + [growth])
-  more.b.push(samples.numbers(edit rng, model.gain.size, -1.0, 1.0))
+  more.a.push(draws.numbers(edit rng, model.a.size, -1.0, 1.0) + [growth])
+  more.b.push(draws.numbers(edit rng, model.gain.size, -1.0, 1.0))
   more
 }
 
@@ -30,7 +31,7 @@ fn stay_silent(edit link: Link, until: Int) -> Int {
 
 test "a free state changes no other state's surprise or bound, after any silence" (seed: u32) {
   var rng = random.new(seed)
-  model = samples.random_loop(edit rng, 3, 10)
+  model = draws.random_loop(edit rng, 3, 10)
   size = model.a.size
   growth = each(0.5, 1.0, -2.0, 1e10, -1e100, 1e300)
 
@@ -41,7 +42,7 @@ test "a free state changes no other state's surprise or bound, after any silence
     until = extended.next_turn().slot + rng.below(50)
     slot = stay_silent(edit extended, until)
     expect stay_silent(edit plain, slot) == slot
-    state = samples.numbers(edit rng, size, -2.0, 2.0)
+    state = draws.numbers(edit rng, size, -2.0, 2.0)
     wanted = plain.update(0, slot, state).surprise else []
     found = extended.update(0, slot, state + [rng.float()]).surprise else []
     expect found.first_items(size) == wanted
@@ -52,7 +53,7 @@ test "a free state changes no other state's surprise or bound, after any silence
 // A loop and its state. One tolerance is loose, so that the others can swing and have to wake
 // early.
 fn swinging_loop(edit rng: Rng) -> (Loop, List<F64>) {
-  var model = samples.random_loop(edit rng, 3, 10)
+  var model = draws.random_loop(edit rng, 3, 10)
   model.tolerance[rng.below(model.a.size)] *= 10.0
   state = model.tolerance.map(limit => limit * (rng.float() - 0.5))
   (model, state)

@@ -1,8 +1,8 @@
 // Loops whose actuators can only do so much.
 
 import coast { BadMeasurement, BadSetup, Limit, Link, Loop }
-import ./machine { Machine }
-import ../samples { learning, limited, mixer, pendulum, slow_tank }
+import ./helpers/machine { Machine }
+import ./helpers/samples { learning, limited, mixer, pendulum, slow_tank }
 
 const infinity = F64.infinity()
 

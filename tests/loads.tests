@@ -1,8 +1,9 @@
 // Loops that learn a steady load.
 
 import coast { BadMeasurement, Link, Loop }
-import ./machine { Machine }
-import ../samples { cart, expect_close, learning, limited, slow_tank, tank }
+import ./helpers/floats { expect_close }
+import ./helpers/machine { Machine }
+import ./helpers/samples { cart, learning, limited, slow_tank, tank }
 
 // Measures zero in slot 1, which books the tanks here for slot 201.
 fn started(model: Loop) -> Link {

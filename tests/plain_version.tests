@@ -3,7 +3,10 @@
 
 import coast { Link, Loop }
 import random { Rng }
-import ../samples { expect_close }
+import ./helpers/draws
+import ./helpers/floats { expect_close }
+import ./helpers/physics
+import ./helpers/plain_offset
 
 // A loop as of its last measurement, whose slot is 0 if it has had none.
 data Plain {
@@ -20,7 +23,7 @@ data Plain {
 // Item k is the state k slots after the last measurement, if nothing but the load disturbs it.
 fn Plain.path(self, slots: Int) -> List<List<F64>> {
   var path: List<List<F64>> = [@state]
-  for k in 0..slots { path.push(samples.step(@model, path[k], @command, @load)) }
+  for k in 0..slots { path.push(physics.step(@model, path[k], @command, @load)) }
 
   path
 }
@@ -29,7 +32,7 @@ fn Plain.surprise(self, slot: Int, state: [F64]) -> List<F64> {
   slept = slot - @slot
   expected = @path(slept)[slept]
   List.filled_by(state.size, i => {
-    reach = samples.response(@model, i, slept - 1).sum(later => later[i].abs())
+    reach = physics.response(@model, i, slept - 1).sum(later => later[i].abs())
     (state[i] - expected[i]).abs() / reach
   })
 }
@@ -51,7 +54,7 @@ fn Plain.measure(edit self, slot: Int, state: [F64]) -> List<F64>? {
   @slot = slot
   @overdue_misses = 0
   @state = state
-  @command = samples.best_offset(@model, @load)
+  @command = plain_offset.best_offset(@model, @load)
   for k, row in @model.gain {
     for i, x in state { @command[k] -= row[i] * x }
   }
@@ -66,7 +69,7 @@ fn Plain.measure(edit self, slot: Int, state: [F64]) -> List<F64>? {
 }
 
 fn Plain.deadline(self) -> Int {
-  responses = List.filled_by(@state.size, j => samples.response(@model, j, @model.max_sleep))
+  responses = List.filled_by(@state.size, j => physics.response(@model, j, @model.max_sleep))
   var spread = @state.map(_ => 0.0)
   for slept, expected in @path(@model.max_sleep) {
     for i, x in expected {
@@ -98,14 +101,14 @@ fn Plain.miss(edit self, slot: Int, deadline: Int, booked: [Int]) -> Int {
 fn random_loops(edit rng: Rng) -> List<Loop> {
   var loops = List<Loop>()
   for _ in 0..1 + rng.below(3) {
-    var model = samples.random_loop(edit rng, 6, 3 + rng.below(60))
+    var model = draws.random_loop(edit rng, 6, 3 + rng.below(60))
     if rng.chance(0.5) {
       model.tolerance = model.tolerance.map(limit => 1000.0 * limit)
     }
 
-    model = samples.with_random_limits(edit rng, model)
-    model = samples.with_random_learning_time(edit rng, model)
-    loops.push(samples.with_random_learning(edit rng, model))
+    model = draws.with_random_limits(edit rng, model)
+    model = draws.with_random_learning_time(edit rng, model)
+    loops.push(draws.with_random_bound_settings(edit rng, model))
   }
 
   loops
@@ -131,7 +134,7 @@ test "commands, surprises, bounds, loads, deadlines and retries match the plain 
       continue
     }
 
-    state = samples.numbers(edit rng, plain.model.a.size, -1.0, 1.0)
+    state = draws.numbers(edit rng, plain.model.a.size, -1.0, 1.0)
     reply = link.update(turn.id, turn.slot, state)
     surprise = plain.measure(turn.slot, state)
     expect_close(reply.command, plain.command)

@@ -2,8 +2,12 @@
 
 import coast { Link, Loop }
 import random { Rng }
-import ./machine { Machine }
-import ../samples { first_booking, grid, learning, limited, pendulum, slow_cart, worst_error }
+import ./helpers/draws
+import ./helpers/floats { grid }
+import ./helpers/machine { Machine }
+import ./helpers/physics { worst_error }
+import ./helpers/samples { learning, limited, pendulum, slow_cart }
+import ./helpers/turns { first_booking }
 
 const infinity = F64.infinity()
 
@@ -35,10 +39,10 @@ test "two carts whose feedback brings them together are woken in time to stop" {
 // which depends on how they were pushed.
 fn convoy(edit rng: Rng) -> Loop {
   count = 2 + rng.below(2)
-  motors = samples.numbers(edit rng, count, 0.007, 0.015)
-  frictions = samples.numbers(edit rng, count, 0.0, 0.005)
-  pulls = samples.numbers(edit rng, count, 0.5, 3.0)
-  brakes = samples.numbers(edit rng, count, 2.0, 4.0)
+  motors = draws.numbers(edit rng, count, 0.007, 0.015)
+  frictions = draws.numbers(edit rng, count, 0.0, 0.005)
+  pulls = draws.numbers(edit rng, count, 0.5, 3.0)
+  brakes = draws.numbers(edit rng, count, 2.0, 4.0)
   Loop {
     a: grid(2 * count, 2 * count, (i, j) => {
       if i % 2 == 1 {
@@ -132,9 +136,9 @@ test "a model of past readings sleeps as long as it can" {
 // A random loop that feedback settles. Its first state has a tolerance, and only the others are
 // pushed.
 fn loop_with_free_states(edit rng: Rng) -> Loop {
-  var model = samples.random_loop(edit rng, 4, 20)
+  var model = draws.random_loop(edit rng, 4, 20)
   while model.a.size < 2 or learning(model).flaw() is not none {
-    model = samples.random_loop(edit rng, 4, 20)
+    model = draws.random_loop(edit rng, 4, 20)
   }
 
   model.disturbance[0] = 0.0
@@ -145,7 +149,7 @@ fn loop_with_free_states(edit rng: Rng) -> Loop {
 // How much a loop's first booking moves if its free states are written another way.
 fn change_when_mixed(edit rng: Rng, model: Loop) -> Int {
   zero = model.a.map(_ => 0.0)
-  other = samples.mixed(model, samples.numbers(edit rng, zero.size, -30.0, 30.0))
+  other = samples.mixed(model, draws.numbers(edit rng, zero.size, -30.0, 30.0))
   (one, another) = (first_booking(model, zero), first_booking(other, zero))
   expect one.deadline == another.deadline
   (one.slot - another.slot).abs()

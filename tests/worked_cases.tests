@@ -2,7 +2,9 @@
 // a limit that README.md lists, and not something that's wanted for its own sake.
 
 import coast { BadMeasurement, Booking, Link, Loop }
-import ../samples { expect_close, first_booking, learning, limited, pendulum, slow_cart, slow_tank }
+import ./helpers/floats { expect_close }
+import ./helpers/samples { learning, limited, pendulum, slow_cart, slow_tank }
+import ./helpers/turns { first_booking }
 
 fn demo_pendulum() -> Loop { Loop { ..pendulum(), max_sleep: 100 } }
 

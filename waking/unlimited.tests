@@ -2,7 +2,12 @@ import math { tau }
 import random
 import ./alarm { Alarm }
 import ../balance { Balance }
-import ../samples { cart, tank }
+import ../tests/helpers/draws
+import ../tests/helpers/floats
+import ../tests/helpers/physics
+import ../tests/helpers/plain_offset
+import ../tests/helpers/samples { cart, tank }
+import ../tests/helpers/turns
 
 // The sleep that's used of a coast, with no command, load or disturbance.
 fn calm_sleep(model: Loop, state: [F64], coast: Int) -> Int {
@@ -15,7 +20,7 @@ fn has_swings(model: Loop) -> Bool { not swings(model, settling.ends(model)).is_
 
 test "a level can always be caught, so it uses its whole coast" {
   expect not has_swings(tank())
-  expect samples.first_booking(tank(), [0.0]).slot == 1 + 16
+  expect turns.first_booking(tank(), [0.0]).slot == 1 + 16
 }
 
 test "a cart wakes while it can still stop" {
@@ -46,12 +51,12 @@ test "a cart that feedback only slows down wakes while it can still glide to a s
 
 // The states that feedback in every slot takes a system through. Item k is the one after k slots.
 fn under_feedback(model: Loop, start: [F64], load: [F64]) -> List<List<F64>> {
-  offset = samples.best_offset(model, load)
+  offset = plain_offset.best_offset(model, load)
   var states: List<List<F64>> = [copy start]
   for k in 0..256 {
     var command = model.command(states[k])
     for i, more in offset { command[i] += more }
-    states.push(samples.step(model, states[k], command, load))
+    states.push(physics.step(model, states[k], command, load))
   }
 
   states
@@ -63,7 +68,7 @@ const sampled = [
 
 // Item [k][i] is the most that some runs add to state i after k slots, if each may go either way.
 fn gross(runs: [Matrix], states: Size) -> Matrix {
-  samples.grid(129, states, (k, i) => runs.sum(run => run[k][i].abs()))
+  floats.grid(129, states, (k, i) => runs.sum(run => run[k][i].abs()))
 }
 
 // The runs under feedback after a sleep, for a steady push of the disturbance on each state.
@@ -74,7 +79,7 @@ fn steady_runs(model: Loop, sleep: Int) -> List<Matrix> {
     var states: Matrix = [calm]
     for k in 0..sleep + 128 {
       command = model.command(if k < sleep { calm } else { states[k] })
-      states.push(samples.step(model, states[k], command, push))
+      states.push(physics.step(model, states[k], command, push))
     }
 
     copy states[sleep..]
@@ -87,7 +92,7 @@ fn can_be_caught(model: Loop, start: [F64], center: [F64], sleep: Int, load: [F6
   calm = center.map(_ => 0.0)
   var runs = List<Matrix>()
   for j, most in model.disturbance {
-    for moved in samples.response(model, j, sleep - 1) {
+    for moved in physics.response(model, j, sleep - 1) {
       runs.push(under_feedback(model, moved.map(x => x * most), calm))
     }
   }
@@ -119,7 +124,7 @@ test "a loop sleeps for as long as simulated feedback could still catch it" (see
   var rng = random.new(seed)
   is_loaded = each(false, true)
   for _ in 0..10 {
-    var model = samples.random_loop(edit rng, 3, 10)
+    var model = draws.random_loop(edit rng, 3, 10)
     model.tolerance[rng.below(model.a.size)] *= 10.0
     start = model.tolerance.map(limit => limit * (rng.float() - 0.5))
 
@@ -129,7 +134,7 @@ test "a loop sleeps for as long as simulated feedback could still catch it" (see
 
     if is_loaded {
       model = samples.learning(model)
-      load = samples.numbers(edit rng, start.size, -0.3, 0.3)
+      load = draws.numbers(edit rng, start.size, -0.3, 0.3)
     }
 
     command = model.command(start)

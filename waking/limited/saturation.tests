@@ -1,5 +1,8 @@
 import random
-import ../../samples { cart, expect_close, tank }
+import ../../tests/helpers/draws
+import ../../tests/helpers/floats { expect_close }
+import ../../tests/helpers/physics
+import ../../tests/helpers/samples { cart, tank }
 
 fn run_from(model: Loop, limit: Limit, start: [F64], load: [F64]) -> Path {
   var simulation = Simulation(model, [limit], load, [0.0])
@@ -33,13 +36,13 @@ test "a run goes as far as a simulation of every slot, and ends where that does"
     ..cart(),
     a: [[1.0, slot], [-0.5 * slot * rng.float(), 1.0 - 0.3 * slot]],
     b: [[0.0, 0.1 * slot], [slot, 0.5 * slot]],
-    gain: [[1.0, 1.0], samples.numbers(edit rng, 2, 0.0, 1.0)],
+    gain: [[1.0, 1.0], draws.numbers(edit rng, 2, 0.0, 1.0)],
   }
 
   limits = [Limit { least: -0.2, greatest: 0.3 }, Limit { least: 0.1 - 0.3 * rng.float() }]
-  load = samples.numbers(edit rng, 2, -0.001, 0.001)
-  offset = samples.numbers(edit rng, 2, -0.2, 0.2)
-  var state = samples.numbers(edit rng, 2, -2.0, 2.0), levels = List<F64>()
+  load = draws.numbers(edit rng, 2, -0.001, 0.001)
+  offset = draws.numbers(edit rng, 2, -0.2, 0.2)
+  var state = draws.numbers(edit rng, 2, -2.0, 2.0), levels = List<F64>()
   var simulation = Simulation(model, limits, load, offset)
   path = simulation.run(state, 30)
   for _ in 0..10_000 {
@@ -47,7 +50,7 @@ test "a run goes as far as a simulation of every slot, and ends where that does"
     command = model.command(state)
     sent =
       List.filled_by(2, k => (command[k] + offset[k]).clamp(limits[k].least, limits[k].greatest))
-    state = samples.step(model, state, sent, load)
+    state = physics.step(model, state, sent, load)
   }
 
   (lowest, highest) = (levels.min_by(x => x) else 0.0, levels.max_by(x => x) else 0.0)

@@ -3,14 +3,18 @@
 import random
 import ../../coast { Link }
 import ../../forecast { Forecast }
-import ../../samples { cart, first_booking, learning, limited, slow_tank, tank }
+import ../../tests/helpers/draws
+import ../../tests/helpers/floats
+import ../../tests/helpers/physics
+import ../../tests/helpers/samples { cart, learning, limited, slow_tank, tank }
+import ../../tests/helpers/turns { first_booking }
 
 // The corners of the box around where a loop can be after a sleep.
 fn corners(model: Loop, start: [F64], sleep: Int) -> Matrix {
   var ahead = Forecast(model, start, model.command(start), start.map(_ => 0.0))
   for _ in 0..sleep { ahead.advance(model) }
   spread = ahead.spread(model.disturbance)
-  samples.grid(1 << start.size, start.size, (signs, i) => {
+  floats.grid(1 << start.size, start.size, (signs, i) => {
     ahead.expected[i] + if (signs >> i) & 1 == 1 { spread[i] } else { -spread[i] }
   })
 }
@@ -23,7 +27,7 @@ fn reached(model: Loop, start: [F64], sleep: Int) -> Matrix {
       100.0.pow(rng.float()) * if (signs >> i) & 1 == 1 { 1.0 } else { -1.0 }
     })
 
-    samples.furthest(model, start, sleep, weights)
+    physics.furthest(model, start, sleep, weights)
   })
 }
 
@@ -35,7 +39,7 @@ fn worst_error(model: Loop, starts: Matrix) -> F64 {
     var state = start
     for _ in 0..300 {
       for i, x in state { worst = max(worst, x.abs() / model.tolerance[i]) }
-      state = samples.step(model, state, model.command(state), calm)
+      state = physics.step(model, state, model.command(state), calm)
     }
   }
 
@@ -50,7 +54,7 @@ fn worst_under_steady_pushes(model: Loop, start: [F64], sleep: Int) -> F64 {
       model.disturbance[i] * if (signs >> i) & 1 == 1 { 1.0 } else { -1.0 }
     })
 
-    worst = max(worst, samples.worst_error(model, start, sleep, push, push))
+    worst = max(worst, physics.worst_error(model, start, sleep, push, push))
   }
 
   worst
@@ -79,8 +83,8 @@ test "a cart with weak brakes wakes at the last slot from which they can stop it
 test "any loop that feedback settles can still be held in the slot that it's booked for" (
   seed: u32,
 ) {
-  var rng = random.new(seed), model = samples.random_loop(edit rng, 3, 10)
-  while learning(model).flaw() is not none { model = samples.random_loop(edit rng, 3, 10) }
+  var rng = random.new(seed), model = draws.random_loop(edit rng, 3, 10)
+  while learning(model).flaw() is not none { model = draws.random_loop(edit rng, 3, 10) }
   model = limited(model, -0.3 * rng.float(), 0.3 * rng.float())
   model.tolerance[rng.below(model.a.size)] *= 10.0
   start = model.tolerance.map(limit => limit * (rng.float() - 0.5))
@@ -96,7 +100,7 @@ test "a loop with even limits wakes as soon for one side as for the other" (seed
   model = Loop {
     ..limited(cart(), -most, most),
     gain: [[each(0.0, 0.0625), 0.25]],
-    disturbance: samples.numbers(edit rng, 2, 0.0, 0.005),
+    disturbance: draws.numbers(edit rng, 2, 0.0, 0.005),
   }
 
   start = [10.0 * (rng.float() - 0.5), 0.2 * (rng.float() - 0.5)]
@@ -167,9 +171,9 @@ test "a level that's lost doesn't stop a cart in the same loop from waking early
 }
 
 test "limits that are never reached change no reply" (seed: u32) {
-  var rng = random.new(seed), model = samples.random_loop(edit rng, 3, 10)
+  var rng = random.new(seed), model = draws.random_loop(edit rng, 3, 10)
   model.tolerance[rng.below(model.a.size)] *= 10.0
-  model = samples.with_random_learning_time(edit rng, model)
+  model = draws.with_random_learning_time(edit rng, model)
   most = if model.learning_time is none { F64.infinity() } else { 1e12 }
   var plain = Link([model]), wide = Link([limited(model, -most, most)])
   for _ in 0..3 {

@@ -2,7 +2,7 @@
 
 import coast { Link, Loop, Reply }
 import random { Rng }
-import ../samples
+import ./physics
 
 pub data Machine {
   model: Loop,
@@ -36,7 +36,7 @@ pub fn Machine.run_until(edit self, last: Int, load: [F64], shake: [F64]) -> Tal
 
     var push = copy load
     for i, most in shake { push[i] += most * (2.0 * @rng.float() - 1.0) }
-    @state = samples.step(@model, @state, @reply?.command else [], push)
+    @state = physics.step(@model, @state, @reply?.command else [], push)
   }
 
   tally
