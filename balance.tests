@@ -66,8 +66,8 @@ test "a speed that no offset can change gets none" (seed: u32) {
 }
 
 test "the offset is the best one, in any units and however a pump is split" (seed: u32) {
-  var rng = random.new(seed), model = draws.random_loop(edit rng, 4, 10)
-  while learning(model).flaw() is not none { model = draws.random_loop(edit rng, 4, 10) }
+  var rng = random.new(seed)
+  model = draws.loop_that_can_learn(edit rng, 4, 10)
   (states, commands) = (model.a.size, model.gain.size)
   load = draws.numbers(edit rng, states, -1.0, 1.0)
   units = draws.numbers(edit rng, states, -8.0, 8.0).map(digits => 10.0.pow(digits))

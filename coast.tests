@@ -1,5 +1,6 @@
 import random
 import ./tests/helpers/samples { cart, mixer, tank }
+import ./tests/helpers/turns { stay_silent }
 
 test "an update returns the command, and books the last slot that's safe" {
   var link = Link([tank(), cart()])
@@ -83,7 +84,7 @@ test "a missed turn doesn't hide a surprise, though another state's forecast ove
   var link = Link([tank_and_runaway()])
   _ = link.update(0, 1, [0.0, 0.0])
   slot = each(1025, 2049)
-  while link.next_turn().slot < slot { _ = link.miss(0, link.next_turn().slot) }
+  _ = stay_silent(edit link, slot)
   reply = link.update(0, slot, [F64(slot - 1), 0.0])
   expect reply.surprise is some(sizes) and sizes[0] == 1.0 and sizes[1].is_nan()
   expect link.disturbance_bound(0) == [2.0, 0.001]

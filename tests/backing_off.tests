@@ -3,6 +3,7 @@
 import coast { BadMeasurement, Booking, Link, Loop, OutOfTurn }
 import ./helpers/floats { expect_close }
 import ./helpers/samples { learning, slow_cart, slow_tank }
+import ./helpers/turns { stay_silent }
 
 // Misses the link's next few turns, and returns them.
 fn miss_turns(edit link: Link, count: Int) -> List<Booking> {
@@ -55,7 +56,7 @@ test "no load is learned from the measurement that ends the waits" {
 test "a cart that comes back at rest from a long silence is left at rest" {
   var link = Link([learning(slow_cart())])
   _ = link.update(0, 1, [0.05, 0.0])
-  while link.next_turn().slot < 6043 { _ = link.miss(0, link.next_turn().slot) }
+  _ = stay_silent(edit link, 6043)
   reply = link.update(0, 6043, [0.0, 0.0])
   expect link.load(0) == [0.0, 0.0] and reply.command == [0.0]
   for i, wanted in [0.0302, 0.001] {

@@ -6,6 +6,7 @@ import coast { Link, Loop }
 import random { Rng }
 import ./helpers/draws
 import ./helpers/samples
+import ./helpers/turns { stay_silent }
 
 // Adds such a state, which the others and the commands drive, and which grows by a factor each
 // slot.
@@ -21,12 +22,6 @@ fn with_free_state(edit rng: Rng, model: Loop, growth: F64) -> Loop {
   more.a.push(draws.numbers(edit rng, model.a.size, -1.0, 1.0) + [growth])
   more.b.push(draws.numbers(edit rng, model.gain.size, -1.0, 1.0))
   more
-}
-
-// Misses a lone loop's turns before a slot, and returns the slot of its next.
-fn stay_silent(edit link: Link, until: Int) -> Int {
-  while link.next_turn().slot < until { _ = link.miss(0, link.next_turn().slot) }
-  link.next_turn().slot
 }
 
 test "a free state changes no other state's surprise or bound, after any silence" (seed: u32) {
@@ -50,20 +45,11 @@ test "a free state changes no other state's surprise or bound, after any silence
   }
 }
 
-// A loop and its state. One tolerance is loose, so that the others can swing and have to wake
-// early.
-fn swinging_loop(edit rng: Rng) -> (Loop, List<F64>) {
-  var model = draws.random_loop(edit rng, 3, 10)
-  model.tolerance[rng.below(model.a.size)] *= 10.0
-  state = model.tolerance.map(limit => limit * (rng.float() - 0.5))
-  (model, state)
-}
-
 test "a free state changes no booking, whether or not it settles" (seed: u32) {
   var rng = random.new(seed)
   growth = each(0.5, 1.0, -1.0, 1.01, 1e10)  // None of these overflows within the maximum.
   for _ in 0..10 {
-    (model, state) = swinging_loop(edit rng)
+    (model, state) = draws.swinging_loop(edit rng)
     var plain = Link([model]), extended = Link([with_free_state(edit rng, model, growth)])
     expect extended.update(0, 1, state + [rng.float()]).next == plain.update(0, 1, state).next
   }
@@ -72,7 +58,7 @@ test "a free state changes no booking, whether or not it settles" (seed: u32) {
 test "nor does it if the loop has limits" (seed: u32) {
   var rng = random.new(seed)
   growth = each(0.5, 1.0, 1e10)
-  (unlimited, state) = swinging_loop(edit rng)
+  (unlimited, state) = draws.swinging_loop(edit rng)
   model = samples.limited(unlimited, 0.1 - 0.4 * rng.float(), 0.1 + 0.2 * rng.float())
   var plain = Link([model]), extended = Link([with_free_state(edit rng, model, growth)])
   expect extended.update(0, 1, state + [rng.float()]).next == plain.update(0, 1, state).next
@@ -96,7 +82,7 @@ fn with_load(edit rng: Rng, model: Loop) -> Loop {
 test "a steady load changes no booking while it's zero" (seed: u32) {
   var rng = random.new(seed)
   for _ in 0..10 {
-    (model, state) = swinging_loop(edit rng)
+    (model, state) = draws.swinging_loop(edit rng)
     var plain = Link([model]), loaded = Link([with_load(edit rng, model)])
     expect loaded.update(0, 1, state + [0.0]).next == plain.update(0, 1, state).next
   }

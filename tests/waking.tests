@@ -6,7 +6,7 @@ import ./helpers/draws
 import ./helpers/floats { grid }
 import ./helpers/machine { Machine }
 import ./helpers/physics { worst_error }
-import ./helpers/samples { learning, limited, pendulum, slow_cart }
+import ./helpers/samples { limited, pendulum, slow_cart }
 import ./helpers/turns { first_booking }
 
 const infinity = F64.infinity()
@@ -136,11 +136,8 @@ test "a model of past readings sleeps as long as it can" {
 // A random loop that feedback settles. Its first state has a tolerance, and only the others are
 // pushed.
 fn loop_with_free_states(edit rng: Rng) -> Loop {
-  var model = draws.random_loop(edit rng, 4, 20)
-  while model.a.size < 2 or learning(model).flaw() is not none {
-    model = draws.random_loop(edit rng, 4, 20)
-  }
-
+  var model = draws.loop_that_can_learn(edit rng, 4, 20)
+  while model.a.size < 2 { model = draws.loop_that_can_learn(edit rng, 4, 20) }
   model.disturbance[0] = 0.0
   for edit most in model.tolerance[1..] { most = infinity }
   model

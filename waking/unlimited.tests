@@ -124,12 +124,10 @@ test "a loop sleeps for as long as simulated feedback could still catch it" (see
   var rng = random.new(seed)
   is_loaded = each(false, true)
   for _ in 0..10 {
-    var model = draws.random_loop(edit rng, 3, 10)
-    model.tolerance[rng.below(model.a.size)] *= 10.0
-    start = model.tolerance.map(limit => limit * (rng.float() - 0.5))
+    (drawn, start) = draws.swinging_loop(edit rng)
 
     // The simulation is too short to judge feedback that settles slowly, or not at all.
-    var load = start.map(_ => 0.0)
+    var model = drawn, load = start.map(_ => 0.0)
     if under_feedback(model, start, load)[256].any(x => x.abs() > 1e-12) { continue }
 
     if is_loaded {

@@ -27,6 +27,31 @@ pub fn random_loop(edit rng: Rng, max_states: Int, max_sleep: Int) -> Loop {
   Loop { a, b, gain, tolerance, disturbance, max_sleep }
 }
 
+// A random loop whose feedback settles, so that it could be given a learning time.
+pub fn loop_that_can_learn(edit rng: Rng, max_states: Int, max_sleep: Int) -> Loop {
+  loop {
+    model = random_loop(edit rng, max_states, max_sleep)
+    if learning(model).flaw() is none { return model }
+  }
+}
+
+// A random loop that may have to wake early, and a state to measure it in.
+pub fn swinging_loop(edit rng: Rng) -> (Loop, List<F64>) {
+  model = with_loose_tolerance(edit rng, random_loop(edit rng, 3, 10))
+  (model, state_within_tolerance(edit rng, model))
+}
+
+// Loosens one tolerance, so that the other states can swing and have to wake early.
+pub fn with_loose_tolerance(edit rng: Rng, take model: Loop) -> Loop {
+  model.tolerance[rng.below(model.a.size)] *= 10.0
+  model
+}
+
+// Each state is up to half of its tolerance from zero.
+pub fn state_within_tolerance(edit rng: Rng, model: Loop) -> List<F64> {
+  model.tolerance.map(limit => limit * (rng.float() - 0.5))
+}
+
 // Gives a loop any headroom and memory for its bound, and a floor for each state about half the
 // time.
 pub fn with_random_bound_settings(edit rng: Rng, model: Loop) -> Loop {

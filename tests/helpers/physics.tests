@@ -41,10 +41,18 @@ pub fn furthest(model: Loop, start: [F64], sleep: Int, weights: [F64]) -> List<F
 }
 
 // The largest error, as a share of its tolerance, if a loop sleeps under one steady push and then
-// has feedback in every slot under another.
-pub fn worst_error(model: Loop, start: [F64], sleep: Int, push: [F64], later_push: [F64]) -> F64 {
+// has some slots of feedback under another.
+pub fn worst_error(
+  model: Loop,
+  start: [F64],
+  sleep: Int,
+  push: [F64],
+  later_push: [F64],
+  later_slots: Int = 1000,
+) -> F64 {
   var state = copy start, worst = 0.0
-  for slot in 0..sleep + 1000 {
+  for i, x in state { worst = max(worst, x.abs() / model.tolerance[i]) }
+  for slot in 0..sleep + later_slots {
     state = if slot < sleep {
       step(model, state, model.command(start), push)
     } else {

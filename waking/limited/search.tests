@@ -6,7 +6,7 @@ import ../../forecast { Forecast }
 import ../../tests/helpers/draws
 import ../../tests/helpers/floats
 import ../../tests/helpers/physics
-import ../../tests/helpers/samples { cart, learning, limited, slow_tank, tank }
+import ../../tests/helpers/samples { cart, limited, slow_tank, tank }
 import ../../tests/helpers/turns { first_booking }
 
 // The corners of the box around where a loop can be after a sleep.
@@ -32,15 +32,11 @@ fn reached(model: Loop, start: [F64], sleep: Int) -> Matrix {
 }
 
 // The largest error that limited feedback allows from some states, as a share of its tolerance.
-fn worst_error(model: Loop, starts: Matrix) -> F64 {
+fn worst_from_any(model: Loop, starts: Matrix) -> F64 {
   calm = model.a.map(_ => 0.0)
   var worst = 0.0
   for start in starts {
-    var state = start
-    for _ in 0..300 {
-      for i, x in state { worst = max(worst, x.abs() / model.tolerance[i]) }
-      state = physics.step(model, state, model.command(state), calm)
-    }
+    worst = max(worst, physics.worst_error(model, start, 0, calm, calm, 300))
   }
 
   worst
@@ -73,25 +69,24 @@ test "a cart with weak brakes wakes at the last slot from which they can stop it
   // Only these two corners can be reached. Between them, a slot's difference in when the brakes
   // come on can add a little to a later swing.
   box = corners(model, start, sleep)
-  expect sleep == 1 or worst_error(model, [box[0], box[3]]) <= 1.01
-  expect sleep == 1 or worst_error(model, reached(model, start, sleep)) <= 1.1
+  expect sleep == 1 or worst_from_any(model, [box[0], box[3]]) <= 1.01
+  expect sleep == 1 or worst_from_any(model, reached(model, start, sleep)) <= 1.1
   expect sleep == 100
-    or worst_error(model, corners(model, start, sleep + 1)) > 1.0
+    or worst_from_any(model, corners(model, start, sleep + 1)) > 1.0
     or worst_under_steady_pushes(model, start, sleep + 1) > 1.0
 }
 
 test "any loop that feedback settles can still be held in the slot that it's booked for" (
   seed: u32,
 ) {
-  var rng = random.new(seed), model = draws.random_loop(edit rng, 3, 10)
-  while learning(model).flaw() is not none { model = draws.random_loop(edit rng, 3, 10) }
+  var rng = random.new(seed), model = draws.loop_that_can_learn(edit rng, 3, 10)
   model = limited(model, -0.3 * rng.float(), 0.3 * rng.float())
-  model.tolerance[rng.below(model.a.size)] *= 10.0
-  start = model.tolerance.map(limit => limit * (rng.float() - 0.5))
+  model = draws.with_loose_tolerance(edit rng, model)
+  start = draws.state_within_tolerance(edit rng, model)
   sleep = first_booking(model, start).slot - 1
 
   // The times that are sampled can miss the top of a swing.
-  expect sleep == 1 or worst_error(model, reached(model, start, sleep)) <= 1.1
+  expect sleep == 1 or worst_from_any(model, reached(model, start, sleep)) <= 1.1
 }
 
 test "a loop with even limits wakes as soon for one side as for the other" (seed: u32) {
@@ -172,12 +167,12 @@ test "a level that's lost doesn't stop a cart in the same loop from waking early
 
 test "limits that are never reached change no reply" (seed: u32) {
   var rng = random.new(seed), model = draws.random_loop(edit rng, 3, 10)
-  model.tolerance[rng.below(model.a.size)] *= 10.0
+  model = draws.with_loose_tolerance(edit rng, model)
   model = draws.with_random_learning_time(edit rng, model)
   most = if model.learning_time is none { F64.infinity() } else { 1e12 }
   var plain = Link([model]), wide = Link([limited(model, -most, most)])
   for _ in 0..3 {
-    state = model.tolerance.map(limit => limit * (rng.float() - 0.5))
+    state = draws.state_within_tolerance(edit rng, model)
     slot = plain.next_turn().slot
     expect wide.update(0, slot, state) == plain.update(0, slot, state)
   }
