@@ -1,50 +1,14 @@
 // Runs simulated systems under a Link, and judges it by what happens to them.
 
-import coast { Booking, Link, Loop }
+import coast { Link, Loop }
 import random { Rng }
 import ./helpers/draws
 import ./helpers/physics
+import ./helpers/plant { Machine, Plant }
 import ./helpers/samples { pendulum }
 
-// A system and what its controller has last been told.
-data Node {
-  model: Loop,
-  state: List<F64>,
-  command: List<F64>,
-  booking: Booking,
-  last_turn: Int = 0,
-}
-
-fn Node.is_within_tolerance(self) -> Bool {
-  // The package and this simulation round differently.
-  every i in 0..@state.size { @state[i].abs() <= @model.tolerance[i] * (1.0 + 1e-12) }
-}
-
-fn nodes_of(link: Link, loops: [Loop]) -> List<Node> {
-  List.filled_by(loops.size, id => {
-    model = loops[id]
-    state = model.a.map(_ => 0.0)
-    Node { model, state, command: model.gain.map(_ => 0.0), booking: link.booking(id) }
-  })
-}
-
-// Each node wakes when it was told to, without asking the link whose turn it is.
-fn take_turn(edit link: Link, edit nodes: List<Node>, slot: Int, is_lost: Bool) {
-  expect nodes.count(node => node.booking.slot == slot) <= 1
-  expect nodes.all(node => slot - node.last_turn <= node.model.max_sleep)
-
-  id = nodes.find_where(node => node.booking.slot == slot) else return
-  edit node = nodes[id]
-  node.last_turn = slot
-  if is_lost {
-    node.booking = link.miss(id, slot)
-  } else {
-    reply = link.update(id, slot, node.state)
-    (node.command, node.booking) = (reply.command, reply.next)
-  }
-
-  expect link.at_risk() == nodes.map(n => n.booking).filter(next => next.slot > next.deadline)
-}
+// Pushes at a bound can take a state right to its tolerance, and the package rounds differently.
+const rounding = 1e-12
 
 // Random loops, some with short maximums, and often more than the link has time for.
 fn crowd(edit rng: Rng) -> List<Loop> {
@@ -62,18 +26,18 @@ fn crowd(edit rng: Rng) -> List<Loop> {
 test "no error leaves its tolerance without warning, under load and with lost turns" (seed: u32) {
   var rng = random.new(seed)
   loops = crowd(edit rng)
-  var link = Link(loops), nodes = nodes_of(link, loops)
+  var plant = Plant(loops)
   for slot in 1..=120 {
-    for node in nodes {
-      is_promised = node.booking.status is :on_time or slot <= node.booking.deadline
-      expect node.is_within_tolerance() or not is_promised
+    for machine in plant.machines {
+      is_promised = machine.booking.status is :on_time or slot <= machine.booking.deadline
+      expect machine.is_within_tolerance(rounding) or not is_promised
     }
 
-    take_turn(edit link, edit nodes, slot, rng.chance(0.1))
-    for edit node in nodes {
+    plant.take_turn(slot, is_lost: rng.chance(0.1))
+    for edit machine in plant.machines {
       sign = if rng.chance(0.9) { 1.0 } else { -1.0 }
-      push = node.model.disturbance.map(bound => sign * bound)
-      node.state = physics.step(node.model, node.state, node.command, push)
+      push = machine.model.disturbance.map(bound => sign * bound)
+      machine.step(push)
     }
   }
 }
@@ -81,28 +45,28 @@ test "no error leaves its tolerance without warning, under load and with lost tu
 test "loops that die and come back are flagged, and keep every maximum on a busy link" (seed: u32) {
   var rng = random.new(seed)
   loops = crowd(edit rng)
-  var link = Link(loops), nodes = nodes_of(link, loops), dead_until = loops.map(_ => 0)
+  var plant = Plant(loops), dead_until = loops.map(_ => 0)
   for slot in 1..=400 {
-    turn = link.next_turn()
+    turn = plant.link.next_turn()
     if rng.chance(0.02) { dead_until[turn.id] = slot + rng.below(300) }
     is_lost = slot < dead_until[turn.id]
-    take_turn(edit link, edit nodes, slot, is_lost)
+    plant.take_turn(slot, is_lost)
     if is_lost and turn.slot == slot >= turn.deadline {
-      expect nodes[turn.id].booking.status == :at_risk(:missed)
+      expect plant.machines[turn.id].booking.status == :at_risk(:missed)
     }
   }
 }
 
 test "one dead pendulum among ten leaves the radio to rest, and the others upright" {
   loops = List.filled(10, pendulum())
-  var rng = random.new(each(0..4)), link = Link(loops), nodes = nodes_of(link, loops), misses = 0
+  var rng = random.new(each(0..4)), plant = Plant(loops), misses = 0
   for slot in 1..=5000 {
-    is_lost = nodes[0].booking.slot == slot
+    is_lost = plant.machines[0].booking.slot == slot
     if is_lost { misses += 1 }
-    take_turn(edit link, edit nodes, slot, is_lost)
-    for edit node in nodes[1..] {
-      node.state = physics.step(node.model, node.state, node.command, [0.0, 0.002 * rng.float()])
-      expect node.is_within_tolerance()
+    plant.take_turn(slot, is_lost)
+    for edit machine in plant.machines[1..] {
+      machine.step([0.0, 0.002 * rng.float()])
+      expect machine.is_within_tolerance()
     }
   }
 
@@ -110,15 +74,17 @@ test "one dead pendulum among ten leaves the radio to rest, and the others uprig
   expect misses == 16
 }
 
-// The pushes within the bound that take one state furthest from zero by the node's deadline. The
+// The pushes within the bound that take one state furthest from zero by the machine's deadline. The
 // last in the list comes first.
-fn Node.worst_pushes(self, target: Int, load: [F64], bound: [F64]) -> List<List<F64>> {
-  slots = @booking.deadline - @last_turn
-  var calm = @state
-  for _ in 0..slots { calm = physics.step(@model, calm, @command, load) }
+fn worst_pushes(machine: Machine, target: Int, load: [F64], bound: [F64]) -> List<List<F64>> {
+  slots = machine.booking.deadline - machine.last_turn
+  var calm = machine.state
+  for _ in 0..slots {
+    calm = physics.step(machine.model, calm, machine.command, load)
+  }
 
   side = if calm[target] < 0.0 { -1.0 } else { 1.0 }
-  responses = List.filled_by(bound.size, j => physics.response(@model, j, slots))
+  responses = List.filled_by(bound.size, j => physics.response(machine.model, j, slots))
   List.filled_by(slots, early => List.filled_by(bound.size, j => {
     if side * responses[j][early][target] < 0.0 { -bound[j] } else { bound[j] }
   }))
@@ -127,9 +93,9 @@ fn Node.worst_pushes(self, target: Int, load: [F64], bound: [F64]) -> List<List<
 // The largest errors under the worst pushes, as shares of their tolerances.
 data Closest { risen: F64 = 0.0, faded: F64 = 0.0 }
 
-// After each measurement, a node meets a calm that lets its bound fade, a storm that raises it, or
-// the worst that its bound now allows. Only a storm may take it outside before its deadline. All of
-// those are on top of the load that the link has learned.
+// After each measurement, a machine meets a calm that lets its bound fade, a storm that raises it,
+// or the worst that its bound now allows. Only a storm may take it outside before its deadline. All
+// of those are on top of the load that the link has learned.
 fn push_at_learned_bounds(seed: Int, has_settings: Bool = false) -> Closest {
   var rng = random.new(seed), loops = List<Loop>(), closest = Closest {}
   for model in crowd(edit rng) {
@@ -143,52 +109,54 @@ fn push_at_learned_bounds(seed: Int, has_settings: Bool = false) -> Closest {
     }
   }
 
-  var link = Link(loops), nodes = nodes_of(link, loops)
+  var plant = Plant(loops)
   var pushes = loops.map(_ => List<List<F64>>()), is_stormy = loops.map(_ => false)
   for slot in 1..=300 {
-    turn = link.next_turn()
+    turn = plant.link.next_turn()
     is_lost = rng.chance(0.1)
 
     // A system that has run away is put back, which is as much of a surprise as a storm.
-    edit due = nodes[turn.id]
-    if turn.slot == slot and not due.is_within_tolerance() { due.state = due.state.map(_ => 0.0) }
+    edit due = plant.machines[turn.id]
+    if turn.slot == slot and not due.is_within_tolerance(rounding) {
+      due.state = due.state.map(_ => 0.0)
+    }
 
-    take_turn(edit link, edit nodes, slot, is_lost)
+    plant.take_turn(slot, is_lost)
     if turn.slot == slot and not is_lost {
-      node = nodes[turn.id]
+      machine = plant.machines[turn.id]
       is_stormy[turn.id] = rng.chance(0.1)
       pushes[turn.id] = if is_stormy[turn.id] {
-        List.filled(3, node.model.disturbance.map(guess => 3.0 * guess))
+        List.filled(3, machine.model.disturbance.map(guess => 3.0 * guess))
       } else if rng.chance(0.5) {
-        node.worst_pushes(
-          rng.below(node.state.size),
-          link.load(turn.id),
-          link.disturbance_bound(turn.id),
+        worst_pushes(
+          machine,
+          rng.below(machine.state.size),
+          plant.link.load(turn.id),
+          plant.link.disturbance_bound(turn.id),
         )
       } else {
         []
       }
     }
 
-    for id, edit node in nodes {
+    for id, edit machine in plant.machines {
       push = pushes[id].pop()
-      node.state =
-        physics.step(node.model, node.state, node.command, push else node.state.map(_ => 0.0))
-      for i, load in link.load(id) { node.state[i] += load }
-      if is_stormy[id] or slot >= node.booking.deadline { continue }
-      expect node.is_within_tolerance()
-      if push is not none { closest.note(node, link.disturbance_bound(id)) }
+      machine.step(push else machine.state.map(_ => 0.0))
+      for i, load in plant.link.load(id) { machine.state[i] += load }
+      if is_stormy[id] or slot >= machine.booking.deadline { continue }
+      expect machine.is_within_tolerance(rounding)
+      if push is not none { closest.note(machine, plant.link.disturbance_bound(id)) }
     }
   }
 
   closest
 }
 
-fn Closest.note(edit self, node: Node, bound: [F64]) {
-  for i, x in node.state {
-    share = x.abs() / node.model.tolerance[i]
-    if bound[i] > node.model.disturbance[i] { @risen = max(@risen, share) }
-    if bound[i] < node.model.disturbance[i] { @faded = max(@faded, share) }
+fn Closest.note(edit self, machine: Machine, bound: [F64]) {
+  for i, x in machine.state {
+    share = x.abs() / machine.model.tolerance[i]
+    if bound[i] > machine.model.disturbance[i] { @risen = max(@risen, share) }
+    if bound[i] < machine.model.disturbance[i] { @faded = max(@faded, share) }
   }
 }
 
@@ -217,13 +185,13 @@ test "a bound that's learned from a poor guess keeps nearly every slot within to
   }
 
   loops = List.filled(5, cart)
-  var link = Link(loops), nodes = nodes_of(link, loops), outside = 0, turns = 0
+  var plant = Plant(loops), outside = 0, turns = 0
   for slot in 1..=10_000 {
-    if link.next_turn().slot == slot { turns += 1 }
-    take_turn(edit link, edit nodes, slot, false)
-    for edit node in nodes {
-      node.state = physics.step(node.model, node.state, node.command, [0.0, 0.007 * rng.normal()])
-      if not node.is_within_tolerance() { outside += 1 }
+    if plant.link.next_turn().slot == slot { turns += 1 }
+    plant.take_turn(slot)
+    for edit machine in plant.machines {
+      machine.step([0.0, 0.007 * rng.normal()])
+      if not machine.is_within_tolerance() { outside += 1 }
     }
   }
 
@@ -233,14 +201,14 @@ test "a bound that's learned from a poor guess keeps nearly every slot within to
 
 // Pushes on the second state, and expects the loop to be on time and within tolerance throughout.
 fn expect_held_upright(model: Loop, seed: Int) {
-  var rng = random.new(seed), link = Link([model]), nodes = nodes_of(link, [model])
+  var rng = random.new(seed), plant = Plant([model])
   var push = model.a.map(_ => 0.0)
   for slot in 1..=5000 {
-    take_turn(edit link, edit nodes, slot, false)
-    edit node = nodes[0]
+    plant.take_turn(slot)
+    edit machine = plant.machines[0]
     push[1] = 0.002 * rng.float()
-    node.state = physics.step(model, node.state, node.command, push)
-    expect node.is_within_tolerance() and node.booking.status is :on_time
+    machine.step(push)
+    expect machine.is_within_tolerance() and machine.booking.status is :on_time
   }
 }
 

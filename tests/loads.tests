@@ -2,7 +2,7 @@
 
 import coast { BadMeasurement, Link, Loop }
 import ./helpers/floats { expect_close }
-import ./helpers/machine { Machine }
+import ./helpers/plant { Plant }
 import ./helpers/samples { cart, learning, limited, slow_tank, tank }
 
 // Measures zero in slot 1, which books the tanks here for slot 201.
@@ -103,38 +103,40 @@ test "a state whose surprise is unknown keeps its load, while the others learn" 
 }
 
 test "a loaded tank is held at its set point on few turns" {
-  var machine = Machine(learning(slow_tank()), each(0..5))
-  _ = machine.run_until(2000, [0.012], [0.004])
-  tally = machine.run_until(20_000, [0.012], [0.004])
+  var plant = Plant([learning(slow_tank())], each(0..5))
+  _ = plant.run_until(2000, [0.012], [0.004])
+  tally = plant.run_until(20_000, [0.012], [0.004])
   expect tally.outside == 0 and tally.turns <= 120
   expect (tally.levels.sum() / 18_000.0).abs() <= 0.02
 }
 
 test "a free tank is filled to make up for a leak in the one that it drains into" {
-  var machine = Machine(Loop {
-    a: [[0.98, 0.0], [0.02, 0.99]],
-    b: [[0.02], [0.0]],
-    gain: [[0.2, 0.2]],
-    tolerance: [F64.infinity(), 1.0],
-    disturbance: [0.002, 0.004],
-    max_sleep: 200,
-    learning_time: 200,
-  })
+  var plant = Plant([
+    Loop {
+      a: [[0.98, 0.0], [0.02, 0.99]],
+      b: [[0.02], [0.0]],
+      gain: [[0.2, 0.2]],
+      tolerance: [F64.infinity(), 1.0],
+      disturbance: [0.002, 0.004],
+      max_sleep: 200,
+      learning_time: 200,
+    },
+  ])
 
-  _ = machine.run_until(20_000, [0.0, -0.02], [])
-  for i, wanted in [0.0, -0.02] { expect machine.link.load(0)[i].is_near(wanted, 0.001) }
-  for i, wanted in [1.0, 0.0] { expect machine.state[i].is_near(wanted, 0.001) }
+  _ = plant.run_until(20_000, [0.0, -0.02], [])
+  for i, wanted in [0.0, -0.02] { expect plant.link.load(0)[i].is_near(wanted, 0.001) }
+  for i, wanted in [1.0, 0.0] { expect plant.machines[0].state[i].is_near(wanted, 0.001) }
 }
 
 test "a load that's too great for the pump is learned at its true size, and nothing builds up" {
-  var machine = Machine(learning(limited(slow_tank(), -1.0, 1.0)))
-  _ = machine.run_until(3000, [0.012], [])
-  expect machine.link.load(0)[0].is_near(0.012, 0.0001)
-  expect machine.reply is some(reply) and reply.command == [-1.0] and reply.is_cut
-  expect machine.link.booking(0).status == :at_risk(:out_of_tolerance)
+  var plant = Plant([learning(limited(slow_tank(), -1.0, 1.0))])
+  _ = plant.run_until(3000, [0.012], [])
+  expect plant.link.load(0)[0].is_near(0.012, 0.0001)
+  expect plant.machines[0].command == [-1.0] and plant.machines[0].is_cut
+  expect plant.link.booking(0).status == :at_risk(:out_of_tolerance)
 
-  _ = machine.run_until(3749, [0.0], [])
-  expect machine.run_until(6000, [0.0], []).outside == 0
+  _ = plant.run_until(3749, [0.0], [])
+  expect plant.run_until(6000, [0.0], []).outside == 0
 }
 
 test "waking early goes by the new load, as it would if the load were a state of the model" {

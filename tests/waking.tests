@@ -4,8 +4,8 @@ import coast { Link, Loop }
 import random { Rng }
 import ./helpers/draws
 import ./helpers/floats { grid }
-import ./helpers/machine { Machine }
 import ./helpers/physics { worst_error }
+import ./helpers/plant { Plant }
 import ./helpers/samples { limited, pendulum, slow_cart }
 import ./helpers/turns { first_booking }
 
@@ -25,13 +25,13 @@ fn two_carts(own: F64) -> Loop {
 
 test "two carts whose feedback brings them together are woken in time to stop" {
   carts = two_carts(each(2.0, 2.000001))
-  var machine = Machine(each(carts, limited(carts, -0.5, 0.5)))
+  var plant = Plant([each(carts, limited(carts, -0.5, 0.5))])
   push = [0.0, 0.002, 0.0, -0.002]
-  _ = machine.run_until(1, push, [])
-  expect machine.link.booking(0).deadline == 142
+  _ = plant.run_until(1, push, [])
+  expect plant.link.booking(0).deadline == 142
 
-  pushed = machine.run_until(141, push, [])
-  calm = machine.run_until(3000, [0.0; 4], [])
+  pushed = plant.run_until(141, push, [])
+  calm = plant.run_until(3000, [0.0; 4], [])
   expect pushed.outside + calm.outside == 0 and 1 + pushed.turns + calm.turns <= 100
 }
 
@@ -128,8 +128,8 @@ test "a model of past readings sleeps as long as it can" {
   booking = first_booking(model, [0.0; 3])
   expect booking.slot == booking.deadline == 201
 
-  var machine = Machine(model, each(0..3))
-  tally = machine.run_until(20_000, [0.0; 3], model.disturbance)
+  var plant = Plant([model], each(0..3))
+  tally = plant.run_until(20_000, [0.0; 3], model.disturbance)
   expect tally.outside == 0 and tally.turns <= 200
 }
 
@@ -168,8 +168,8 @@ test "a loop sleeps as long whichever way its free states are written" (seed: u3
 
 // Runs a loop for 6,000 slots, expects it to stay within tolerance, and returns its turns.
 fn turns_to_hold(model: Loop, push: [F64], shake: [F64], seed: Int = 0) -> Int {
-  var machine = Machine(model, seed)
-  tally = machine.run_until(6000, push, shake)
+  var plant = Plant([model], seed)
+  tally = plant.run_until(6000, push, shake)
   expect tally.outside == 0
   tally.turns
 }
@@ -211,8 +211,8 @@ test "any steady push that feedback could hold from rest is held" (seed: u32) {
 
   // NOTES.md leaves out a push that's on the very edge of what can be held.
   if worst_error(model, zero, 0, zero, push.map(x => x / 0.85)) > 1.0 { return }
-  var machine = Machine(model)
-  levels = machine.run_until(600, push, []).levels
+  var plant = Plant([model])
+  levels = plant.run_until(600, push, []).levels
 
   // The times that are sampled can miss the very top of a swing.
   expect levels.all(x => x.abs() <= 1.005 * model.tolerance[0])
@@ -221,8 +221,8 @@ test "any steady push that feedback could hold from rest is held" (seed: u32) {
 test "so is one that keeps two carts apart" {
   carts = two_carts(each(2.0, 2.000001))
   model = each(carts, limited(carts, -0.3, 0.3))
-  var machine = Machine(model)
-  expect machine.run_until(1000, [0.0, 0.002, 0.0, -0.002], []).outside == 0
+  var plant = Plant([model])
+  expect plant.run_until(1000, [0.0, 0.002, 0.0, -0.002], []).outside == 0
 }
 
 test "a loop that can't hold all of its declared push still sleeps while it's only shaken" {
