@@ -1,4 +1,5 @@
-// Runs simulated systems under a Link, and judges it by what happens to them.
+// Runs simulated systems under a Link, and judges it by what happens to them. Those that test
+// waking early are in closed_loop_waking.tests.
 
 import coast { Link, Loop }
 import random { Rng }
@@ -197,48 +198,4 @@ test "a bound that's learned from a poor guess keeps nearly every slot within to
 
   expect outside <= 5 * 10_000 / 100
   expect turns <= 10_000 / 4
-}
-
-// Pushes on the second state, and expects the loop to be on time and within tolerance throughout.
-fn expect_held_upright(model: Loop, seed: Int) {
-  var rng = random.new(seed), plant = Plant([model])
-  var push = model.a.map(_ => 0.0)
-  for slot in 1..=5000 {
-    plant.take_turn(slot)
-    edit machine = plant.machines[0]
-    push[1] = 0.002 * rng.float()
-    machine.step(push)
-    expect machine.is_within_tolerance() and machine.booking.status is :on_time
-  }
-}
-
-// Coasting right up to the deadline took this pendulum to nearly twice its tolerance.
-test "a loop whose speed is free isn't left to reach its tolerance too fast to stop" {
-  expect_held_upright(pendulum(), each(0..4))
-}
-
-test "nor is one whose model also has the free speed of the wheel that it pushes against" {
-  with_wheel = Loop {
-    ..pendulum(),
-    a: [[1.0005, 0.01, 0.0], [0.1, 1.0005, 0.0], [0.0, 0.0, 1.0]],
-    b: [[0.00005], [0.01], [-0.01]],
-    gain: [[20.0, 6.0, 0.0]],
-    tolerance: [0.1, F64.infinity(), F64.infinity()],
-    disturbance: [0.0, 0.003, 0.0],
-  }
-
-  expect_held_upright(with_wheel, each(0..4))
-}
-
-test "nor is one whose model has a steady load, which its feedback doesn't quite cancel" {
-  with_load = Loop {
-    ..pendulum(),
-    a: [[1.0005, 0.01, 0.0], [0.1, 1.0005, 0.01], [0.0, 0.0, 1.0]],
-    b: [[0.00005], [0.01], [0.0]],
-    gain: [[20.0, 6.0, 0.99]],
-    tolerance: [0.1, F64.infinity(), F64.infinity()],
-    disturbance: [0.0, 0.003, 0.0],
-  }
-
-  expect_held_upright(with_load, each(0..4))
 }

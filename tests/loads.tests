@@ -3,7 +3,7 @@
 import coast { BadMeasurement, Link, Loop }
 import ./helpers/floats { expect_close }
 import ./helpers/plant { Plant }
-import ./helpers/samples { cart, learning, limited, slow_tank, tank }
+import ./helpers/samples { learning, limited, slow_tank, tank }
 
 // Measures zero in slot 1, which books the tanks here for slot 201.
 fn started(model: Loop) -> Link {
@@ -137,27 +137,4 @@ test "a load that's too great for the pump is learned at its true size, and noth
 
   _ = plant.run_until(3749, [0.0], [])
   expect plant.run_until(6000, [0.0], []).outside == 0
-}
-
-test "waking early goes by the new load, as it would if the load were a state of the model" {
-  // This load is on the position, so the cart rests with a speed that makes up for it.
-  var link = Link([learning(cart(), 3)])
-  expect link.update(0, 1, [0.0, 0.0]).next.slot == 4
-  reply = link.update(0, 4, [3.0, 0.0])
-  expect link.load(0) == [0.5, 0.0]
-
-  var modelled = Link([
-    Loop {
-      ..cart(),
-      a: [[1.0, 1.0, 1.0], [0.0, 1.0, 0.0], [0.0, 0.0, 1.0]],
-      b: [[0.5], [1.0], [0.0]],
-      gain: [[0.0625, 0.25, 0.25]],
-      tolerance: cart().tolerance + [F64.infinity()],
-      disturbance: link.disturbance_bound(0) + [0.0],
-    },
-  ])
-
-  wanted = modelled.update(0, 1, [3.0, 0.0, 0.5])
-  expect_close(reply.command, wanted.command)
-  expect reply.next.slot - 4 == wanted.next.slot - 1 and reply.next.slot < reply.next.deadline
 }

@@ -87,7 +87,7 @@ fn steady_runs(model: Loop, sleep: Int) -> List<Matrix> {
 }
 
 // Whether feedback would hold the system after any pushes in a sleep, and under any steady one that
-// NOTES.md asks for, at the times that are sampled. `center` is where it would be with none.
+// README.md asks for, at the times that are sampled. `center` is where it would be with none.
 fn can_be_caught(model: Loop, start: [F64], center: [F64], sleep: Int, load: [F64]) -> Bool {
   calm = center.map(_ => 0.0)
   var runs = List<Matrix>()

@@ -6,7 +6,7 @@ import ../../forecast { Forecast }
 import ../../tests/helpers/draws
 import ../../tests/helpers/floats
 import ../../tests/helpers/physics
-import ../../tests/helpers/samples { cart, limited, slow_tank, tank }
+import ../../tests/helpers/samples { cart, limited, slow_cart, slow_tank, tank }
 import ../../tests/helpers/turns { first_booking }
 
 // The corners of the box around where a loop can be after a sleep.
@@ -146,6 +146,26 @@ test "a gliding cart with a one-way thruster at each end wakes as it would with 
 test "a cart whose limits are both zero isn't woken for either side" {
   booking = first_booking(limited(cart(), 0.0, 0.0), [0.0, 0.0])
   expect booking.slot == booking.deadline
+}
+
+test "a limit of zero wakes a loop no sooner than one that's just past zero" (seed: u32) {
+  var rng = random.new(seed)
+  (topple, pull) = each((0.0, 0.0), (0.0, 2.0), (0.1, 20.0))
+  friction = if rng.chance(0.5) { 0.0 } else { 0.5.powi(9 + rng.below(10)) }
+  model = Loop {
+    ..slow_cart(),
+    a: [[1.0, 0.01], [topple, 1.0 - friction]],
+    gain: [[pull * (1.0 + rng.float()), 3.0 + 10.0 * rng.float()]],
+    disturbance: [0.0, 0.002 * 0.5.powi(rng.below(8))],
+  }
+
+  most = 1.0 + rng.float()
+  (zero, past) = each(
+    (limited(model, 0.0, most), limited(model, 1e-9, most)),
+    (limited(model, -most, 0.0), limited(model, -most, -1e-9)),
+  )
+
+  expect first_booking(zero, [0.0, 0.0]).slot >= first_booking(past, [0.0, 0.0]).slot - 1
 }
 
 test "a level that's lost doesn't stop a cart in the same loop from waking early" {

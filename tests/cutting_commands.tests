@@ -1,8 +1,7 @@
-// Loops whose actuators can only do so much.
+// Commands that are cut to their limits, and limits that are refused.
 
 import coast { BadMeasurement, BadSetup, Limit, Link, Loop }
-import ./helpers/plant { Plant }
-import ./helpers/samples { learning, limited, mixer, pendulum, slow_tank }
+import ./helpers/samples { limited, mixer, slow_tank }
 
 const infinity = F64.infinity()
 
@@ -58,33 +57,4 @@ test "so are limits for too many commands or too few" {
   limits = List.filled(each(0, 2), Limit {})
   expect Link([Loop { ..slow_tank(), limits }]) fails :bad_loop(0, :limits)
   expect "{BadSetup.bad_loop(0, :limits)}".starts_with("loop 0: limits must")
-}
-
-test "a tank that sits at its limit isn't woken for that" {
-  var plant = Plant([limited(slow_tank(), -0.1, 0.1)], each(0..5))
-  plant.machines[0].state = [0.5]
-  tally = plant.run_until(20_000, [0.0], [0.004])
-  expect tally.outside == 0 and tally.turns <= 150
-}
-
-test "a pendulum with a weak motor is woken while it can still be caught" {
-  model = limited(Loop { ..pendulum(), max_sleep: 100 }, -0.6, 0.6)
-  var plant = Plant([each(model, learning(model))], each(0..2))
-  tally = plant.run_until(20_000, [0.0, 0.0], [0.0, 0.003])
-  expect tally.outside == 0 and tally.turns <= 1000
-}
-
-// Waking right at the point of no return lost this pendulum in two runs out of five.
-test "so is one under a load that it has yet to learn" {
-  model = learning(limited(Loop { ..pendulum(), max_sleep: 100 }, -0.6, 0.6))
-  var plant = Plant([model], each(0..8))
-  expect plant.run_until(1000, [0.0, 0.002], [0.0, 0.001]).outside == 0
-}
-
-test "a tank that's losing to its load isn't woken in every slot while it's within tolerance" {
-  var plant = Plant([learning(limited(slow_tank(), -1.0, 1.0), 10)])
-  _ = plant.run_until(1000, [0.004], [])
-  _ = plant.run_until(1400, [0.0102], [])
-  tally = plant.run_until(2000, [0.0102], [])
-  expect tally.outside == 0 and tally.turns <= 60
 }

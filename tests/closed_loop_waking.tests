@@ -1,15 +1,58 @@
-// Loops that have to wake before their deadlines, or mustn't, judged by what happens to them.
+// Loops that have to wake before their deadlines, or mustn't, judged by what happens to them over
+// many turns. The tests of a single booking are beside the code, in waking/.
 
 import coast { Link, Loop }
 import random { Rng }
-import ./helpers/draws
-import ./helpers/floats { grid }
 import ./helpers/physics { worst_error }
 import ./helpers/plant { Plant }
-import ./helpers/samples { limited, pendulum, slow_cart }
+import ./helpers/samples { learning, limited, pendulum, slow_cart, slow_tank }
 import ./helpers/turns { first_booking }
 
 const infinity = F64.infinity()
+
+// Pushes on the second state, and expects the loop to be on time and within tolerance throughout.
+fn expect_held_upright(model: Loop, seed: Int) {
+  var rng = random.new(seed), plant = Plant([model])
+  var push = model.a.map(_ => 0.0)
+  for slot in 1..=5000 {
+    plant.take_turn(slot)
+    edit machine = plant.machines[0]
+    push[1] = 0.002 * rng.float()
+    machine.step(push)
+    expect machine.is_within_tolerance() and machine.booking.status is :on_time
+  }
+}
+
+// Coasting right up to the deadline took this pendulum to nearly twice its tolerance.
+test "a loop whose speed is free isn't left to reach its tolerance too fast to stop" {
+  expect_held_upright(pendulum(), each(0..4))
+}
+
+test "nor is one whose model also has the free speed of the wheel that it pushes against" {
+  with_wheel = Loop {
+    ..pendulum(),
+    a: [[1.0005, 0.01, 0.0], [0.1, 1.0005, 0.0], [0.0, 0.0, 1.0]],
+    b: [[0.00005], [0.01], [-0.01]],
+    gain: [[20.0, 6.0, 0.0]],
+    tolerance: [0.1, infinity, infinity],
+    disturbance: [0.0, 0.003, 0.0],
+  }
+
+  expect_held_upright(with_wheel, each(0..4))
+}
+
+test "nor is one whose model has a steady load, which its feedback doesn't quite cancel" {
+  with_load = Loop {
+    ..pendulum(),
+    a: [[1.0005, 0.01, 0.0], [0.1, 1.0005, 0.01], [0.0, 0.0, 1.0]],
+    b: [[0.00005], [0.01], [0.0]],
+    gain: [[20.0, 6.0, 0.99]],
+    tolerance: [0.1, infinity, infinity],
+    disturbance: [0.0, 0.003, 0.0],
+  }
+
+  expect_held_upright(with_load, each(0..4))
+}
 
 // Two carts, whose feedback pulls them together. With `own` at 2, nothing pulls them toward zero.
 fn two_carts(own: F64) -> Loop {
@@ -35,46 +78,11 @@ test "two carts whose feedback brings them together are woken in time to stop" {
   expect pushed.outside + calm.outside == 0 and 1 + pushed.turns + calm.turns <= 100
 }
 
-// Two or three carts, each with its own motor and friction. Feedback stops them all in one place,
-// which depends on how they were pushed.
-fn convoy(edit rng: Rng) -> Loop {
-  count = 2 + rng.below(2)
-  motors = draws.numbers(edit rng, count, 0.007, 0.015)
-  frictions = draws.numbers(edit rng, count, 0.0, 0.005)
-  pulls = draws.numbers(edit rng, count, 0.5, 3.0)
-  brakes = draws.numbers(edit rng, count, 2.0, 4.0)
-  Loop {
-    a: grid(2 * count, 2 * count, (i, j) => {
-      if i % 2 == 1 {
-        return if j == i { 1.0 - frictions[i / 2] } else { 0.0 }
-      }
-
-      if j == i { 1.0 } else if j == i + 1 { 0.01 } else { 0.0 }
-    }),
-    b: grid(2 * count, count, (i, k) => if i == 2 * k + 1 { motors[k] } else { 0.0 }),
-    gain: grid(count, 2 * count, (k, j) => {
-      if j == 2 * ((k + 1) % count) { return -pulls[k] }
-      if j == 2 * k { pulls[k] } else if j == 2 * k + 1 { brakes[k] } else { 0.0 }
-    }),
-    tolerance: List.filled_by(2 * count, i => if i % 2 == 0 { 0.2 } else { infinity }),
-    disturbance: List.filled_by(2 * count, i => if i % 2 == 0 { 0.0 } else { 0.002 }),
-    max_sleep: 300,
-  }
-}
-
-test "any carts that come to rest together can still be stopped when they wake" (seed: u32) {
-  var rng = random.new(seed)
-  carts = convoy(edit rng)
-  model = each(carts, limited(carts, -0.5, 0.5))
-  zero = model.a.map(_ => 0.0)
-  sleep = first_booking(model, zero).slot - 1
-  expect sleep > 30
-  for _ in 0..4 {
-    push = model.disturbance.map(most => if rng.chance(0.5) { most } else { -most })
-
-    // The times that are sampled can miss the top of a swing.
-    expect worst_error(model, zero, sleep, push, zero) <= 1.02
-  }
+test "so is one that keeps two carts apart" {
+  carts = two_carts(each(2.0, 2.000001))
+  model = each(carts, limited(carts, -0.3, 0.3))
+  var plant = Plant([model])
+  expect plant.run_until(1000, [0.0, 0.002, 0.0, -0.002], []).outside == 0
 }
 
 // How many of 2,000 slots a loop takes if it's always measured in one state.
@@ -94,26 +102,6 @@ test "a cart that can only be pushed one way sleeps while it stands still" {
   expect turns_while_still(model, [0.0, 0.0]) <= 30
 }
 
-test "a limit of zero wakes a loop no sooner than one that's just past zero" (seed: u32) {
-  var rng = random.new(seed)
-  (topple, pull) = each((0.0, 0.0), (0.0, 2.0), (0.1, 20.0))
-  friction = if rng.chance(0.5) { 0.0 } else { 0.5.powi(9 + rng.below(10)) }
-  model = Loop {
-    ..slow_cart(),
-    a: [[1.0, 0.01], [topple, 1.0 - friction]],
-    gain: [[pull * (1.0 + rng.float()), 3.0 + 10.0 * rng.float()]],
-    disturbance: [0.0, 0.002 * 0.5.powi(rng.below(8))],
-  }
-
-  most = 1.0 + rng.float()
-  (zero, past) = each(
-    (limited(model, 0.0, most), limited(model, 1e-9, most)),
-    (limited(model, -most, 0.0), limited(model, -most, -1e-9)),
-  )
-
-  expect first_booking(zero, [0.0, 0.0]).slot >= first_booking(past, [0.0, 0.0]).slot - 1
-}
-
 test "a model of past readings sleeps as long as it can" {
   readings = Loop {
     a: [[2.97, -2.9403, 0.970299], [1.0, 0.0, 0.0], [0.0, 1.0, 0.0]],
@@ -131,39 +119,6 @@ test "a model of past readings sleeps as long as it can" {
   var plant = Plant([model], each(0..3))
   tally = plant.run_until(20_000, [0.0; 3], model.disturbance)
   expect tally.outside == 0 and tally.turns <= 200
-}
-
-// A random loop that feedback settles. Its first state has a tolerance, and only the others are
-// pushed.
-fn loop_with_free_states(edit rng: Rng) -> Loop {
-  var model = draws.loop_that_can_learn(edit rng, 4, 20)
-  while model.a.size < 2 { model = draws.loop_that_can_learn(edit rng, 4, 20) }
-  model.disturbance[0] = 0.0
-  for edit most in model.tolerance[1..] { most = infinity }
-  model
-}
-
-// How much a loop's first booking moves if its free states are written another way.
-fn change_when_mixed(edit rng: Rng, model: Loop) -> Int {
-  zero = model.a.map(_ => 0.0)
-  other = samples.mixed(model, draws.numbers(edit rng, zero.size, -30.0, 30.0))
-  (one, another) = (first_booking(model, zero), first_booking(other, zero))
-  expect one.deadline == another.deadline
-  (one.slot - another.slot).abs()
-}
-
-test "a loop sleeps as long whichever way its free states are written" (seed: u32) {
-  var rng = random.new(seed), moved = 0
-  for _ in 0..6 {
-    model = loop_with_free_states(edit rng)
-    expect change_when_mixed(edit rng, model) == 0
-    with_limits = limited(model, -rng.float(), rng.float())
-    if change_when_mixed(edit rng, with_limits) > 1 { moved += 1 }
-  }
-
-  // With limits, each form tries its own sample of states. In about one loop in 2,000, just one of
-  // the samples finds a runaway.
-  expect moved <= 1
 }
 
 // Runs a loop for 6,000 slots, expects it to stay within tolerance, and returns its turns.
@@ -209,20 +164,13 @@ test "any steady push that feedback could hold from rest is held" (seed: u32) {
   share = (rng.float() - 0.5).sign() * min(1.0, 2.0 * rng.float())
   push = model.disturbance.map(most => share * most)
 
-  // NOTES.md leaves out a push that's on the very edge of what can be held.
+  // README.md leaves out a push that's on the very edge of what can be held.
   if worst_error(model, zero, 0, zero, push.map(x => x / 0.85)) > 1.0 { return }
   var plant = Plant([model])
   levels = plant.run_until(600, push, []).levels
 
   // The times that are sampled can miss the very top of a swing.
   expect levels.all(x => x.abs() <= 1.005 * model.tolerance[0])
-}
-
-test "so is one that keeps two carts apart" {
-  carts = two_carts(each(2.0, 2.000001))
-  model = each(carts, limited(carts, -0.3, 0.3))
-  var plant = Plant([model])
-  expect plant.run_until(1000, [0.0, 0.002, 0.0, -0.002], []).outside == 0
 }
 
 test "a loop that can't hold all of its declared push still sleeps while it's only shaken" {
@@ -242,13 +190,31 @@ test "and it's held under a weaker push that goes on" {
   expect turns_to_hold(limited(slow_cart(), -0.15, 0.15), [0.0, 0.0012], []) <= 600
 }
 
-test "a cart that's too fast to hold a push already isn't woken in every slot for that" {
-  (model, speed) = each((slow_cart(), 0.65), (limited(slow_cart(), -0.3, 0.3), 0.25))
-  push = model.disturbance
-  start = [0.0, speed]
-  at_once = worst_error(model, start, 0, push, push)
-  expect at_once > 1.0
+test "a tank that sits at its limit isn't woken for that" {
+  var plant = Plant([limited(slow_tank(), -0.1, 0.1)], each(0..5))
+  plant.machines[0].state = [0.5]
+  tally = plant.run_until(20_000, [0.0], [0.004])
+  expect tally.outside == 0 and tally.turns <= 150
+}
 
-  sleep = first_booking(model, start).slot - 1
-  expect sleep >= 10 and worst_error(model, start, sleep, push, push) <= 1.005 * at_once
+test "a pendulum with a weak motor is woken while it can still be caught" {
+  model = limited(Loop { ..pendulum(), max_sleep: 100 }, -0.6, 0.6)
+  var plant = Plant([each(model, learning(model))], each(0..2))
+  tally = plant.run_until(20_000, [0.0, 0.0], [0.0, 0.003])
+  expect tally.outside == 0 and tally.turns <= 1000
+}
+
+// Waking right at the point of no return lost this pendulum in two runs out of five.
+test "so is one under a load that it has yet to learn" {
+  model = learning(limited(Loop { ..pendulum(), max_sleep: 100 }, -0.6, 0.6))
+  var plant = Plant([model], each(0..8))
+  expect plant.run_until(1000, [0.0, 0.002], [0.0, 0.001]).outside == 0
+}
+
+test "a tank that's losing to its load isn't woken in every slot while it's within tolerance" {
+  var plant = Plant([learning(limited(slow_tank(), -1.0, 1.0), 10)])
+  _ = plant.run_until(1000, [0.004], [])
+  _ = plant.run_until(1400, [0.0102], [])
+  tally = plant.run_until(2000, [0.0102], [])
+  expect tally.outside == 0 and tally.turns <= 60
 }
