@@ -135,7 +135,7 @@ test "a missed turn is retried at once, even if its deadline is further off" {
   expect link.miss(0, 6) == Booking { id: 0, slot: 7, deadline: 6, status: :at_risk(:missed) }
 }
 
-test "a first turn can be missed too" {
+test "a first turn that's missed is retried, and is at risk" {
   var link = Link([tank(), tank()])
   expect link.miss(0, 1) == Booking { id: 0, slot: 3, deadline: 0, status: :at_risk(:missed) }
 }
@@ -175,7 +175,7 @@ test "the largest maximum is no trouble for a loop that has to wake sooner" {
   expect link.update(0, 1, [0.0]).next.deadline == 17
 }
 
-test "nor for a loop that's so stable that it would never have to wake" {
+test "a loop with the largest maximum that would never have to wake is booked for its horizon" {
   var link = Link([Loop { ..tank(max_sleep: Int.max_value()), a: [[0.5]] }])
   expect link.update(0, 1, [0.0]).next
     == Booking { id: 0, slot: 1_000_001, deadline: 1_000_001, status: :on_time }
@@ -187,7 +187,10 @@ test "a calm loop wakes at its horizon or its maximum, whichever comes first" {
   expect link.update(0, 1, [0.0]).next.slot == slot
 }
 
-test "any numbers at all are refused or booked" (n: [F64; 10], measured: List<(F64, F64)>) {
+test "a model and measurements with any numbers at all are refused or booked" (
+  n: [F64; 10],
+  measured: List<(F64, F64)>,
+) {
   model = Loop {
     a: [[n[0], n[1]], [n[2], n[3]]],
     b: [[n[4]], [n[5]]],
@@ -207,7 +210,11 @@ test "any numbers at all are refused or booked" (n: [F64; 10], measured: List<(F
   }
 }
 
-test "so are any limits and learning time" (n: [F64; 6], time: Int?, measured: List<(F64, F64)>) {
+test "a loop with any limits and learning time is refused or booked" (
+  n: [F64; 6],
+  time: Int?,
+  measured: List<(F64, F64)>,
+) {
   (least, greatest) = (min(n[0], n[1]), max(n[0], n[1]))
   model = Loop {
     ..cart(),

@@ -11,7 +11,7 @@ test "lanes can fill the link, whatever order the loops come in" {
   expect periods([1]) == [1]
 }
 
-test "the base needn't be the shortest maximum" {
+test "the base of the lanes' periods needn't be the shortest maximum" {
   expect periods([5, 8, 8, 8, 8, 8, 8]) == [4, 8, 8, 8, 8, 8, 8]
 }
 

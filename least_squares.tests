@@ -46,7 +46,7 @@ fn expect_symmetric(rows: Matrix) {
 }
 
 // Only the pseudo-inverse meets all four.
-test "the answer meets Penrose's conditions, for any shape and rank" (seed: u32) {
+test "the pseudo-inverse meets Penrose's conditions, for any shape and rank" (seed: u32) {
   var rng = random.new(seed)
   (height, rank, width) = (1 + rng.below(6), 1 + rng.below(6), 1 + rng.below(6))
   whole =

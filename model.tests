@@ -62,7 +62,7 @@ test "a loop can't learn if its feedback leaves a state where it is, flips it or
   expect Loop { ..tank(), gain: [[gain]], learning_time: 200 }.flaw() == :learning_time
 }
 
-test "nor if it settles only some states, even if the others are free" {
+test "a loop can't learn if its feedback settles only some states, even if the others are free" {
   gliding = Loop { ..cart(), gain: [[0.0, 0.25]], tolerance: [F64.infinity(), 1.0] }
   expect Loop { ..each(gliding, mixer()), learning_time: 200 }.flaw() == :learning_time
 }

@@ -47,7 +47,7 @@ test "a loop that comes back is learned from as usual, and its next miss is retr
   expect link.miss(0, 383).slot == 384
 }
 
-test "no load is learned from the measurement that ends the waits" {
+test "no load is learned from the measurement that ends backing off" {
   var link = gone_quiet(learning(slow_tank()))
   _ = link.update(0, 210, [0.418])
   expect link.load(0) == [0.0]
@@ -73,7 +73,7 @@ test "a load is still learned after three overdue misses" {
   expect_close(link.load(0), [0.002 * 203.0 / 403.0])
 }
 
-test "after four it stays as it was, and the next measurement learns as usual" {
+test "a load stays as it was after four overdue misses, and the next measurement learns again" {
   var link = Link([learning(slow_tank())])
   _ = link.update(0, 1, [0.0])
   _ = miss_turns(edit link, 4)
@@ -92,7 +92,7 @@ test "after four it stays as it was, and the next measurement learns as usual" {
   expect_close(link.load(0), [load])
 }
 
-test "misses before the deadline aren't counted" {
+test "misses before the deadline don't count toward backing off" {
   var link = Link([slow_cart()])
   _ = link.update(0, 1, [0.0, 0.0])
   turns = miss_turns(edit link, 27)
@@ -113,21 +113,21 @@ test "a retry with no open slot in its wait gets the earliest one" {
   expect slots_of(0, miss_turns(edit link, 35)) == [1, 6, 11, 16, 21, 26, 34]
 }
 
-test "two silent loops each have a count of their own" {
+test "two silent loops each have their own count of overdue misses" {
   var link = Link([slow_tank(), slow_tank()])
   turns = miss_turns(edit link, 14)
   expect slots_of(0, turns) == [1, 3, 5, 7, 9, 13, 21]
   expect slots_of(1, turns) == [2, 4, 6, 8, 10, 14, 22]
 }
 
-test "a measurement that's outside its tolerance starts the count afresh too" {
+test "a measurement that's outside its tolerance starts the count of overdue misses afresh" {
   var link = Link([slow_tank()])
   expect slots_of(0, miss_turns(edit link, 5)) == [1, 2, 3, 4, 6]
   expect link.update(0, 10, [1.5]).next.status == :at_risk(:out_of_tolerance)
   expect slots_of(0, miss_turns(edit link, 6)) == [11, 12, 13, 14, 16, 20]
 }
 
-test "a call that's refused leaves the count alone" {
+test "a call that's refused leaves the count of overdue misses alone" {
   var link = gone_quiet(slow_tank())
   expect link.update(0, 210, [F64.nan()]) fails BadMeasurement.not_finite
   expect link.update(0, 209, [0.0]) fails OutOfTurn { id: 0, slot: 210 }
@@ -135,7 +135,7 @@ test "a call that's refused leaves the count alone" {
   expect link.miss(0, 210).slot == 218
 }
 
-test "the waits stop growing at the maximum or the horizon, however long the silence" {
+test "the waits between retries stop growing at the maximum or the horizon" {
   (max_sleep, horizon) = each((20, 1000), (Int.max_value(), 20))
   var link = Link([Loop { ..slow_tank(), max_sleep, horizon }])
   expect slots_of(0, miss_turns(edit link, 208))

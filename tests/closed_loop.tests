@@ -165,11 +165,13 @@ test "the worst pushes at a bound that has risen or faded stay within tolerance"
   _ = push_at_learned_bounds(seed)
 }
 
-test "so do the worst pushes around a learned load, whether or not commands are cut" (seed: u32) {
+test "the worst pushes around a learned load stay within tolerance, with commands cut or not" (
+  seed: u32,
+) {
   _ = push_at_learned_bounds(seed, has_settings: true)
 }
 
-test "those pushes come within a hundredth of the tolerance, at both kinds of bound" {
+test "the worst pushes come within a hundredth of the tolerance, at risen and faded bounds" {
   runs = List.filled_by(20, seed => push_at_learned_bounds(seed))
   expect runs.any(run => run.risen > 0.99) and runs.any(run => run.faded > 0.99)
 }

@@ -24,11 +24,11 @@ fn expect_held_upright(model: Loop, seed: Int) {
 }
 
 // Coasting right up to the deadline took this pendulum to nearly twice its tolerance.
-test "a loop whose speed is free isn't left to reach its tolerance too fast to stop" {
+test "a pendulum whose speed is free isn't left to reach its tolerance too fast to stop" {
   expect_held_upright(pendulum(), each(0..4))
 }
 
-test "nor is one whose model also has the free speed of the wheel that it pushes against" {
+test "a pendulum is held upright if its model has the free speed of a wheel that it pushes against" {
   with_wheel = Loop {
     ..pendulum(),
     a: [[1.0005, 0.01, 0.0], [0.1, 1.0005, 0.0], [0.0, 0.0, 1.0]],
@@ -41,7 +41,7 @@ test "nor is one whose model also has the free speed of the wheel that it pushes
   expect_held_upright(with_wheel, each(0..4))
 }
 
-test "nor is one whose model has a steady load, which its feedback doesn't quite cancel" {
+test "a pendulum is held upright if its model has a load that its feedback doesn't quite cancel" {
   with_load = Loop {
     ..pendulum(),
     a: [[1.0005, 0.01, 0.0], [0.1, 1.0005, 0.01], [0.0, 0.0, 1.0]],
@@ -78,7 +78,7 @@ test "two carts whose feedback brings them together are woken in time to stop" {
   expect pushed.outside + calm.outside == 0 and 1 + pushed.turns + calm.turns <= 100
 }
 
-test "so is one that keeps two carts apart" {
+test "two carts are held under a steady push that keeps them apart" {
   carts = two_carts(each(2.0, 2.000001))
   model = each(carts, limited(carts, -0.3, 0.3))
   var plant = Plant([model])
@@ -186,7 +186,7 @@ test "a loop that can't hold all of its declared push still sleeps while it's on
   expect turns_to_hold(model, [0.0, 0.0], model.disturbance) <= most
 }
 
-test "and it's held under a weaker push that goes on" {
+test "a cart that can't hold all of its declared push is held under a weaker one that goes on" {
   expect turns_to_hold(limited(slow_cart(), -0.15, 0.15), [0.0, 0.0012], []) <= 600
 }
 
@@ -205,7 +205,7 @@ test "a pendulum with a weak motor is woken while it can still be caught" {
 }
 
 // Waking right at the point of no return lost this pendulum in two runs out of five.
-test "so is one under a load that it has yet to learn" {
+test "a pendulum with a weak motor is caught under a load that it has yet to learn" {
   model = learning(limited(Loop { ..pendulum(), max_sleep: 100 }, -0.6, 0.6))
   var plant = Plant([model], each(0..8))
   expect plant.run_until(1000, [0.0, 0.002], [0.0, 0.001]).outside == 0

@@ -53,7 +53,7 @@ test "limits that allow no finite command are refused" {
   expect Link([slow_tank(), limited(slow_tank(), least, greatest)]) fails :bad_loop(1, :limits)
 }
 
-test "so are limits for too many commands or too few" {
+test "limits for too many commands or too few are refused" {
   limits = List.filled(each(0, 2), Limit {})
   expect Link([Loop { ..slow_tank(), limits }]) fails :bad_loop(0, :limits)
   expect "{BadSetup.bad_loop(0, :limits)}".starts_with("loop 0: limits must")

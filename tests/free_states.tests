@@ -55,7 +55,7 @@ test "a free state changes no booking, whether or not it settles" (seed: u32) {
   }
 }
 
-test "nor does it if the loop has limits" (seed: u32) {
+test "a free state changes no booking of a loop with limits" (seed: u32) {
   var rng = random.new(seed)
   growth = each(0.5, 1.0, 1e10)
   (unlimited, state) = draws.swinging_loop(edit rng)

@@ -69,7 +69,7 @@ test "a loop with no learning time has no load" {
   expect link.load(0) == [0.0]
 }
 
-test "the longest learning time is no trouble" {
+test "the longest learning time still moves the load a little" {
   var link = started(learning(slow_tank(), Int.max_value()))
   _ = link.update(0, 201, [0.6])
   expect 0.0 < link.load(0)[0] < 1e-19

@@ -37,7 +37,7 @@ test "a loop whose feedback doesn't settle isn't woken early" {
   expect not has_swings(Loop { ..cart(), gain: [each([0.0, 0.0], [-1.0, 0.0], [1e300, 1e300])] })
 }
 
-test "nor is one that goes round for ever, whatever its period" {
+test "a loop that goes round for ever isn't woken early, whatever its period" {
   turn = tau / F64(each(2..=20))
   a: Matrix = [[turn.cos(), turn.sin()], [-turn.sin(), turn.cos()]]
   expect not has_swings(Loop { ..cart(), a, gain: [[0.0, 0.0]] })

@@ -121,7 +121,7 @@ test "a drift that's almost too slow to see doesn't wake a level much earlier" {
   expect booking.slot >= booking.deadline - 1
 }
 
-test "nor is a level woken for a load in its model that's too great for the pump" {
+test "a level isn't woken for a load in its model that's too great for the pump" {
   model = Loop {
     ..slow_tank(),
     a: [[1.0, 1.0], [0.0, 1.0]],
