@@ -28,7 +28,7 @@ test "a pendulum whose speed is free isn't left to reach its tolerance too fast 
   expect_held_upright(pendulum(), each(0..4))
 }
 
-test "a pendulum is held upright if its model has the free speed of a wheel that it pushes against" {
+test "a pendulum is held upright if its model has the free speed of a wheel that it turns" {
   with_wheel = Loop {
     ..pendulum(),
     a: [[1.0005, 0.01, 0.0], [0.1, 1.0005, 0.0], [0.0, 0.0, 1.0]],

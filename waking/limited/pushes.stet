@@ -74,8 +74,7 @@ internal fn to_ride_out(
 
 fn scaled(push: [F64], times: F64) -> List<F64> { push.map(x => x * times) }
 
-// Whether limited feedback keeps each state in its range, if a push starts when the loop is at
-// rest.
+// Whether limited feedback could hold a push from rest.
 fn holds(situation: Situation, limits: [Limit], ranges: [Range], push: [F64]) -> Bool {
   proved require situation.is_sound() and limits.size == situation.model.gain.size
   proved require ranges.size == push.size == situation.bound.size

@@ -17,7 +17,8 @@ import ../../settling { End, max_doublings }
 // The ways in which a loop with limits is tried, which are worked out once.
 pub data Probes {
   limits: List<Limit>,
-  // This is infinite for a state that feedback doesn't bring to rest, since waking can't save it.
+  // A state is watched if this is finite. It's infinite for one that feedback doesn't bring to
+  // rest, since waking can't save it.
   tolerance: List<F64>,
   directions: Matrix,  // Each has a weight for each state.
   corners: Matrix,     // The signs of the directions, as 1 or -1.
