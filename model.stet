@@ -24,8 +24,8 @@ pub data Loop {
   headroom: F64 = 2.0,  // After a surprise, the bound is at least this many times the surprise.
   memory: F64 = 0.95,   // The share of the bound that's kept at each measurement. 1 never forgets.
 
-  // The most slots that an update predicts, which limits its work. A loop is woken by the end of
-  // them, even if its max_sleep is longer.
+  // The most slots that an update predicts, which limits its work. No deadline is further off,
+  // even if the max_sleep is longer.
   horizon: Int = 1_000_000,
 
   limits: List<Limit>? = none,  // What the actuator can do, with a range for each command.
